@@ -1,0 +1,41 @@
+import random
+
+// Sorts the suffixes by comparing them.
+fn plain_build(text: [u8]) -> List<i32> {
+  var starts = List.filled_by(text.size, i => i32(i))
+  starts.sort_with((a, b) => text[a..].less(text[b..]))
+  starts
+}
+
+test "banana, worked by hand" { expect build("banana") == [5, 3, 1, 0, 4, 2] }
+
+test "any bytes sort as they do by comparison" (text: List<u8>) {
+  expect build(text) == plain_build(text)
+}
+
+test "every text of up to 11 bytes that has only the lowest and highest byte" {
+  for size in 0..=11 {
+    for bits in 0..1 << size {
+      text = List.filled_by(size, i => u8(255 * ((bits >> i) & 1)))
+      expect build(text) == plain_build(text)
+    }
+  }
+}
+
+type Letters = Int where 1 <= it <= 4
+type Period = Int where 1 <= it <= 300
+
+// These have many equal substrings, so the sort has to recurse.
+test "a repeated phrase with a few slips" (seed: u32, letters: Letters, period: Period) {
+  var rng = random.new(seed)
+  phrase = List.filled_by(period, _ => u8(rng.below(letters)))
+  var text = List.filled_by(1 + rng.below(700), i => phrase[i % period])
+  for _ in 0..rng.below(4) { text[rng.below(text.size)] = u8(rng.below(5)) }
+  expect build(text) == plain_build(text)
+}
+
+test "a Fibonacci word, which recurses deeply" {
+  var shorter = "a", longer = "ab"
+  while longer.size < 2000 { (shorter, longer) = (longer, longer + shorter) }
+  expect build(longer) == plain_build(longer)
+}
