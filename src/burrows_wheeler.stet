@@ -1,0 +1,93 @@
+// The Burrows-Wheeler transform. It has a row for each suffix of the text, in sorted order, and
+// keeps the byte before each suffix. That brings together the bytes that come before the same
+// words.
+//
+// To invert it, we follow links from each row to the row of the next longer suffix. Nearly every
+// step misses the cache, so the text is cut into lanes, and their steps overlap.
+import ./suffix_array
+
+// A link has 24 bits for its row.
+pub const max_size = 1 << 24
+
+pub const lane_count = 16
+
+// Lanes are a multiple of this in size, which lets `transform` skip most of its divisions.
+const lane_unit = 64
+
+pub data Sorted {
+  // The byte before each suffix. The whole text's row has the text's last byte.
+  bytes: List<u8>,
+  first_row: u32,                // The whole text's row.
+  lane_rows: [u32; lane_count],  // The row of the suffix that follows each lane.
+}
+
+pub fn Sorted.has_rows_in_range(self) -> Bool {
+  @first_row < @bytes.size and @lane_rows.all(row => row < @bytes.size)
+}
+
+pub fn transform(text: [u8]) -> Sorted {
+  require 0 < text.size <= max_size
+
+  stride = lane_size(text.size)
+  var bytes = List.filled(text.size, u8(0)), first_row = u32(0), lane_rows = [u32(0); lane_count]
+  for row, start in suffix_array.build(text) {
+    if start == 0 {
+      first_row = u32(row)
+      bytes[row] = text[text.size - 1]
+      continue
+    }
+
+    bytes[row] = text[start - 1]
+    if start % lane_unit == 0 and start <= lane_count * stride and start % stride == 0 {
+      lane_rows[start / stride - 1] = u32(row)
+    }
+  }
+
+  Sorted { bytes, first_row, lane_rows }
+}
+
+// If `sorted` didn't come from `transform`, this still returns some text of the same size.
+pub fn invert(take sorted: Sorted) -> List<u8> {
+  require sorted.bytes.size <= max_size, sorted.has_rows_in_range()
+
+  links = link_rows(sorted.bytes, sorted.first_row)
+  var text = take sorted.bytes, rows = copy sorted.lane_rows, tail_row = sorted.first_row
+  stride = lane_size(text.size)
+  for offset in reverse 0..stride {
+    for lane in 0..lane_count { text[lane * stride + offset] = step(links, edit rows[lane]) }
+  }
+
+  for at in reverse lane_count * stride..text.size { text[at] = step(links, edit tail_row) }
+
+  text
+}
+
+// The lanes always leave a short tail. Taking one off also keeps the usual block sizes from giving
+// a power of two, at which the lanes would all compete for one set of the cache.
+fn lane_size(text_size: Size) -> Size { max(text_size - 1, 0) / lane_count / lane_unit * lane_unit }
+
+// Each link has the next row in its high 24 bits, and this row's byte in its low 8.
+fn link_rows(bytes: [u8], first_row: u32) -> List<u32> {
+  var next_rows = [u32(0); 256], total = u32(0)
+  for byte in bytes { next_rows[byte] += 1 }
+  for edit next in next_rows { total += replace(edit next, total) }
+
+  // The last byte by itself is the smallest suffix that begins with that byte, so it goes first.
+  var links = List.filled(bytes.size, u32(0))
+  links[first_row] = new_link(bytes[first_row], edit next_rows)
+  for row in 0..Int(first_row) { links[row] = new_link(bytes[row], edit next_rows) }
+  for row in Int(first_row) + 1..bytes.size { links[row] = new_link(bytes[row], edit next_rows) }
+  links
+}
+
+inline fn new_link(byte: u8, edit next_rows: [u32; 256]) -> u32 {
+  row = next_rows[byte]
+  next_rows[byte] = row + 1
+  (row << 8) | u32(byte)
+}
+
+inline fn step(links: [u32], edit row: u32) -> u8 {
+  link = links[row]
+  row = link >> 8
+  u8.wrap(link)
+}
