@@ -1,0 +1,61 @@
+// Packs and unpacks one block, which depends on no other. A payload's first byte is its method:
+//
+//   0   stored   the block's own bytes follow, since nothing made them smaller
+//   1   sorted   the block follows, as block_sort.stet codes it
+import crc { crc32 }
+import ./block_sort
+import ./burrows_wheeler
+import ./container { BlockHeader }
+import ./damage { Damage }
+
+const stored = 0
+const sorted = 1
+
+pub data Packed { header: BlockHeader, payload: List<u8> }
+
+pub fn pack(contents: [u8]) -> Packed {
+  require 1 <= contents.size <= burrows_wheeler.max_size
+
+  // Packing never adds more than a byte.
+  claim result.payload.size <= contents.size + 1
+
+  var payload = concat([[sorted], block_sort.encode(contents)])
+  if payload.size > contents.size { payload = concat([[stored], contents]) }
+  header = BlockHeader {
+    size: u32(contents.size),
+    payload_size: u32(payload.size),
+    contents_check: crc32(0, contents),
+    payload_check: crc32(0, payload),
+  }
+
+  Packed { header, payload }
+}
+
+pub fn unpack(packed: Packed) -> List<u8> fails Damage {
+  require packed.header.size <= burrows_wheeler.max_size
+
+  // Nothing gets out unless both the payload and what it unpacks to match their checks.
+  claim if succeeds {
+    crc32(0, packed.payload) == packed.header.payload_check
+      and crc32(0, result) == packed.header.contents_check
+      and result.size == packed.header.size
+  }
+
+  header = packed.header
+  if crc32(0, packed.payload) != header.payload_check { fail :damaged_payload }
+  contents = decode(packed.payload, header.size)
+  if contents.size != header.size or crc32(0, contents) != header.contents_check {
+    fail :wrong_contents
+  }
+
+  contents
+}
+
+fn decode(payload: [u8], max_size: Size) -> List<u8> fails Damage {
+  method = payload.first() else fail :invalid_contents
+  match method {
+    block.stored => payload[1..].list()
+    block.sorted => block_sort.decode(payload[1..], max_size)
+    else => fail :invalid_contents
+  }
+}

@@ -1,0 +1,92 @@
+// The archive's headers. All numbers are 4 bytes, little-endian, and all checks are CRC-32s.
+//
+//   the archive's header   "HNSD", a version byte, the block size, a check
+//   each block's header    its unpacked size, its payload's size, a check of each, a check
+//     and its payload      (see block.stet)
+//   the end marker         a block's header whose first four numbers are 0
+//
+// A header's own check continues the check of the header before it. So a block that's missing,
+// repeated, moved or taken from another archive is caught, as well as one that's damaged.
+import crc { crc32 }
+import ./burrows_wheeler
+import ./damage { Damage }
+
+const magic = "HNSD"
+const version = 1
+
+pub const archive_header_size = 13
+pub const block_header_size = 20
+
+pub type BlockSize = Int where 1 <= it <= burrows_wheeler.max_size, "has to be from 1 to 16M"
+
+pub data BlockHeader {
+  size: u32 = 0,
+  payload_size: u32 = 0,
+  contents_check: u32 = 0,
+  payload_check: u32 = 0,
+}
+
+pub const end_marker = BlockHeader {}
+
+// What the next header depends on, whether it's being written or read.
+pub type Chain { pub readonly block_size: BlockSize, check: u32 }
+
+// Returns an archive's header, and the chain that its blocks continue.
+pub fn write_archive_header(block_size: BlockSize) -> (List<u8>, Chain) {
+  var bytes = concat([magic, [version]])
+  bytes.put_le32(u32(block_size))
+  check = crc32(0, bytes)
+  bytes.put_le32(check)
+  (bytes, Chain { block_size, check })
+}
+
+// Reads the header that `bytes` begins with.
+pub fn read_archive_header(bytes: [u8]) -> Chain fails Damage {
+  claim never panics
+
+  if not magic.bytes.starts_with(bytes.first_items(magic.size)) { fail :not_an_archive }
+  if bytes.size < archive_header_size { fail :truncated }
+  if bytes[4] != version { fail :unknown_version }
+  check = crc32(0, bytes[..9])
+  if bytes.load_le32(9) != check { fail :damaged_header }
+  Chain { block_size: BlockSize.of(bytes.load_le32(5)) else fail :damaged_header, check }
+}
+
+pub fn Chain.write_header(edit self, header: BlockHeader) -> List<u8> {
+  var bytes = List<u8>()
+  bytes.put_le32(header.size)
+  bytes.put_le32(header.payload_size)
+  bytes.put_le32(header.contents_check)
+  bytes.put_le32(header.payload_check)
+  @check = crc32(@check, bytes)
+  bytes.put_le32(@check)
+  bytes
+}
+
+// Reads the block's header that `bytes` begins with, or returns none for the end marker.
+pub fn Chain.read_header(edit self, bytes: [u8]) -> BlockHeader? fails Damage {
+  claim never panics
+
+  // Even a forged header can't make us read or unpack more than the largest block.
+  claim if succeeds and result is some(header) {
+    1 <= header.size <= @block_size <= 16 * 1024 * 1024 and header.payload_size <= header.size + 1
+  }
+
+  if bytes.size < block_header_size { fail :truncated }
+  @check = crc32(@check, bytes[..16])
+  if bytes.load_le32(16) != @check { fail :damaged_header }
+
+  header = BlockHeader {
+    size: bytes.load_le32(0),
+    payload_size: bytes.load_le32(4),
+    contents_check: bytes.load_le32(8),
+    payload_check: bytes.load_le32(12),
+  }
+
+  if header == end_marker { return none }
+  if not (1 <= header.size <= @block_size) or header.payload_size > header.size + 1 {
+    fail :damaged_header
+  }
+
+  header
+}
