@@ -1,0 +1,86 @@
+// Packs and unpacks whole streams, with a block on each thread.
+//
+// Blocks are cut at fixed sizes and written in order, so nothing depends on the threads or on how
+// the input arrives. A fold stays only a few blocks per thread ahead, which bounds the memory.
+import cores
+import io
+import ./block { Packed }
+import ./container { BlockSize, Chain }
+import ./damage { Damage }
+import ./output { Output }
+
+// Says why an archive was refused, and where in it the bad header or block begins.
+pub data Refusal { damage: Damage, offset: Int }
+
+// Returns the next `size` bytes, or fewer if the input ends first.
+pub fn read_up_to(edit input: io.Reader, size: Size) -> List<u8> {
+  available = min(input.fill(size), size)
+  bytes = input.buffered()[..available].list()
+  input.skip(available)
+  bytes
+}
+
+pub fn read_block(edit input: io.Reader, block_size: BlockSize) -> List<u8>? {
+  contents = read_up_to(edit input, block_size)
+  if contents.is_empty() { none } else { contents }
+}
+
+type ArchiveWriter { output: Output, chain: Chain }
+
+pub fn pack(take input: io.Reader, block_size: BlockSize, take destination: Output) -> Output {
+  (header, chain) = container.write_archive_header(block_size)
+  destination.add(header)
+  var (archive, _) = cores.fold_stream(
+    input,
+    (edit source) => read_block(edit source, block_size),
+    :in_order,
+    ArchiveWriter { output: destination, chain },
+    contents => block.pack(contents),
+    (edit writer, take packed) => {
+      writer.output.add(writer.chain.write_header(packed.header))
+      writer.output.add(packed.payload)
+    },
+  )
+
+  archive.output.add(archive.chain.write_header(container.end_marker))
+  take archive.output
+}
+
+type ArchiveReader { input: io.Reader, chain: Chain }
+type Located { packed: Packed, offset: Int }
+
+// Returns none only once it has read the end marker, and found nothing after it.
+fn ArchiveReader.next(edit self) -> Located? {
+  offset = @input.position()
+  bytes = read_up_to(edit @input, container.block_header_size)
+  found = @chain.read_header(bytes) catch damage { fail Refusal { damage, offset } }
+  header = found else {
+    if @input.fill(1) > 0 {
+      fail Refusal { damage: :trailing_bytes, offset: @input.position() }
+    }
+
+    return none
+  }
+
+  payload = read_up_to(edit @input, header.payload_size)
+  if payload.size < header.payload_size { fail Refusal { damage: :truncated, offset } }
+  Located { packed: Packed { header, payload }, offset }
+}
+
+// Writes each block only after it has passed its checks.
+pub fn unpack(take input: io.Reader, take destination: Output) -> Output {
+  header = read_up_to(edit input, container.archive_header_size)
+  chain = container.read_archive_header(header) catch damage { fail Refusal { damage, offset: 0 } }
+  (written, _) = cores.fold_stream(
+    ArchiveReader { input, chain },
+    ArchiveReader.next,
+    :in_order,
+    destination,
+    located => block.unpack(located.packed) catch damage {
+      fail Refusal { damage, offset: located.offset }
+    },
+    (edit so_far, take contents) => so_far.add(contents),
+  )
+
+  written
+}
