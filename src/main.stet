@@ -8,8 +8,9 @@ import system
 import ./archive { Refusal }
 import ./container { BlockSize }
 import ./output
+import ./transcript { Transcript }
 
-// Packs parliamentary transcripts, or any other file.
+// Makes up parliamentary transcripts, and packs those or any other file.
 // With no FILE it reads standard input, and with no --out it writes standard output.
 data Hansard {
   threads: Threads?,  // use at most N threads (default: one for each CPU)
@@ -17,9 +18,17 @@ data Hansard {
 }
 
 type Command =
+  | generate(Generating)                      // make up a century of debates
   | pack(file: cli.FileOrDash?, Packing)      // compress a file
   | unpack(file: cli.FileOrDash?, Unpacking)  // restore the file that an archive holds
   | check(file: cli.FileOrDash?)              // unpack an archive without writing anything
+
+data Generating {
+  out: cli.FileOrDash?,    // where to write the transcript
+  size: ByteCount = "1M",  // about how many bytes to write
+  seed: Int = 1,           // each seed gives another parliament
+  width: Width?,           // the column width (default: a new one every 25 years)
+}
 
 data Packing {
   out: cli.FileOrDash?,    // where to write the archive
@@ -31,10 +40,16 @@ data Unpacking {
 }
 
 Hansard is cli.Cli { threads as "-j --threads N", command as "COMMAND" }
+
+Generating is cli.Cli {
+  out as "-o --out FILE", size as "-s --size SIZE", width as "-w --width N"
+}
+
 Packing is cli.Cli { out as "-o --out FILE", block_size as "-b --block-size SIZE" }
 Unpacking is cli.Cli { out as "-o --out FILE" }
 
 type Threads = Int where it >= 1
+type Width = Int where 1 <= it <= 1000
 
 // A size such as 900, 64K or 4M, in powers of 1,024.
 type ByteCount = Text
@@ -43,16 +58,28 @@ type Misuse { message: Text }
 
 const default_block_size = 4 << 20
 
+fn parse_size(text: ByteCount) -> Size? { Size.of(try settings.SizeBase.binary.parse_size(text)) }
+
 fn parse_block_size(option: ByteCount?) -> BlockSize {
   text = option else return default_block_size
-  size = settings.SizeBase.binary.parse_size(text) else 0
-  BlockSize.of(size) else fail Misuse { message: "--block-size has to be a size from 1 to 16M" }
+  if parse_size(text) is some(size) and BlockSize.of(size) is some(block_size) { return block_size }
+  fail Misuse { message: "--block-size has to be a size from 1 to 16M" }
 }
 
 fn refuse_same_file(input: Path?, out: Path?) {
   if input is some(source) and out is some(target) and io.is_same_file(source, target) {
     fail Misuse { message: "the output would overwrite the input" }
   }
+}
+
+fn generate(options: Generating) {
+  size = parse_size(options.size)
+    else fail Misuse { message: "--size has to be a size, such as 100M" }
+  var transcript = Transcript.new(size, options.seed, options.width)
+  output.write_to(options.out?.path(), (take to) => {
+    while transcript.next_sitting() is some(sitting) { to.add(sitting) }
+    to
+  })
 }
 
 fn pack(file: Path?, out: Path?, block_size: BlockSize) {
@@ -72,6 +99,7 @@ fn check(file: Path?) {
 
 fn run(command: Command) {
   match command {
+    :generate(options) => generate(options)
     :pack(file, options) =>
       pack(file?.path(), options.out?.path(), parse_block_size(options.block_size))
     :unpack(file, options) => unpack(file?.path(), options.out?.path())

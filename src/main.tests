@@ -3,6 +3,7 @@ import server/scenarios {
   CommandResult, check_all_or_nothing, check_concurrent, read_file, read_file_bytes, run_command,
   write_file,
 }
+import ./samples
 
 const speech = "Mr. OTTER (Fenby): I beg to move, That the\nBill be now read.\n\n".repeat(8)
 
@@ -76,6 +77,14 @@ test "an archive with any byte changed, or cut anywhere, is refused" with scenar
       changed = concat([good[..at], [good[at] ^ (u8(1) << (at % 8))], good[at + 1..]])
       expect run_command("check", input: changed).exit_code == 1
     }
+  })
+}
+
+test "generate writes the transcript that its options describe" with scenarios {
+  with_tool(() => {
+    expect run_command("generate -s 2K --seed 7 -w 50").stdout == samples.made_up(2048, 7, 50)
+    expect run_command("generate -s 0") == CommandResult {}
+    expect run_command("generate -s lots") == failure(2, "--size has to be a size, such as 100M")
   })
 }
 
