@@ -7,6 +7,7 @@ import io
 import ./block { Packed }
 import ./container { BlockSize, Chain }
 import ./damage { Damage }
+import ./modelling
 import ./output { Output }
 
 // Says why an archive was refused, and where in it the bad header or block begins.
@@ -35,7 +36,7 @@ pub fn pack(take input: io.Reader, block_size: BlockSize, take destination: Outp
     (edit source) => read_block(edit source, block_size),
     :in_order,
     ArchiveWriter { output: destination, chain },
-    contents => block.pack(contents),
+    contents => block.pack(contents, modelling.all_models),
     (edit writer, take packed) => {
       writer.output.add(writer.chain.write_header(packed.header))
       writer.output.add(packed.payload)

@@ -1,25 +1,26 @@
 // Packs and unpacks one block, which depends on no other. A payload's first byte is its method:
 //
 //   0   stored   the block's own bytes follow, since nothing made them smaller
-//   1   sorted   the block follows, as block_sort.stet codes it
+//   1   sorted   the block follows, as modelling.stet codes it
 import crc { crc32 }
-import ./block_sort
 import ./burrows_wheeler
 import ./container { BlockHeader }
 import ./damage { Damage }
+import ./modelling { Models }
 
 const stored = 0
 const sorted = 1
 
 pub data Packed { header: BlockHeader, payload: List<u8> }
 
-pub fn pack(contents: [u8]) -> Packed {
+pub fn pack(contents: [u8], models: Models) -> Packed {
   require 1 <= contents.size <= burrows_wheeler.max_size
 
   // Packing never adds more than a byte.
   claim result.payload.size <= contents.size + 1
 
-  var payload = concat([[sorted], block_sort.encode(contents)])
+  var payload: List<u8> = [sorted]
+  modelling.split(contents, models).write(edit payload)
   if payload.size > contents.size { payload = concat([[stored], contents]) }
   header = BlockHeader {
     size: u32(contents.size),
@@ -55,7 +56,7 @@ fn decode(payload: [u8], max_size: Size) -> List<u8> fails Damage {
   method = payload.first() else fail :invalid_contents
   match method {
     block.stored => payload[1..].list()
-    block.sorted => block_sort.decode(payload[1..], max_size)
+    block.sorted => modelling.join(payload[1..], max_size)
     else => fail :invalid_contents
   }
 }

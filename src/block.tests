@@ -1,30 +1,31 @@
 import random
+import ./modelling { all_models }
 
 const speech = "Mr. OTTER (Fenby): I beg to move, That the\nBill be now read.\n\n".repeat(6)
 
 test "any block comes back" (first: u8, rest: List<u8>) {
   contents = concat([[first], rest])
-  expect unpack(pack(contents)) == contents
+  expect unpack(pack(contents, all_models)) == contents
 }
 
 test "text is sorted, and noise is stored" {
-  packed = pack(speech)
+  packed = pack(speech, all_models)
   expect packed.payload.size < speech.size / 2 and unpack(packed) == speech.bytes
 
   var rng = random.new(1)
   noise = rng.bytes(2000)
-  expect pack(noise).payload == concat([[stored], noise])
+  expect pack(noise, all_models).payload == concat([[stored], noise])
 }
 
 test "a block that unpacks to other bytes is refused" {
-  var packed = pack(speech)
+  var packed = pack(speech, all_models)
   packed.header.contents_check ^= 1
   expect unpack(packed) fails :wrong_contents
 }
 
 // Someone who means harm can mend the payload's check, and so reach the decoders.
 test "a forged payload is refused, or gives the right bytes" (changes: List<(u16, u8)>, cut: u8?) {
-  var packed = pack(speech)
+  var packed = pack(speech, all_models)
   for (at, byte) in changes.first_items(3) { packed.payload[Int(at) % packed.payload.size] = byte }
   if cut is some(size) { packed.payload.truncate(size) }
   packed.header.payload_check = crc32(0, packed.payload)
