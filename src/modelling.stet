@@ -5,34 +5,59 @@
 import cursor
 import ./block_sort
 import ./damage { Damage }
+import ./speakers
 import ./wraps
 
 // Which things to move out of the text before it's sorted.
-pub data Models { wraps: Bool = false }
+pub data Models { wraps: Bool = false, speakers: Bool = false }
 
 pub const no_models = Models {}
-pub const all_models = Models { wraps: true }
+pub const all_models = Models { wraps: true, speakers: true }
 
-pub data Streams { breaks: List<u8> = [], text: List<u8> = [] }
+pub data Streams {
+  breaks: List<u8> = [],
+  turns: List<u8> = [],
+  names: List<u8> = [],
+  text: List<u8> = [],
+}
 
 pub fn split(contents: [u8], models: Models) -> Streams {
   var streams = Streams {}, text = contents.list()
   if models.wraps { streams.breaks = wraps.extract(edit text) }
+  if models.speakers {
+    extracted = speakers.extract(text, contents)
+    streams.turns = take extracted.turns
+    streams.names = block_sort.encode(extracted.names)
+    text = take extracted.text
+  }
+
   streams.text = block_sort.encode(text)
   streams
 }
 
 pub fn Streams.write(self, edit payload: List<u8>) {
   cursor.put_length_prefixed(edit payload, @breaks)
+  cursor.put_length_prefixed(edit payload, @turns)
+  cursor.put_length_prefixed(edit payload, @names)
   payload.extend(@text)
 }
 
 // Reads what `Streams.write` wrote, and undoes `split`.
 pub fn join(payload: [u8], max_size: Size) -> List<u8> fails Damage {
   var fields = cursor.new(payload)
-  breaks = fields.length_prefixed() catch _ { fail :invalid_contents }
+  breaks = read_stream(edit fields)
+  turns = read_stream(edit fields)
+  names = read_stream(edit fields)
 
   var text = block_sort.decode(fields.rest, max_size)
+  if not turns.is_empty() {
+    text = speakers.restore(text, turns, block_sort.decode(names, max_size), max_size)
+  }
+
   if not breaks.is_empty() { wraps.restore(edit text, breaks) }
   text
+}
+
+fn read_stream(edit fields: cursor.Cursor) -> [u8] fails Damage {
+  fields.length_prefixed() catch _ { fail :invalid_contents }
 }

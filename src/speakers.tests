@@ -1,0 +1,50 @@
+import ./samples { Scrap, joined }
+
+fn round_trip(text: [u8]) -> List<u8> {
+  parts = extract(text, text)
+  restore(parts.text, parts.turns, parts.names, text.size)
+}
+
+const exchange = "\nMr. OTTER (Fenby): Eels.\nThe SPEAKER: Order.\nMr. OTTER (Fenby): At 10:30."
+
+test "each name is taken out, and spelled once" {
+  parts = extract(exchange, exchange)
+  expect parts.text == "\n: Eels.\n: Order.\n: At 10:30.".bytes
+  expect parts.names == "Mr. OTTER (Fenby):The SPEAKER:".bytes
+}
+
+test "a name that wraps is found by the layout" {
+  parts = extract("Eels.  Mr. OTTER (Fenby North): No.", "Eels.\n\nMr. OTTER (Fenby\nNorth): No.")
+  expect parts.text == "Eels.  : No.".bytes
+}
+
+test "ordinary words before a colon stay in the text" {
+  text = each("\nThe Mayor writes: no", "\nsaid the Mayor: no", "\n:", ":")
+  expect extract(text, text).text == text.bytes
+}
+
+test "any bytes come back" (bytes: List<u8>) { expect round_trip(bytes) == bytes }
+
+test "things that are nearly names come back" (scraps: List<Scrap>) {
+  expect round_trip(joined(scraps)) == joined(scraps)
+}
+
+test "more speakers than have recent codes come back" (members: List<u8>) {
+  text = (List.filled_by(40, i => u8(i)) + members).map(n => "\nM{n % 50}: Aye.").join("")
+  expect round_trip(text) == text.bytes
+}
+
+test "streams that don't belong together are refused" {
+  parts = extract(exchange, exchange)
+  expect restore(parts.text, parts.turns, parts.names, exchange.size - 1) fails :invalid_contents
+  for names in ["", "Mr. OTTER (Fenby):", "A:B:C:"] {
+    expect restore(parts.text, parts.turns, names, 1000) fails :invalid_contents
+  }
+}
+
+test "a code for a speaker who hasn't spoken is refused" {
+  var encoder = Encoder.new(), model = Model.new()
+  _ = model.codes[0].code(edit encoder, each(returning_code, first_recent_code, 1000))
+  _ = model.numbers.code(edit encoder, 1)
+  expect restore(":", encoder.finish(), "A:", 1000) fails :invalid_contents
+}
