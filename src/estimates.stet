@@ -22,6 +22,9 @@ pub inline fn Estimate.chance(self) -> Chance { u16(@state >> 16) }
 
 pub inline fn Estimate.seen(self) -> u8 { u8.wrap(@state) }
 
+// Returns an estimate that starts from this one's chance, but is still quick to change its mind.
+pub inline fn Estimate.as_first_guess(self) -> Estimate { Estimate { state: @state & 0xffff_ff00 } }
+
 pub inline fn Estimate.learn(edit self, bit: Bool) {
   chance = Int(@state >> 8)
 

@@ -4,20 +4,22 @@
 // model that wasn't used has empty streams, so with none of them this is plain block sorting.
 import cursor
 import ./block_sort
+import ./capitals
 import ./damage { Damage }
 import ./speakers
 import ./wraps
 
 // Which things to move out of the text before it's sorted.
-pub data Models { wraps: Bool = false, speakers: Bool = false }
+pub data Models { wraps: Bool = false, speakers: Bool = false, capitals: Bool = false }
 
 pub const no_models = Models {}
-pub const all_models = Models { wraps: true, speakers: true }
+pub const all_models = Models { wraps: true, speakers: true, capitals: true }
 
 pub data Streams {
   breaks: List<u8> = [],
   turns: List<u8> = [],
   names: List<u8> = [],
+  capitals: List<u8> = [],
   text: List<u8> = [],
 }
 
@@ -31,6 +33,7 @@ pub fn split(contents: [u8], models: Models) -> Streams {
     text = take extracted.text
   }
 
+  if models.capitals { streams.capitals = capitals.extract(edit text) }
   streams.text = block_sort.encode(text)
   streams
 }
@@ -39,6 +42,7 @@ pub fn Streams.write(self, edit payload: List<u8>) {
   cursor.put_length_prefixed(edit payload, @breaks)
   cursor.put_length_prefixed(edit payload, @turns)
   cursor.put_length_prefixed(edit payload, @names)
+  cursor.put_length_prefixed(edit payload, @capitals)
   payload.extend(@text)
 }
 
@@ -48,8 +52,10 @@ pub fn join(payload: [u8], max_size: Size) -> List<u8> fails Damage {
   breaks = read_stream(edit fields)
   turns = read_stream(edit fields)
   names = read_stream(edit fields)
+  shapes = read_stream(edit fields)
 
   var text = block_sort.decode(fields.rest, max_size)
+  if not shapes.is_empty() { capitals.restore(edit text, shapes) }
   if not turns.is_empty() {
     text = speakers.restore(text, turns, block_sort.decode(names, max_size), max_size)
   }
