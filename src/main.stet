@@ -8,6 +8,7 @@ import system
 import ./archive { Refusal }
 import ./container { BlockSize }
 import ./output
+import ./savings
 import ./transcript { Transcript }
 
 // Makes up parliamentary transcripts, and packs those or any other file.
@@ -22,6 +23,7 @@ type Command =
   | pack(file: cli.FileOrDash?, Packing)      // compress a file
   | unpack(file: cli.FileOrDash?, Unpacking)  // restore the file that an archive holds
   | check(file: cli.FileOrDash?)              // unpack an archive without writing anything
+  | report(file: cli.FileOrDash?, Reporting)  // compare the models with plain block sorting
 
 data Generating {
   out: cli.FileOrDash?,    // where to write the transcript
@@ -39,6 +41,10 @@ data Unpacking {
   out: cli.FileOrDash?,  // where to write the file
 }
 
+data Reporting {
+  block_size: ByteCount?,  // bytes in each block, up to 16M (default: 4M)
+}
+
 Hansard is cli.Cli { threads as "-j --threads N", command as "COMMAND" }
 
 Generating is cli.Cli {
@@ -47,6 +53,7 @@ Generating is cli.Cli {
 
 Packing is cli.Cli { out as "-o --out FILE", block_size as "-b --block-size SIZE" }
 Unpacking is cli.Cli { out as "-o --out FILE" }
+Reporting is cli.Cli { block_size as "-b --block-size SIZE" }
 
 type Threads = Int where it >= 1
 type Width = Int where 1 <= it <= 1000
@@ -97,6 +104,10 @@ fn check(file: Path?) {
   io.write_stdout("ok\n")
 }
 
+fn report(file: Path?, block_size: BlockSize) {
+  io.write_stdout(savings.measure(io.reader_or_stdin(file), block_size).table())
+}
+
 fn run(command: Command) {
   match command {
     :generate(options) => generate(options)
@@ -104,6 +115,7 @@ fn run(command: Command) {
       pack(file?.path(), options.out?.path(), parse_block_size(options.block_size))
     :unpack(file, options) => unpack(file?.path(), options.out?.path())
     :check(file) => check(file?.path())
+    :report(file, options) => report(file?.path(), parse_block_size(options.block_size))
   }
 }
 

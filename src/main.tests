@@ -88,6 +88,16 @@ test "generate writes the transcript that its options describe" with scenarios {
   })
 }
 
+test "report gives the size of the archive that pack makes" with scenarios {
+  with_tool(() => {
+    write_file("file", each(speech, ""))
+    expect run_command("pack file -o packed -b 300") == CommandResult {}
+    rows =
+      run_command("report file -b 300").stdout.lines().map(row => row.words().map(word => "{word}"))
+    expect rows[rows.size - 1].last_items(3)[0] == "{contents_of("packed").size}"
+  })
+}
+
 test "mistakes on the command line" with scenarios {
   with_tool(() => {
     expect run_command("pack x -o y") == failure(2, "\"x\": no such file or folder")
