@@ -40,40 +40,83 @@ pub inline fn Estimate.code(edit self, edit coder: any Coder, bit: Bool) -> Bool
   coded
 }
 
-const max_extra_bits = 24
-
-// The first few bits of a number are each estimated from all the ones before them.
-const tree_size = 32
-
-pub type Number = Int where 1 <= it < 2 << max_extra_bits
-
-// Learns which numbers are common. It codes how many bits follow a number's leading 1, in unary,
-// and then those bits (an Elias gamma code).
-pub type NumberModel {
-  is_wider: [Estimate; max_extra_bits],
-  bits: [[Estimate; tree_size]; max_extra_bits + 1],
+// Codes a bit at the average chance of two estimates, each of which knows something different.
+inline fn code_by_both(
+  edit coder: any Coder,
+  edit first: Estimate,
+  edit second: Estimate,
+  bit: Bool,
+) -> Bool {
+  coded = coder.code(u16((Int(first.chance()) + second.chance()) / 2), bit)
+  first.learn(coded)
+  second.learn(coded)
+  coded
 }
 
-pub fn NumberModel.new() -> NumberModel {
-  NumberModel {
-    is_wider: [Estimate.new(); max_extra_bits],
-    bits: [[Estimate.new(); tree_size]; max_extra_bits + 1],
+// A number is coded as its width, in unary, and then that many digits (an Elias gamma code). Its
+// width is how many binary digits follow its leading 1.
+const max_width = 24
+
+pub type Number = Int where 1 <= it < 2 << max_width
+pub type Width = Int where 0 <= it <= max_width
+
+pub inline fn width_of(number: Number) -> Width { u64(number).bit_width() - 1 }
+
+// For each width, the chance that a number is wider still.
+pub type Widths = [Estimate; max_width]
+
+pub fn new_widths() -> Widths { [Estimate.new(); max_width] }
+
+pub inline fn code_width_by_both(
+  edit coder: any Coder,
+  edit first: Widths,
+  edit second: Widths,
+  width: Width,
+) -> Width {
+  for i in 0..max_width {
+    if not code_by_both(edit coder, edit first[i], edit second[i], width > i) { return i }
   }
+
+  max_width
+}
+
+// The first few digits of a number are each estimated from all the ones before them.
+const tree_size = 32
+
+pub type Digits { trees: [[Estimate; tree_size]; max_width + 1] }
+
+pub fn Digits.new() -> Digits {
+  Digits { trees: [[Estimate.new(); tree_size]; max_width + 1] }
 }
 
 // As with a bit, a Decoder ignores `number`, and returns the one that it reads.
-pub inline fn NumberModel.code(edit self, edit coder: any Coder, number: Number) -> Number {
-  var extra_bits = 0
-  while extra_bits < max_extra_bits
-      and @is_wider[extra_bits].code(edit coder, number >> (extra_bits + 1) > 0) {
-    extra_bits += 1
-  }
-
+pub inline fn Digits.code(
+  edit self,
+  edit coder: any Coder,
+  width: Width,
+  number: Number,
+) -> Number {
   var coded = 1
-  for place in reverse 0..extra_bits {
+  for place in reverse 0..width {
     node = if coded < tree_size { coded } else { 0 }
-    coded = 2 * coded + Int(@bits[extra_bits][node].code(edit coder, (number >> place) & 1 == 1))
+    coded = 2 * coded + Int(@trees[width][node].code(edit coder, (number >> place) & 1 == 1))
   }
 
   coded
+}
+
+// Learns which numbers are common, without any context.
+pub type NumberModel { widths: Widths, digits: Digits }
+
+pub fn NumberModel.new() -> NumberModel {
+  NumberModel { widths: new_widths(), digits: Digits.new() }
+}
+
+pub fn NumberModel.code(edit self, edit coder: any Coder, number: Number) -> Number {
+  var width = 0
+  while width < max_width and @widths[width].code(edit coder, width_of(number) > width) {
+    width += 1
+  }
+
+  @digits.code(edit coder, width, number)
 }
