@@ -13,6 +13,12 @@ const sorted = 1
 
 pub data Packed { header: BlockHeader, payload: List<u8> }
 
+// The models only cost time and space on a block that isn't text. Text has few control bytes
+// besides whitespace, whereas about one random byte in ten is one.
+simd fn is_text(contents: [u8]) -> Bool {
+  contents.count(byte => byte < ' ' and byte is not '\t'..='\r') <= contents.size / 100
+}
+
 pub fn pack(contents: [u8], models: Models) -> Packed {
   require 1 <= contents.size <= burrows_wheeler.max_size
 
@@ -20,7 +26,8 @@ pub fn pack(contents: [u8], models: Models) -> Packed {
   claim result.payload.size <= contents.size + 1
 
   var payload: List<u8> = [sorted]
-  modelling.split(contents, models).write(edit payload)
+  modelling.split(contents, if is_text(contents) { models } else { modelling.no_models })
+    .write(edit payload)
   if payload.size > contents.size { payload = concat([[stored], contents]) }
   header = BlockHeader {
     size: u32(contents.size),

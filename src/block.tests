@@ -17,6 +17,13 @@ test "text is sorted, and noise is stored" {
   expect pack(noise, all_models).payload == concat([[stored], noise])
 }
 
+test "the models are used for text, and not for other bytes" {
+  expect pack(speech, all_models) != pack(speech, modelling.no_models)
+
+  binary = concat([speech, List.filled(20, u8(0))])
+  expect pack(binary, all_models) == pack(binary, modelling.no_models)
+}
+
 test "a block that unpacks to other bytes is refused" {
   var packed = pack(speech, all_models)
   packed.header.contents_check ^= 1
