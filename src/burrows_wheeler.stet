@@ -14,6 +14,9 @@ pub const lane_count = 16
 // Lanes are a multiple of this in size, which lets `transform` skip most of its divisions.
 const lane_unit = 64
 
+// How many rows ahead `transform` prefetches the text.
+const lookahead = 32
+
 pub data Sorted {
   // The byte before each suffix. The whole text's row has the text's last byte.
   bytes: List<u8>,
@@ -30,7 +33,9 @@ pub fn transform(text: [u8]) -> Sorted {
 
   stride = lane_size(text.size)
   var bytes = List.filled(text.size, u8(0)), first_row = u32(0), lane_rows = [u32(0); lane_count]
-  for row, start in suffix_array.build(text) {
+  suffixes = suffix_array.build(text)
+  for row, start in suffixes {
+    if row + lookahead < suffixes.size { text.prefetch(Int(suffixes[row + lookahead]) - 1) }
     if start == 0 {
       first_row = u32(row)
       bytes[row] = text[text.size - 1]
@@ -68,8 +73,7 @@ fn lane_size(text_size: Size) -> Size { max(text_size - 1, 0) / lane_count / lan
 
 // Each link has the next row in its high 24 bits, and this row's byte in its low 8.
 fn link_rows(bytes: [u8], first_row: u32) -> List<u32> {
-  var next_rows = [u32(0); 256], total = u32(0)
-  for byte in bytes { next_rows[byte] += 1 }
+  var next_rows = count_bytes(bytes), total = u32(0)
   for edit next in next_rows { total += replace(edit next, total) }
 
   // The last byte by itself is the smallest suffix that begins with that byte, so it goes first.
@@ -78,6 +82,22 @@ fn link_rows(bytes: [u8], first_row: u32) -> List<u32> {
   for row in 0..Int(first_row) { links[row] = new_link(bytes[row], edit next_rows) }
   for row in Int(first_row) + 1..bytes.size { links[row] = new_link(bytes[row], edit next_rows) }
   links
+}
+
+// Sorted bytes come in runs, so with a single table each addition would wait for the last.
+fn count_bytes(bytes: [u8]) -> [u32; 256] {
+  var tables = [[u32(0); 256]; 8], counts = [u32(0); 256]
+  whole = bytes.size / 8 * 8
+  for start in 0..whole by 8 {
+    for i in 0..8 { tables[i][bytes[start + i]] += 1 }
+  }
+
+  for byte in bytes[whole..] { counts[byte] += 1 }
+  for table in tables {
+    for byte in 0..256 { counts[byte] += table[byte] }
+  }
+
+  counts
 }
 
 inline fn new_link(byte: u8, edit next_rows: [u32; 256]) -> u32 {
