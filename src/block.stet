@@ -25,6 +25,10 @@ pub fn pack(contents: [u8], models: Models) -> Packed {
   // Packing never adds more than a byte.
   claim result.payload.size <= contents.size + 1
 
+  claim result.header.size == contents.size and result.header.payload_size == result.payload.size
+  claim result.header.contents_check == crc32(0, contents)
+  claim result.header.payload_check == crc32(0, result.payload)
+
   var payload: List<u8> = [sorted]
   modelling.split(contents, if is_text(contents) { models } else { modelling.no_models })
     .write(edit payload)
@@ -57,6 +61,15 @@ pub fn unpack(packed: Packed) -> List<u8> fails Damage {
   }
 
   contents
+}
+
+// A payload with any one byte changed no longer matches its check, and so `unpack` refuses it.
+pub proof fn changed_byte_is_caught(payload: [u8], at: Int, byte: u8) {
+  require 0 <= at < payload.size, byte != payload[at]
+
+  claim crc32(0, payload.with_item_at(at, byte)) != crc32(0, payload)
+
+  crc.crc32_shows_change(0, payload, at, byte)
 }
 
 fn decode(payload: [u8], max_size: Size) -> List<u8> fails Damage {

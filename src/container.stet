@@ -90,3 +90,14 @@ pub fn Chain.read_header(edit self, bytes: [u8]) -> BlockHeader? fails Damage {
 
   header
 }
+
+// Whatever header a block of this archive can have, it's read just as it was written, and leaves
+// the reader's chain the same as the writer's.
+pub fn header_reads_back(chain: Chain, header: BlockHeader) -> Bool {
+  require 1 <= header.size <= chain.block_size, header.payload_size <= header.size + 1
+
+  claim succeeds and result
+
+  var writing = copy chain, reading = copy chain
+  reading.read_header(writing.write_header(header)) == header and reading == writing
+}
