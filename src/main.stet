@@ -4,7 +4,9 @@ import cli
 import cores
 import io
 import settings
+import sockets
 import system
+import tasks
 import ./archive { Refusal }
 import ./container { BlockSize }
 import ./output
@@ -62,6 +64,7 @@ type Width = Int where 1 <= it <= 1000
 type ByteCount = Text
 
 type Misuse { message: Text }
+type Interrupted {}
 
 const default_block_size = 4 << 20
 
@@ -84,7 +87,13 @@ fn generate(options: Generating) {
     else fail Misuse { message: "--size has to be a size, such as 100M" }
   var transcript = Transcript.new(size, options.seed, options.width)
   output.write_to(options.out?.path(), (take to) => {
-    while transcript.next_sitting() is some(sitting) { to.add(sitting) }
+    while transcript.next_sitting() is some(sitting) {
+      to.add(sitting)
+
+      // Nothing else in this loop waits, so it wouldn't notice a signal.
+      if not tasks.yield_now() { fail Interrupted {} }
+    }
+
     to
   })
 }
@@ -123,18 +132,29 @@ fn report_error(exit_code: u8, message: Str) -> u8 {
   io.report(exit_code, "hansard: {system.unquoted_line(message)}")
 }
 
-fn main() -> u8 {
-  hansard = cli.read<Hansard>("hansard") catch e { return cli.report(e) }
-  if hansard.threads is some(threads) { cores.at_most(threads) }
-  run(hansard.command) catch e {
+fn run_and_report(command: Command) -> u8 {
+  run(command) catch e {
     return match e {
       Refusal(refusal) => report_error(1, "{refusal.damage.message} (at byte {refusal.offset})")
       Misuse(misuse) => report_error(2, misuse.message)
       // The reader has gone, as with `| head`, so end as quietly as SIGPIPE would.
       io.Error { reason: :closed, .. } => 141
+      // A signal stopped the work, and main will end by that signal.
+      Interrupted(_) | io.Error { reason: :canceled, .. } => 2
       io.Error(error) => report_error(2, "{error}")
     }
   }
 
   0
+}
+
+fn main() -> u8 {
+  hansard = cli.read<Hansard>("hansard") catch e { return cli.report(e) }
+  if hansard.threads is some(threads) { cores.at_most(threads) }
+
+  // A signal cancels the work, so that a half-written output is removed.
+  (exit_code, received) =
+    sockets.until_signal([:int, :term, :hup], 30s, () => run_and_report(hansard.command))
+  if received is some(signal) { Signals.exit_with_signal(signal) }
+  exit_code
 }

@@ -47,3 +47,16 @@ expect_exit 1 "$PROGRAM" unpack short -o empty/file
 rmdir empty
 expect_exit 1 "$PROGRAM" unpack short
 head -c "$(wc -c < out)" numbers | cmp - out
+
+# A reader that leaves early ends the program quietly.
+{ code=0; "$PROGRAM" unpack packed 2> err || code=$?; echo "$code" > code; } | head -c 1 > out
+test "$(cat code)" = 141
+test ! -s err
+
+# A run that's stopped leaves the old file as it was, and no other.
+mkdir stopped
+echo old > stopped/file
+expect_exit 143 timeout --preserve-status 0.5 "$PROGRAM" generate -s 20G -o stopped/file
+yes | expect_exit 143 timeout --preserve-status 0.5 "$PROGRAM" pack -o stopped/file
+test "$(ls -A stopped)" = file
+test "$(cat stopped/file)" = old
