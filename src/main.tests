@@ -37,6 +37,18 @@ test "standard input and output work as files do" with scenarios {
   })
 }
 
+const golden_text: [u8] = embed "../test/golden/version1.txt"
+const golden_archive: [u8] = embed "../test/golden/version1.hans"
+
+// Packing and unpacking share their models, so a change to one would still pass every round trip,
+// while making old archives unreadable. Such a change needs a new version in container.stet.
+test "an archive that was made by version 1 still unpacks" with scenarios {
+  with_tool(() => {
+    expect run_command("unpack -o back", input: golden_archive) == CommandResult {}
+    expect contents_of("back") == golden_text
+  })
+}
+
 test "the archive is the same on any number of threads" with scenarios {
   with_tool(() => {
     expect run_command("-j 1 pack in -o one -b 100") == CommandResult {}

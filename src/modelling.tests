@@ -1,3 +1,4 @@
+import random
 import ./samples { Scrap, joined }
 
 fn round_trip(contents: [u8], models: Models) -> List<u8> {
@@ -12,4 +13,29 @@ test "any bytes come back, with any models" (bytes: List<u8>, models: Models) {
 
 test "an untidy transcript comes back, with any models" (scraps: List<Scrap>, models: Models) {
   expect round_trip(joined(scraps), models) == joined(scraps)
+}
+
+type Victim = breaks | turns | names | capitals | text
+
+// A decoder reads all of its stream before it can tell that it's forged.
+test "noise in place of any one stream is refused" (
+  scraps: List<Scrap>,
+  victim: Victim,
+  seed: u32,
+) {
+  var rng = random.new(seed), payload = List<u8>()
+  var streams = split(joined(scraps), all_models)
+  noise = rng.bytes(8 + rng.below(100))
+  match victim {
+    :breaks => streams.breaks = noise
+    :turns => streams.turns = noise
+    :capitals => streams.capitals = noise
+
+    // These get a plausible size and rows, so that the noise reaches the entropy decoder.
+    :names => streams.names = concat([[100], List.filled(17, u8(0)), noise])
+    :text => streams.text = concat([[100], List.filled(17, u8(0)), noise])
+  }
+
+  streams.write(edit payload)
+  expect join(payload, 10_000) fails :invalid_contents
 }
