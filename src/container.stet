@@ -17,7 +17,7 @@ const version = 1
 pub const archive_header_size = 13
 pub const block_header_size = 20
 
-pub type BlockSize = Int where 1 <= it <= burrows_wheeler.max_size, "has to be from 1 to 16M"
+pub type BlockSize = Int where 1 <= it <= burrows_wheeler.max_size
 
 pub data BlockHeader {
   size: u32 = 0,

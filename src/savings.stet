@@ -8,11 +8,11 @@ import ./container { BlockSize, archive_header_size, block_header_size }
 import ./modelling { Models }
 
 table Way    | title: Str              | models: Models {
-  plain      | "plain block sorting"   | Models {}
+  plain      | "plain block sorting"   | modelling.no_models
   wraps      | "with only line breaks" | Models { wraps: true }
   speakers   | "with only speakers"    | Models { speakers: true }
   capitals   | "with only capitals"    | Models { capitals: true }
-  all_models | "with all three"        | Models { wraps: true, speakers: true, capitals: true }
+  all_models | "with all three"        | modelling.all_models
 }
 
 const way_count = 5

@@ -7,8 +7,8 @@ import ./damage { Damage }
 import ./estimates { Number, NumberModel }
 import ./range_coder { Coder, Decoder, Encoder }
 
-// Anything longer is left in the text.
-const max_name_size = 100
+// How far before a colon to look for the line break that starts a name.
+const name_reach = 102
 
 // A debate goes back and forth between a few members, so those have codes of their own.
 const recent_count = 12
@@ -67,7 +67,7 @@ fn is_capital(byte: u8) -> Bool { byte is 'A'..='Z' }
 // Returns the size of the name that `passage` ends with, or 0. A name starts a paragraph, which
 // lets it wrap, or else a line. It has capitals at its start and in its last word.
 fn name_size(passage: [u8]) -> Size {
-  tail = passage.last_items(max_name_size + 2)
+  tail = passage.last_items(name_reach)
   (_, paragraph) = tail.cut_last_bytes("\n\n")
   name = paragraph else tail.cut_last('\n').1 else return 0
   last_word = name.cut_last(' ').1 else name
