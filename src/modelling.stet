@@ -6,6 +6,7 @@ import cursor
 import ./block_sort
 import ./capitals
 import ./damage { Damage }
+import ./line_ends
 import ./speakers
 import ./wraps
 
@@ -16,6 +17,7 @@ pub const no_models = Models {}
 pub const all_models = Models { wraps: true, speakers: true, capitals: true }
 
 pub data Streams {
+  returns: List<u8> = [],
   breaks: List<u8> = [],
   turns: List<u8> = [],
   names: List<u8> = [],
@@ -24,6 +26,13 @@ pub data Streams {
 }
 
 pub fn split(contents: [u8], models: Models) -> Streams {
+  if not (models.wraps and contents.contains("\r\n")) { return split_lines(contents, models) }
+
+  (lines, returns) = line_ends.extract(contents)
+  Streams { ..split_lines(lines, models), returns }
+}
+
+fn split_lines(contents: [u8], models: Models) -> Streams {
   var streams = Streams {}, text = contents.list()
   if models.wraps { streams.breaks = wraps.extract(edit text) }
   if models.speakers {
@@ -39,6 +48,7 @@ pub fn split(contents: [u8], models: Models) -> Streams {
 }
 
 pub fn Streams.write(self, edit payload: List<u8>) {
+  cursor.put_length_prefixed(edit payload, @returns)
   cursor.put_length_prefixed(edit payload, @breaks)
   cursor.put_length_prefixed(edit payload, @turns)
   cursor.put_length_prefixed(edit payload, @names)
@@ -49,6 +59,7 @@ pub fn Streams.write(self, edit payload: List<u8>) {
 // Reads what `Streams.write` wrote, and undoes `split`.
 pub fn join(payload: [u8], max_size: Size) -> List<u8> fails Damage {
   var fields = cursor.new(payload)
+  returns = read_stream(edit fields)
   breaks = read_stream(edit fields)
   turns = read_stream(edit fields)
   names = read_stream(edit fields)
@@ -61,6 +72,7 @@ pub fn join(payload: [u8], max_size: Size) -> List<u8> fails Damage {
   }
 
   if not breaks.is_empty() { wraps.restore(edit text, breaks) }
+  if not returns.is_empty() { text = line_ends.restore(text, returns, max_size) }
   text
 }
 

@@ -1,5 +1,5 @@
 import random
-import ./samples { Scrap, joined }
+import ./samples { Scrap, joined, made_up }
 
 fn round_trip(contents: [u8], models: Models) -> List<u8> {
   var payload = List<u8>()
@@ -15,7 +15,14 @@ test "an untidy transcript comes back, with any models" (scraps: List<Scrap>, mo
   expect round_trip(joined(scraps), models) == joined(scraps)
 }
 
-type Victim = breaks | turns | names | capitals | text
+test "CR LF line ends cost only a few bytes" {
+  text = made_up(5000, 1)
+  streams = split(text.replace("\n", "\r\n"), all_models)
+  expect streams.returns.size <= 12
+  expect Streams { ..streams, returns: [] } == split(text, all_models)
+}
+
+type Victim = returns | breaks | turns | names | capitals | text
 
 // A decoder reads all of its stream before it can tell that it's forged.
 test "noise in place of any one stream is refused" (
@@ -27,6 +34,7 @@ test "noise in place of any one stream is refused" (
   var streams = split(joined(scraps), all_models)
   noise = rng.bytes(8 + rng.below(100))
   match victim {
+    :returns => streams.returns = noise
     :breaks => streams.breaks = noise
     :turns => streams.turns = noise
     :capitals => streams.capitals = noise
