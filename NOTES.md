@@ -11,3 +11,18 @@
 4. Memory depends on the block size and the number of threads, and not on the size of my file.
 5. A hundred megabytes take seconds, even if they only repeat themselves.
 6. A run that fails leaves my files as they were.
+
+## Other rules
+- Sizes such as 64K and 4M are in powers of 1,024.
+- `-o` replaces an existing file without asking, but refuses the file that's named as the input.
+- `unpack` to standard output, a pipe or a device may write good blocks before it meets a bad one
+  and exits with 1.
+- A refusal gives the offset in the archive at which the bad header or block begins.
+- Anything after an archive's end marker is refused, so archives can't be joined with `cat`.
+- A block in which over 1% of the bytes are control bytes, other than whitespace, gets no models,
+  in `report` too. A block that wouldn't shrink is stored as it is.
+- `-j` can't raise the number of threads above the number of CPUs.
+- `generate` adjourns after the speech that reaches `--size`, so it writes a little more than that.
+  The same options always give the same text. `--width` goes up to 1,000, which is the widest
+  column that the model of wraps predicts.
+- A reader that closes the output pipe ends the program quietly, with 141.
