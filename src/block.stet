@@ -69,6 +69,7 @@ pub proof fn changed_byte_is_caught(payload: [u8], at: Int, byte: u8) {
 
   claim crc32(0, payload.with_item_at(at, byte)) != crc32(0, payload)
 
+  // This holds for any CRC-32, as std proves.
   crc.crc32_shows_change(0, payload, at, byte)
 }
 
