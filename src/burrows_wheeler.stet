@@ -33,7 +33,7 @@ pub fn transform(text: [u8]) -> Sorted {
 
   stride = lane_size(text.size)
   var bytes = List.filled(text.size, u8(0)), first_row = u32(0), lane_rows = [u32(0); lane_count]
-  suffixes = suffix_array.build(text)
+  suffixes = suffix_array.build(text, 256)
   for row, start in suffixes {
     if row + lookahead < suffixes.size { text.prefetch(Int(suffixes[row + lookahead]) - 1) }
     if start == 0 {

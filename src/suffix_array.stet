@@ -1,12 +1,11 @@
 // Builds a suffix array by induced sorting (SA-IS, by Nong, Zhang and Chan). That takes linear time
 // on any input, so repetition can't slow it down.
 //
-// A suffix is S-type if it's smaller than the next one, and L-type if it's larger. The empty suffix
-// is the smallest of all, so the last real one is L-type. An LMS ("leftmost S") suffix is an S-type
-// one that follows an L-type one. Once those are in order, two scans induce the order of the rest.
+// Once the LMS suffixes (see lms.stet) are in order, two scans induce the order of the rest.
 //
 // There's no table of types. While a scan runs, an entry p says that this scan has to place suffix
 // p - 1, and an entry ~p that it doesn't. Suffix 0 has none before it, so 0 also marks a free slot.
+import ./lms { Cuts, Symbol }
 
 // How many entries ahead a scan prefetches the text, which it reads in no useful order.
 const lookahead = 32
@@ -15,23 +14,12 @@ const lookahead = 32
 // to the next. The second sorts all the suffixes.
 type Goal = lms_substrings | suffixes
 
-// The input is made of bytes, and each shorter text that the sort recurses on is made of i32s.
-trait Symbol: Equal + Plain { number(self) -> Int }
-
-u8 is Symbol {
-  fn number(self) -> Int { Int(self) }
-}
-
-i32 is Symbol {
-  fn number(self) -> Int { Int(self) }
-}
-
 // Returns the start of each of the text's suffixes, from the smallest to the largest.
-pub fn build(text: [u8]) -> List<i32> {
+pub fn build<T: Symbol>(text: [T], alphabet_size: Int) -> List<i32> {
   require text.size < 1 << 31
 
   var suffixes = List.filled(text.size, i32(0))
-  if not text.is_empty() { sort(text, 256, edit suffixes) }
+  if not text.is_empty() { sort(text, alphabet_size, edit suffixes) }
   suffixes
 }
 
@@ -40,13 +28,14 @@ fn sort<T: Symbol>(text: [T], alphabet_size: Int, edit suffixes: [i32]) {
   require text.size > 0, suffixes.size == text.size
 
   bounds = bucket_bounds(text, alphabet_size)
-  is_lms = find_lms(text)
-  lms_count = place_unsorted_lms(text, bounds, is_lms, edit suffixes)
+  cuts = Cuts.of(text)
+  lms_count = cuts.count
+  place_unsorted_lms(text, bounds, cuts, edit suffixes)
   if lms_count > 1 {
     induce_l_type(text, bounds, :lms_substrings, edit suffixes)
     induce_s_type(text, bounds, :lms_substrings, edit suffixes)
     gather_lms(edit suffixes)
-    sort_lms_suffixes(text, is_lms, edit suffixes[..lms_count], edit suffixes[lms_count..])
+    sort_lms_suffixes(text, cuts, edit suffixes[..lms_count], edit suffixes[lms_count..])
     place_sorted_lms(text, bounds, lms_count, edit suffixes)
   }
 
@@ -62,50 +51,14 @@ fn bucket_bounds<T: Symbol>(text: [T], alphabet_size: Int) -> List<i32> {
   bounds
 }
 
-// Returns a bit for each position, which is set if an LMS suffix starts there.
-fn find_lms<T: Symbol>(text: [T]) -> List<u64> {
-  var words = List.filled(text.size.ceil_div(64), u64(0)), is_s_type = 0
-  for index in reverse 0..words.size {
-    var word = u64(0)
-    for at in reverse max(index * 64, 1)..min(index * 64 + 64, text.size) {
-      follows_s_type = Int(text[at - 1].number() < text[at].number() + is_s_type)
-      word |= u64(is_s_type > follows_s_type) << (at % 64)
-      is_s_type = follows_s_type
-    }
-
-    words[index] = word
-  }
-
-  words
-}
-
-// Visits the LMS positions from left to right.
-inline fn each_lms(is_lms: [u64], visit: fn(Int)) {
-  for index, word in is_lms {
-    var rest = word
-    while rest != 0 {
-      visit(index * 64 + rest.trailing_zeros())
-      rest &= rest - 1
-    }
-  }
-}
-
-// Puts each LMS suffix at the end of its bucket, and returns how many there are.
-fn place_unsorted_lms<T: Symbol>(
-  text: [T],
-  bounds: [i32],
-  is_lms: [u64],
-  edit suffixes: [i32],
-) -> Int {
-  var tails = bounds[1..].list(), count = 0
-  each_lms(is_lms, at => {
+// Puts each LMS suffix at the end of its bucket.
+fn place_unsorted_lms<T: Symbol>(text: [T], bounds: [i32], cuts: Cuts, edit suffixes: [i32]) {
+  var tails = bounds[1..].list()
+  cuts.each(at => {
     edit tail = tails[text[at].number()]
     tail -= 1
     suffixes[tail] = i32(at)
-    count += 1
   })
-
-  count
 }
 
 // Scans up the array, and fills each bucket from its start with its L-type suffixes.
@@ -164,12 +117,12 @@ fn gather_lms(edit suffixes: [i32]) {
 
 // `sorted` has the LMS positions, in the order of their substrings. This breaks the ties, by
 // sorting a text of at most half the size that has a symbol for each substring.
-fn sort_lms_suffixes<T: Symbol>(text: [T], is_lms: [u64], edit sorted: [i32], edit scratch: [i32]) {
-  name_count = name_substrings(text, is_lms, sorted, edit scratch)
+fn sort_lms_suffixes<T: Symbol>(text: [T], cuts: Cuts, edit sorted: [i32], edit scratch: [i32]) {
+  name_count = name_substrings(text, cuts, sorted, edit scratch)
   if name_count == sorted.size { return }
 
   var next = 0
-  each_lms(is_lms, at => {
+  cuts.each(at => {
     scratch[next] = scratch[at / 2]
     next += 1
   })
@@ -179,7 +132,7 @@ fn sort_lms_suffixes<T: Symbol>(text: [T], is_lms: [u64], edit sorted: [i32], ed
 
   // Turn the shorter text's positions back into this one's.
   next = 0
-  each_lms(is_lms, at => {
+  cuts.each(at => {
     scratch[next] = i32(at)
     next += 1
   })
@@ -189,11 +142,11 @@ fn sort_lms_suffixes<T: Symbol>(text: [T], is_lms: [u64], edit sorted: [i32], ed
 
 // Numbers the distinct LMS substrings in order, and returns how many there are. The one at position
 // p has its number put in names[p / 2], which is its own slot since no two of them are adjacent.
-fn name_substrings<T: Symbol>(text: [T], is_lms: [u64], sorted: [i32], edit names: [i32]) -> Int {
+fn name_substrings<T: Symbol>(text: [T], cuts: Cuts, sorted: [i32], edit names: [i32]) -> Int {
   // Each slot first holds its substring's size. The last substring equals no other, as it ends with
   // the empty suffix, so it keeps a size of 0.
   var start = 0
-  each_lms(is_lms, at => {
+  cuts.each(at => {
     if start > 0 { names[start / 2] = i32(at - start + 1) }
     start = at
   })

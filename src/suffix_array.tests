@@ -7,17 +7,17 @@ fn plain_build(text: [u8]) -> List<i32> {
   starts
 }
 
-test "banana, worked by hand" { expect build("banana") == [5, 3, 1, 0, 4, 2] }
+test "banana, worked by hand" { expect build("banana".bytes, 256) == [5, 3, 1, 0, 4, 2] }
 
 test "any bytes sort as they do by comparison" (text: List<u8>) {
-  expect build(text) == plain_build(text)
+  expect build(text, 256) == plain_build(text)
 }
 
 test "every text of up to 11 bytes that has only the lowest and highest byte" {
   for size in 0..=11 {
     for bits in 0..1 << size {
       text = List.filled_by(size, i => u8(255 * ((bits >> i) & 1)))
-      expect build(text) == plain_build(text)
+      expect build(text, 256) == plain_build(text)
     }
   }
 }
@@ -31,11 +31,11 @@ test "a repeated phrase with a few slips" (seed: u32, letters: Letters, period: 
   phrase = List.filled_by(period, _ => u8(rng.below(letters)))
   var text = List.filled_by(1 + rng.below(700), i => phrase[i % period])
   for _ in 0..rng.below(4) { text[rng.below(text.size)] = u8(rng.below(5)) }
-  expect build(text) == plain_build(text)
+  expect build(text, 256) == plain_build(text)
 }
 
 test "a Fibonacci word, which recurses deeply" {
   var shorter = "a", longer = "ab"
   while longer.size < 2000 { (shorter, longer) = (longer, longer + shorter) }
-  expect build(longer) == plain_build(longer)
+  expect build(longer.bytes, 256) == plain_build(longer)
 }
