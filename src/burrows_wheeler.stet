@@ -4,18 +4,15 @@
 //
 // To invert it, we follow links from each row to the row of the next longer suffix. Nearly every
 // step misses the cache, so the text is cut into lanes, and their steps overlap.
-import ./suffix_array
+import ./run_sort { count_of, value_of }
 
 // A link has 24 bits for its row.
 pub const max_size = 1 << 24
 
 pub const lane_count = 16
 
-// Lanes are a multiple of this in size, which lets `transform` skip most of its divisions.
+// Lanes are a multiple of this in size.
 const lane_unit = 64
-
-// How many rows ahead `transform` prefetches the text.
-const lookahead = 32
 
 pub data Sorted {
   // The byte before each suffix. The whole text's row has the text's last byte.
@@ -32,23 +29,21 @@ pub fn transform(text: [u8]) -> Sorted {
   require 0 < text.size <= max_size
 
   stride = lane_size(text.size)
-  var bytes = List.filled(text.size, u8(0)), first_row = u32(0), lane_rows = [u32(0); lane_count]
-  suffixes = suffix_array.build(text, 256)
-  for row, start in suffixes {
-    if row + lookahead < suffixes.size { text.prefetch(Int(suffixes[row + lookahead]) - 1) }
-    if start == 0 {
-      first_row = u32(row)
-      bytes[row] = text[text.size - 1]
-      continue
-    }
-
-    bytes[row] = text[start - 1]
-    if start % lane_unit == 0 and start <= lane_count * stride and start % stride == 0 {
-      lane_rows[start / stride - 1] = u32(row)
+  marks = List.filled_by(if stride == 0 { 1 } else { 1 + lane_count }, lane => lane * stride)
+  var bytes = List<u8>(), rows = [u32(0); 1 + lane_count]
+  for run in run_sort.sort(text, 256, marks) {
+    if u8.of(value_of(run)) is some(byte) {
+      bytes.grow_by(count_of(run), byte)
+    } else {
+      mark = value_of(run) - 256
+      rows[mark] = u32(bytes.size)
+      bytes.push(text[(marks[mark] - 1).floor_mod(text.size)])
     }
   }
 
-  Sorted { bytes, first_row, lane_rows }
+  var lane_rows = [u32(0); lane_count]
+  lane_rows.copy_from(rows[1..])
+  Sorted { bytes, first_row: rows[0], lane_rows }
 }
 
 // If `sorted` didn't come from `transform`, this still returns some text of the same size.

@@ -10,16 +10,68 @@ import masks
 pub trait Symbol: Equal + Plain {
   number(self) -> Int
   is_below(self, other: Self) -> Bool
+
+  // How many symbols a Key has room for.
+  key_size() -> Int
+
+  // Packs a text's first `size` symbols. The text has at least `key_size()` of them.
+  key(text: [Self], size: Int) -> Key
+}
+
+// A few symbols, with the first in the highest bits, and then 1s. An LMS substring begins and ends
+// with an S-type symbol, which can't be all 1s, so its Key tells it from any other.
+pub data Key { high: u64, low: u64 }
+
+const name_bits = 21
+
+// The i32s of a text are all less than this.
+pub const max_names = (1 << name_bits) - 1
+
+const byte_padding = paddings(8)
+const name_padding = paddings(name_bits)
+
+// Returns the 1s of a Key, for each number of symbols.
+fn paddings(symbol_bits: Int) -> [Key; 17] {
+  in_word = 64 / symbol_bits
+  var keys = [Key { high: 0, low: 0 }; 17]
+  for size in 0..=2 * in_word {
+    keys[size].high = ones_after(symbol_bits * min(size, in_word))
+    keys[size].low = ones_after(symbol_bits * max(size - in_word, 0))
+  }
+
+  keys
+}
+
+fn ones_after(bits: Int) -> u64 {
+  if bits == 64 { 0 } else { u64.max_value() >> bits }
 }
 
 pub u8 is Symbol {
   fn number(self) -> Int { Int(self) }
   fn is_below(self, other: u8) -> Bool { self < other }
+  fn key_size() -> Int { 16 }
+
+  inline fn key(text: [u8], size: Int) -> Key {
+    padding = byte_padding[size]
+    Key { high: text.load_be64(0) | padding.high, low: text.load_be64(8) | padding.low }
+  }
 }
 
 pub i32 is Symbol {
   fn number(self) -> Int { Int(self) }
   fn is_below(self, other: i32) -> Bool { self < other }
+  fn key_size() -> Int { 6 }
+
+  inline fn key(text: [i32], size: Int) -> Key {
+    padding = name_padding[size]
+    Key { high: pack_three(text) | padding.high, low: pack_three(text[3..]) | padding.low }
+  }
+}
+
+inline fn pack_three(names: [i32]) -> u64 {
+  (u64.wrap(names[0]) <<% (64 - name_bits))
+    | (u64.wrap(names[1]) <<% (64 - 2 * name_bits))
+    | (u64.wrap(names[2]) <<% (64 - 3 * name_bits))
 }
 
 // Has a bit for each position of a text, which is set if an LMS suffix starts there.
@@ -83,4 +135,15 @@ pub inline fn Cuts.each<E>(self, visit: fn(Int) fails E) {
 pub simd fn Cuts.count_before(self, at: Size) -> Int {
   partial = (@words.get(at / 64) else 0) & ((u64(1) << (at % 64)) - 1)
   @words[..at / 64].sum(word => word.count_ones()) + partial.count_ones()
+}
+
+// Returns the first LMS position that's at least `at`. There has to be one.
+pub fn Cuts.first_from(self, at: Size) -> Int {
+  var index = at / 64, word = @words[index] & (u64.max_value() <<% (at % 64))
+  while word == 0 {
+    index += 1
+    word = @words[index]
+  }
+
+  64 * index + word.trailing_zeros()
 }

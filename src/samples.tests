@@ -1,4 +1,5 @@
 // Inputs that the tests of several modules share.
+import random
 import ./transcript { Transcript }
 
 pub fn made_up(size: Size, seed: Int, fixed_width: Int? = none) -> Text {
@@ -29,3 +30,25 @@ pub table Scrap   | text: Str {
 }
 
 pub fn joined(scraps: [Scrap]) -> List<u8> { scraps.flat_map(scrap => scrap.text.bytes.list()) }
+
+// A few words in any order, so that the sort recurses. Some have long runs, or bytes at the limits.
+pub fn repetitive(seed: Int) -> List<u8> {
+  var rng = random.new(seed)
+  letters: [u8; 6] = [0, 255, 1, 254, 'a', ' ']
+  letter_count = rng.between(2, letters.size)
+  words = List.filled_by(rng.between(1, 4), _ => {
+    List
+      .filled_by(rng.between(1, 9), _ => {
+        List.filled(
+          if rng.chance(0.1) { rng.below(40) } else { 1 },
+          letters[rng.below(letter_count)],
+        )
+      })
+      .flatten()
+  })
+
+  text = List
+    .filled_by(rng.below(400), _ => words[min(rng.below(words.size), rng.below(9))].list())
+    .flatten()
+  concat([rng.bytes(rng.below(3)), text.first_items(3000), rng.bytes(1 + rng.below(3))])
+}
