@@ -4,38 +4,54 @@ import ./range_coder { Chance, Coder }
 // An estimate starts as the average of the bits so far. After this many, it favors recent ones.
 const memory = 255
 
-// How far an estimate moves toward a bit, in 65,536ths, by the number of bits that it has seen.
-const steps: [u32; memory + 1] = learning_steps()
+// A chance has 24 bits, and stops short of certainty so that a surprise costs at most 16 bits.
+const least_chance = 0x100
+const most_chance = 0xff_ffff
 
-fn learning_steps() -> [u32; memory + 1] {
-  var result = [u32(0); memory + 1]
-  for seen in 0..=memory { result[seen] = u32(2 * 65536 / (2 * seen + 3)) }
+// The high 8 bits count the bits seen. The low 24 are the chance of a 1.
+pub type Estimate { state: u32 }
+
+// Each bit moves the chance 2 / (2 * seen + 3) of the way to its limit, and adds one to the count.
+// These tables do both at once: the next state is (state * keep + add) / 65,536.
+data Rates { keep: [u64; memory + 1], add: [[u64; memory + 1]; 2] }
+
+const rates = learning_rates()
+
+fn learning_rates() -> Rates {
+  var result = Rates { keep: [0; memory + 1], add: [[0; memory + 1]; 2] }
+  for seen in 0..=memory {
+    step = 2 * 65536 / (2 * seen + 3)
+    recount = (min(seen + 1, memory) << 40) - (seen << 24) * (65536 - step)
+    result.keep[seen] = u64(65536 - step)
+    result.add[0][seen] = u64(recount + least_chance * step)
+    result.add[1][seen] = u64(recount + most_chance * step)
+  }
+
   result
 }
 
-// The high 24 bits are the chance of a 1, and the low 8 count the bits seen.
-pub type Estimate { state: u32 }
+pub fn Estimate.new() -> Estimate { Estimate { state: 1 << 23 } }
 
-pub fn Estimate.new() -> Estimate { Estimate { state: 1 << 31 } }
-
-pub inline fn Estimate.chance(self) -> Chance { u16(@state >> 16) }
-
-pub inline fn Estimate.seen(self) -> u8 { u8.wrap(@state) }
+pub inline fn Estimate.chance(self) -> Chance { u16.wrap(@state >> 8) }
 
 // Returns an estimate that starts from this one's chance, but is still quick to change its mind.
-pub inline fn Estimate.as_first_guess(self) -> Estimate { Estimate { state: @state & 0xffff_ff00 } }
+pub inline fn Estimate.as_first_guess(self) -> Estimate { Estimate { state: @state & 0xff_ffff } }
 
-pub inline fn Estimate.learn(edit self, bit: Bool) {
-  chance = Int(@state >> 8)
-
-  // The targets stop short of certainty, so that a surprise costs at most 16 bits.
-  target = if bit { 0xff_ffff } else { 0x100 }
-  moved = chance + (((target - chance) * Int(steps[@seen()])) >> 16)
-  @state = u32((moved << 8) | min(Int(@seen()) + 1, memory))
+pub inline fn Estimate.after(self, bit: Bool) -> Estimate {
+  seen = @state >> 24
+  Estimate { state: u32.wrap((u64(@state) *% rates.keep[seen] +% rates.add[Int(bit)][seen]) >> 16) }
 }
+
+pub inline fn Estimate.learn(edit self, bit: Bool) { self = @after(bit) }
 
 pub inline fn Estimate.code(edit self, edit coder: any Coder, bit: Bool) -> Bool {
   coded = coder.code(@chance(), bit)
+  @learn(coded)
+  coded
+}
+
+pub inline fn Estimate.code_branchless(edit self, edit coder: any Coder, bit: Bool) -> Bool {
+  coded = coder.code_branchless(@chance(), bit)
   @learn(coded)
   coded
 }
@@ -99,7 +115,8 @@ pub inline fn Digits.code(
   var coded = 1
   for place in reverse 0..width {
     node = if coded < tree_size { coded } else { 0 }
-    coded = 2 * coded + Int(@trees[width][node].code(edit coder, (number >> place) & 1 == 1))
+    coded =
+      2 * coded + Int(@trees[width][node].code_branchless(edit coder, (number >> place) & 1 == 1))
   }
 
   coded

@@ -3,6 +3,7 @@
 // Both sides keep an interval of 64-bit numbers, and each bit narrows it to one of two parts, whose
 // sizes follow the bit's chance. Once the two ends have the same high 32 bits, those are written.
 // So there's never a carry.
+import hint
 import ./damage { Damage }
 
 // The chance that a bit is 1, in 65,536ths. Either bit can be coded at any chance.
@@ -12,75 +13,108 @@ pub type Chance = u16
 pub trait Coder {
   // An Encoder writes `bit` and returns it. A Decoder ignores `bit`, and returns the one it reads.
   code(edit self, chance: Chance, bit: Bool) -> Bool
+
+  // Does the same without a branch on the bit, which is quicker if the bit is hard to predict.
+  code_branchless(edit self, chance: Chance, bit: Bool) -> Bool
 }
 
-type Interval { low: u64 = 0, high: u64 = u64.max_value() }
+// An interval is the numbers from high - span to high. A 1 keeps its lower part and a 0 its upper,
+// so the usual bit only changes the span. Between bits the span is never 0, and it's never more
+// than `high`, so only the shifts here really wrap.
 
-// Returns the last number of the part that stands for a 1.
-inline fn split(low: u64, high: u64, chance: Chance) -> u64 {
-  // Neither part is empty, so no bit is ever impossible to write.
-  claim if low < high { low <= result < high }
+// Returns the spans of the parts that stand for a 0 and for a 1.
+inline fn split(span: u64, chance: Chance) -> (u64, u64) {
+  // The parts fill the interval and neither is empty, so no bit is ever impossible to write.
+  tested claim if span > 0 { i128(result.0) + i128(result.1) + 1 == i128(span) }
 
-  low + (high - low) / 65536 * u64(chance)
+  lower = (span >> 16) * u64(chance)
+  (span -% 1 -% lower, lower)
 }
 
-inline fn Interval.narrow(edit self, middle: u64, bit: Bool) {
-  @low = if bit { @low } else { middle + 1 }
-  @high = if bit { middle } else { @high }
+// This is false for nearly every bit, and quicker than `has_settled_word`.
+inline fn may_have_settled(span: u64) -> Bool { span >> 32 == 0 }
+
+inline fn has_settled_word(high: u64, span: u64) -> Bool { ((high -% span) ^ high) >> 32 == 0 }
+
+inline fn shifted(number: u64, word: u32) -> u64 { (number <<% 32) | u64(word) }
+
+inline fn mask_of(bit: Bool) -> u64 { u64(0) -% u64(bit) }
+
+pub type Encoder { high: u64, span: u64, output: List<u8> }
+
+pub fn Encoder.new() -> Encoder {
+  Encoder { high: u64.max_value(), span: u64.max_value(), output: [] }
 }
-
-inline fn Interval.has_settled_word(self) -> Bool { (@low ^ @high) >> 32 == 0 }
-
-inline fn Interval.shift(edit self) {
-  @low = @low <<% 32
-  @high = (@high <<% 32) | 0xffff_ffff
-}
-
-pub type Encoder { interval: Interval, output: List<u8> }
-
-pub fn Encoder.new() -> Encoder { Encoder { interval: Interval {}, output: [] } }
 
 pub Encoder is Coder {
-  inline fn code(edit self, chance: Chance, bit: Bool) -> Bool {
-    @interval.narrow(split(@interval.low, @interval.high, chance), bit)
-    while @interval.has_settled_word() {
-      @output.put_be32(u32(@interval.low >> 32))
-      @interval.shift()
+  inline fn code(edit self, chance: Chance, bit: Bool) -> Bool { @code_branchless(chance, bit) }
+
+  inline fn code_branchless(edit self, chance: Chance, bit: Bool) -> Bool {
+    (upper, lower) = split(@span, chance)
+    @high -%= (upper +% 1) & mask_of(bit)
+    @span = if bit { lower } else { upper }
+    if may_have_settled(@span) {
+      hint.cold_path()
+      while has_settled_word(@high, @span) {
+        @output.put_be32(u32(@high >> 32))
+        @high = shifted(@high, u32.max_value())
+        @span = shifted(@span, u32.max_value())
+      }
     }
 
     bit
   }
 }
 
-pub fn Encoder.finish(take self) -> List<u8> {
-  @output.put_be64(@interval.low)
+pub inline fn Encoder.finish(take self) -> List<u8> {
+  @output.put_be64(@high - @span)
   @output
 }
 
-pub type Decoder { interval: Interval, value: u64, input: [u8], position: Int }
+// The interval's high end is value + depth, so each bit changes just two numbers.
+pub type Decoder { depth: u64, span: u64, value: u64, input: [u8], position: Int }
 
-pub fn Decoder.new(input: [u8]) -> Decoder {
+pub inline fn Decoder.new(input: [u8]) -> Decoder {
   value = input.be64(0) else fail Damage.invalid_contents
-  Decoder { interval: Interval {}, value, input, position: 8 }
+  Decoder { depth: ~value, span: u64.max_value(), value, input, position: 8 }
 }
 
 pub Decoder is Coder {
   inline fn code(edit self, chance: Chance, _bit: Bool) -> Bool {
-    middle = split(@interval.low, @interval.high, chance)
-    bit = @value <= middle
-    @interval.narrow(middle, bit)
-    while @interval.has_settled_word() {
-      // Past the end it reads zeros, and `finish` refuses the stream.
-      @value = (@value <<% 32) | u64(@input.be32(@position) else 0)
-      @position += 4
-      @interval.shift()
+    (upper, lower) = split(@span, chance)
+    if @depth > upper {
+      @narrow(@depth -% upper -% 1, lower)
+      true
+    } else {
+      @narrow(@depth, upper)
+      false
     }
+  }
 
+  inline fn code_branchless(edit self, chance: Chance, _bit: Bool) -> Bool {
+    (upper, lower) = split(@span, chance)
+    bit = @depth > upper
+    @narrow(min(@depth, @depth -% upper -% 1), if bit { lower } else { upper })
     bit
   }
 }
 
+inline fn Decoder.narrow(edit self, depth: u64, span: u64) {
+  (@depth, @span) = (depth, span)
+  if may_have_settled(@span) {
+    hint.cold_path()
+    while has_settled_word(@value +% @depth, @span) {
+      // Past the end it reads zeros, and `finish` refuses the stream.
+      word = if @position <= @input.size - 4 { @input.load_be32(@position) } else { 0 }
+      @position += 4
+      @value = shifted(@value, word)
+      @depth = shifted(@depth, ~word)
+      @span = shifted(@span, u32.max_value())
+    }
+  }
+}
+
 // Fails unless the stream ends just as an Encoder would have ended it here.
-pub fn Decoder.finish(self) {
-  if @position != @input.size or @value != @interval.low { fail Damage.invalid_contents }
+pub inline fn Decoder.finish(self) {
+  if @position != @input.size or @depth != @span { fail Damage.invalid_contents }
 }

@@ -1,4 +1,5 @@
 import random
+import ./plain_coding
 
 fn encode_all(bits: [(Chance, Bool)]) -> List<u8> {
   var encoder = Encoder.new()
@@ -39,4 +40,15 @@ test "a stream that's too short or too long is refused" {
   }
 
   expect decode_all(concat([encoded, [0]]), chances) fails :invalid_contents
+}
+
+test "it writes what the plain coder does" (bits: List<(Chance, Bool)>) {
+  var plain = plain_coding.Encoder.new()
+  for (chance, bit) in bits { plain.code(chance, bit) }
+  encoded = encode_all(bits)
+  expect encoded == plain.finish()
+
+  var decoder = Decoder.new(encoded)
+  for (chance, bit) in bits { expect decoder.code_branchless(chance, false) == bit }
+  decoder.finish()
 }
