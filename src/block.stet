@@ -3,7 +3,7 @@
 //   0   stored   the block's own bytes follow, since nothing made them smaller
 //   1   sorted   the block follows, as modelling.stet codes it
 import crc { crc32 }
-import ./burrows_wheeler
+import ./runs
 import ./container { BlockHeader }
 import ./damage { Damage }
 import ./modelling { Models }
@@ -20,7 +20,7 @@ simd fn is_text(contents: [u8]) -> Bool {
 }
 
 pub fn pack(contents: [u8], models: Models) -> Packed {
-  require 1 <= contents.size <= burrows_wheeler.max_size
+  require 1 <= contents.size <= runs.max_size
 
   // Packing never adds more than a byte.
   claim result.payload.size <= contents.size + 1
@@ -44,7 +44,7 @@ pub fn pack(contents: [u8], models: Models) -> Packed {
 }
 
 pub fn unpack(packed: Packed) -> List<u8> fails Damage {
-  require packed.header.size <= burrows_wheeler.max_size
+  require packed.header.size <= runs.max_size
 
   // Nothing gets out unless both the payload and what it unpacks to match their checks.
   claim if succeeds {

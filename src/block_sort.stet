@@ -8,6 +8,7 @@ import leb128
 import ./burrows_wheeler { Sorted, lane_count }
 import ./damage { Damage }
 import ./run_model
+import ./runs
 
 pub fn encode(text: [u8]) -> List<u8> {
   var output = List<u8>()
@@ -17,13 +18,13 @@ pub fn encode(text: [u8]) -> List<u8> {
   sorted = burrows_wheeler.transform(text)
   leb128.put(edit output, sorted.first_row)
   for row in sorted.lane_rows { leb128.put(edit output, row) }
-  output.append(run_model.encode(sorted.bytes))
+  output.append(run_model.encode(sorted.runs))
   output
 }
 
 // Refuses a text of more than max_size bytes, before it takes any memory for it.
 pub fn decode(input: [u8], max_size: Size) -> List<u8> fails Damage {
-  require max_size <= burrows_wheeler.max_size
+  require max_size <= runs.max_size
 
   var fields = cursor.new(input)
   size = read_below(edit fields, max_size + 1)
@@ -34,11 +35,7 @@ pub fn decode(input: [u8], max_size: Size) -> List<u8> fails Damage {
   first_row = read_below(edit fields, size)
   var lane_rows = [u32(0); lane_count]
   for edit row in lane_rows { row = read_below(edit fields, size) }
-  burrows_wheeler.invert(Sorted {
-    bytes: run_model.decode(fields.rest, size),
-    first_row,
-    lane_rows,
-  })
+  burrows_wheeler.invert(Sorted { runs: run_model.decode(fields.rest, size), first_row, lane_rows })
 }
 
 fn read_below(edit fields: cursor.Cursor, limit: Int) -> u32 fails Damage {

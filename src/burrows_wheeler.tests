@@ -1,9 +1,10 @@
 import random
+import ./samples { runs_of }
 
 test "banana, worked by hand" {
   // The suffixes are a, ana, anana, banana, na and nana.
   sorted = transform("banana")
-  expect sorted.bytes == "nnbaaa".bytes and sorted.first_row == 3
+  expect sorted.runs == runs_of("nnbaaa") and sorted.first_row == 3
 }
 
 test "inverting undoes the transform" (first: u8, rest: List<u8>) {
@@ -23,6 +24,6 @@ test "any bytes and rows can be inverted" (seed: u32) {
   var rng = random.new(seed), lane_rows = [u32(0); lane_count]
   size = 1 + rng.below(3000)
   for edit row in lane_rows { row = u32(rng.below(size)) }
-  sorted = Sorted { bytes: rng.bytes(size), first_row: u32(rng.below(size)), lane_rows }
+  sorted = Sorted { runs: runs_of(rng.bytes(size)), first_row: u32(rng.below(size)), lane_rows }
   expect invert(sorted).size == size
 }

@@ -8,7 +8,7 @@
 // A header's own check continues the check of the header before it. So a block that's missing,
 // repeated, moved or taken from another archive is caught, as well as one that's damaged.
 import crc { crc32 }
-import ./burrows_wheeler
+import ./runs
 import ./damage { Damage }
 
 const magic = "HNSD"
@@ -17,7 +17,7 @@ const version = 1
 pub const archive_header_size = 13
 pub const block_header_size = 20
 
-pub type BlockSize = Int where 1 <= it <= burrows_wheeler.max_size
+pub type BlockSize = Int where 1 <= it <= runs.max_size
 
 pub data BlockHeader {
   size: u32 = 0,

@@ -34,6 +34,11 @@ pub fn Estimate.new() -> Estimate { Estimate { state: 1 << 23 } }
 
 pub inline fn Estimate.chance(self) -> Chance { u16.wrap(@state >> 8) }
 
+// Combines two estimates, each of which knows something different.
+pub inline fn Estimate.average_with(self, other: Estimate) -> Chance {
+  u16(((@state & 0xff_ff00) + (other.state & 0xff_ff00)) >> 9)
+}
+
 // Returns an estimate that starts from this one's chance, but is still quick to change its mind.
 pub inline fn Estimate.as_first_guess(self) -> Estimate { Estimate { state: @state & 0xff_ffff } }
 
@@ -56,84 +61,47 @@ pub inline fn Estimate.code_branchless(edit self, edit coder: any Coder, bit: Bo
   coded
 }
 
-// Codes a bit at the average chance of two estimates, each of which knows something different.
-inline fn code_by_both(
-  edit coder: any Coder,
-  edit first: Estimate,
-  edit second: Estimate,
-  bit: Bool,
-) -> Bool {
-  coded = coder.code(u16((Int(first.chance()) + second.chance()) / 2), bit)
-  first.learn(coded)
-  second.learn(coded)
-  coded
-}
-
 // A number is coded as its width, in unary, and then that many digits (an Elias gamma code). Its
 // width is how many binary digits follow its leading 1.
-const max_width = 24
+pub const max_width = 24
 
 pub type Number = Int where 1 <= it < 2 << max_width
 pub type Width = Int where 0 <= it <= max_width
 
 pub inline fn width_of(number: Number) -> Width { u64(number).bit_width() - 1 }
 
-// For each width, the chance that a number is wider still.
-pub type Widths = [Estimate; max_width]
-
-pub fn new_widths() -> Widths { [Estimate.new(); max_width] }
-
-pub inline fn code_width_by_both(
-  edit coder: any Coder,
-  edit first: Widths,
-  edit second: Widths,
-  width: Width,
-) -> Width {
-  for i in 0..max_width {
-    if not code_by_both(edit coder, edit first[i], edit second[i], width > i) { return i }
-  }
-
-  max_width
-}
-
 // The first few digits of a number are each estimated from all the ones before them.
-const tree_size = 32
+pub const tree_size = 32
 
-pub type Digits { trees: [[Estimate; tree_size]; max_width + 1] }
-
-pub fn Digits.new() -> Digits {
-  Digits { trees: [[Estimate.new(); tree_size]; max_width + 1] }
-}
-
-// As with a bit, a Decoder ignores `number`, and returns the one that it reads.
-pub inline fn Digits.code(
-  edit self,
-  edit coder: any Coder,
-  width: Width,
-  number: Number,
-) -> Number {
-  var coded = 1
-  for place in reverse 0..width {
-    node = if coded < tree_size { coded } else { 0 }
-    coded =
-      2 * coded + Int(@trees[width][node].code_branchless(edit coder, (number >> place) & 1 == 1))
-  }
-
-  coded
+// Returns which of a tree's estimates is for the digit that follows these.
+pub inline fn node_of(digits: Int) -> Int {
+  if digits < tree_size { digits } else { 0 }
 }
 
 // Learns which numbers are common, without any context.
-pub type NumberModel { widths: Widths, digits: Digits }
-
-pub fn NumberModel.new() -> NumberModel {
-  NumberModel { widths: new_widths(), digits: Digits.new() }
+pub type NumberModel {
+  widths: [Estimate; max_width],  // For each width, the chance that a number is wider still.
+  trees: [[Estimate; tree_size]; max_width + 1],
 }
 
+pub fn NumberModel.new() -> NumberModel {
+  NumberModel {
+    widths: [Estimate.new(); max_width],
+    trees: [[Estimate.new(); tree_size]; max_width + 1],
+  }
+}
+
+// As with a bit, a Decoder ignores `number`, and returns the one that it reads.
 pub fn NumberModel.code(edit self, edit coder: any Coder, number: Number) -> Number {
-  var width = 0
+  var width = 0, coded = 1
   while width < max_width and @widths[width].code(edit coder, width_of(number) > width) {
     width += 1
   }
 
-  @digits.code(edit coder, width, number)
+  for place in reverse 0..width {
+    digit = @trees[width][node_of(coded)].code_branchless(edit coder, (number >> place) & 1 == 1)
+    coded = 2 * coded + Int(digit)
+  }
+
+  coded
 }

@@ -1,74 +1,56 @@
-// Move-to-front and zero-run coding, in one pass.
+// Move-to-front and zero-run coding.
 //
 // Move-to-front replaces each byte with its rank in a list of the most recently used bytes, so a
 // byte that repeats becomes a 0. Zero-run coding then replaces each stretch of zeros with its size.
-// Together they turn each run of equal bytes into one rank and one size.
+// Together they turn each run of equal bytes into one rank and one size, so the list is only
+// touched once for each run.
+import hint
+import masks
 
-// All 256 bytes, with the most recently used first. They're packed eight to a word, lowest first,
-// so that the usual ranks move with a few shifts.
-pub type Recency { words: [u64; 32] }
+// Nearly every rank in a text is below this, so that much of the list is moved as one vector.
+const near = 32
 
-const low_bits: u64 = 0x0101_0101_0101_0101
-const high_bits: u64 = 0x8080_8080_8080_8080
+// All 256 bytes, with the most recently used first.
+pub type Recency { front: [u8; near], back: [u8; 256 - near] }
 
-pub fn Recency.new() -> Recency {
-  var words = [u64(0); 32]
-  for i in 0..32 { words[i] = 0x0706_0504_0302_0100 + u64(8 * i) * low_bits }
-  Recency { words }
+pub inline fn Recency.new() -> Recency {
+  var recency = Recency { front: [0; near], back: [0; 256 - near] }
+  for rank in 0..near { recency.front[rank] = u8(rank) }
+  for rank in near..256 { recency.back[rank - near] = u8(rank) }
+  recency
 }
 
 pub inline fn Recency.byte_at(self, rank: u8) -> u8 {
-  u8.wrap(@words[rank / 8] >> (8 * Int(rank % 8)))
+  if rank < near { @front[rank] } else { @back[rank - near] }
 }
 
-inline fn Recency.rank_of(self, byte: u8) -> u8 {
-  for index, word in @words {
-    // The lowest bit that's set in `matches` is in the first byte of `difference` that's zero.
-    difference = word ^ (u64(byte) * low_bits)
-    matches = (difference -% low_bits) & ~difference & high_bits
-    if matches != 0 { return u8(8 * index + matches.trailing_zeros() / 8) }
+pub inline fn Recency.rank_of(self, byte: u8) -> u8 {
+  matches = masks.bitmask_x32(lane => @front[lane] == byte)
+  if matches != 0 { return u8(matches.trailing_zeros()) }
+
+  hint.cold_path()
+  for start in 0..@back.size by 32 {
+    found = masks.bitmask_x32(lane => @back[start + lane] == byte)
+    if found != 0 { return u8(near + start + found.trailing_zeros()) }
   }
 
   panic("the list has every byte")
 }
 
-// Moves the byte with this rank to the front, and returns it.
-pub inline fn Recency.promote(edit self, rank: u8) -> u8 {
-  byte = @byte_at(rank)
-  var carry = u64(byte)
-  for index in 0..Int(rank / 8) {
-    word = @words[index]
-    @words[index] = (word <<% 8) | carry
-    carry = word >> 56
+// Moves `byte`, which has this rank, to the front.
+pub inline fn Recency.promote(edit self, rank: u8, byte: u8) {
+  if rank >= near {
+    hint.cold_path()
+    @back.copy_items(0, 1, rank - near)
+    @back[0] = @front[near - 1]
   }
 
-  edit last = @words[rank / 8]
-  moving = u64.max_value() >> (56 - 8 * Int(rank % 8))
-  last = (last & ~moving) | (((last <<% 8) | carry) & moving)
-  byte
-}
-
-// Visits each run of equal bytes with its rank, its byte and its size, which is one more than the
-// zeros that follow the rank. Only the first run can have a rank of 0.
-pub inline fn each_run(bytes: [u8], visit: fn(u8, u8, Int)) {
-  var recency = Recency.new(), start = 0
-  while start < bytes.size {
-    rank = recency.rank_of(bytes[start])
-    end = end_of_run(bytes, start)
-    visit(rank, recency.promote(rank), end - start)
-    start = end
-  }
-}
-
-inline fn end_of_run(bytes: [u8], start: Int) -> Int {
-  byte = bytes[start]
-  var end = start + 1
-  while end + 8 <= bytes.size {
-    difference = bytes.load_le64(end) ^ (u64(byte) * low_bits)
-    if difference != 0 { return end + difference.trailing_zeros() / 8 }
-    end += 8
+  var moved = [u8(0); near]
+  for lane in 0..near {
+    moved[lane] = if lane == 0 { byte } else { @front[lane - 1] }
   }
 
-  while end < bytes.size and bytes[end] == byte { end += 1 }
-  end
+  for lane in 0..near {
+    @front[lane] = if u8(lane) <= rank { moved[lane] } else { @front[lane] }
+  }
 }

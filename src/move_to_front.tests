@@ -9,7 +9,13 @@ fn plain_ranks(bytes: [u8]) -> List<u8> {
 
 fn runs_of(bytes: [u8]) -> List<(u8, u8, Int)> {
   var runs = List<(u8, u8, Int)>()
-  each_run(bytes, (rank, byte, size) => runs.push((rank, byte, size)))
+  var recency = Recency.new()
+  for run in bytes.chunks_by(byte => byte) {
+    rank = recency.rank_of(run[0])
+    recency.promote(rank, run[0])
+    runs.push((rank, run[0], run.size))
+  }
+
   runs
 }
 
@@ -32,7 +38,8 @@ test "promoting any rank moves just that byte" (ranks: List<u8>) {
   var recency = Recency.new(), order = List.filled_by(256, i => u8(i))
   for rank in ranks {
     order.insert(0, order.remove(rank))
-    expect recency.promote(rank) == order[0]
+    expect recency.byte_at(rank) == order[0]
+    recency.promote(rank, order[0])
   }
 
   expect List.filled_by(256, rank => recency.byte_at(u8(rank))) == order

@@ -1,11 +1,29 @@
 // Entropy-codes block-sorted bytes, as a move-to-front rank and a size for each run.
+//
+// Each is a Number (see estimates.stet). Its width is coded by two contexts at once, and its digits
+// by none.
+import hint
 import ./damage { Damage }
-import ./estimates { Digits, Number, Width, Widths, code_width_by_both, new_widths, width_of }
-import ./move_to_front { Recency, each_run }
-import ./range_coder { Coder, Decoder, Encoder }
+import ./estimates { Estimate, Width, max_width, node_of, tree_size, width_of }
+import ./move_to_front { Recency }
+import ./range_coder { Decoder, Encoder }
+import ./runs { Run }
 
 // A Number can't be 0. That rank occurs at most once, so it gets the longest code.
 const rank_zero_code = 256
+
+// All the estimates are in one table. It begins with a layer for each bit of a width's unary code,
+// which keeps the usual ones together in the cache. In a layer, these contexts follow each other.
+const ranks_by_rival = 0                            // The byte of rank 1, and the ranks' trend.
+const ranks_by_history = ranks_by_rival + 256 * 16  // The last four ranks, and the last size.
+const sizes_by_byte = ranks_by_history + 256 * 4    // The run's byte, and the trend of its sizes.
+const sizes_by_history = sizes_by_byte + 256 * 16   // The last two ranks, and the sizes' trend.
+const layer_size = sizes_by_history + 16 * 16 + 16  // The spare 16 stagger the layers in the cache.
+
+// Then there's a tree of digits for each width.
+const rank_digits = max_width * layer_size
+const size_digits = rank_digits + (max_width + 1) * tree_size
+const table_size = size_digits + (max_width + 1) * tree_size
 
 // A running average of recent numbers' widths, in 256ths.
 type Trend = u16
@@ -14,90 +32,228 @@ inline fn follow(edit trend: Trend, width: Width) {
   trend = u16((7 * Int(trend) + 256 * width) / 8)
 }
 
-inline fn level_of(trend: Trend) -> Int { min(Int(trend) / 96, 15) }
+// A level is 96 wide, and the last takes all that are left.
+const levels: List<u8> = List.filled_by(65536 / 32, i => u8(min(i / 3, 15)))
 
-// Each width is coded by two contexts, and each table is indexed by the two parts of its context.
-type Model {
-  ranks_by_rival: List<[Widths; 16]>,    // The byte of rank 1, and the ranks' trend.
-  ranks_by_history: List<[Widths; 4]>,   // The last four ranks, and the last size.
-  sizes_by_byte: List<[Widths; 16]>,     // The run's byte, and the trend of that byte's sizes.
-  sizes_by_history: List<[Widths; 16]>,  // The last two ranks, and the sizes' trend.
-  rank_digits: Digits,
-  size_digits: Digits,
+inline fn level_of(trend: Trend) -> Int { levels[trend / 32] % 16 }
 
-  history: u8 = 0,  // Two bits for each of the last four ranks, with the latest lowest.
+// What the contexts are made of, apart from each byte's trend.
+type History {
+  ranks: u8 = 0,  // Two bits for each of the last four, with the latest lowest.
   rank_trend: Trend = 0,
   size_trend: Trend = 0,
-  byte_trends: [Trend; 256],
   last_size_width: Width = 0,
   last_byte: u8 = 0,
   rival: u8 = 1,  // The byte before that one, which has rank 1 and is the likeliest to come next.
 }
 
-fn Model.new() -> Model {
-  Model {
-    ranks_by_rival: List.filled(256, [new_widths(); 16]),
-    ranks_by_history: List.filled(256, [new_widths(); 4]),
-    sizes_by_byte: List.filled(256, [new_widths(); 16]),
-    sizes_by_history: List.filled(16, [new_widths(); 16]),
-    rank_digits: Digits.new(),
-    size_digits: Digits.new(),
-    byte_trends: [0; 256],
+inline fn History.rank_contexts(self) -> (Int, Int) {
+  (
+    ranks_by_rival + 16 * Int(@rival) + level_of(@rank_trend),
+    ranks_by_history + 4 * Int(@ranks) + min(@last_size_width, 3),
+  )
+}
+
+inline fn History.add_rank(edit self, code: Int, width: Width) {
+  follow(edit @rank_trend, width)
+  @ranks = (@ranks <<% 2) | u8(min(code - 1, 3))
+}
+
+inline fn History.size_contexts(self, byte: u8, byte_trend: Trend) -> (Int, Int) {
+  (
+    sizes_by_byte + 16 * Int(byte) + level_of(byte_trend),
+    sizes_by_history + 16 * Int(@ranks % 16) + level_of(@size_trend),
+  )
+}
+
+inline fn History.add_size(edit self, byte: u8, edit byte_trend: Trend, width: Width) {
+  follow(edit @size_trend, width)
+  follow(edit byte_trend, width)
+  @last_size_width = width
+  @rival = replace(edit @last_byte, byte)
+}
+
+// The encoder first lists the bits of a batch of runs, and then codes them in one loop, so that no
+// branch depends on a number's width. A Step has a bit and the places of its two estimates. A digit
+// names its one estimate twice.
+type Step = u64
+
+const one_bit: Step = 1 << 63
+
+inline fn new_step(first: Int, second: Int) -> Step { u64.wrap(first) | (u64.wrap(second) <<% 32) }
+
+const batch_size = 128
+
+// A short number's steps are written this many at a time, and then the spare ones are overwritten.
+const lanes = 8
+
+const most_steps = batch_size * 2 * 2 * max_width + lanes
+
+// For each short number, the steps for its digits, as if the trees began the table.
+const short_digits: List<[Step; lanes]> = List.filled_by(1 << lanes, number => {
+  var steps = [Step(0); lanes]
+  if number > 0 { list_digits(0, number, edit steps) }
+  steps
+})
+
+fn list_digits(trees: Int, number: Int, edit steps: [Step]) {
+  width = width_of(number)
+  for i in 0..width {
+    place = trees + width * tree_size + node_of(number >> (width - i))
+    steps[i] = new_step(place, place) | (one_bit * u64((number >> (width - i - 1)) & 1))
   }
 }
 
-inline fn Model.code_rank(edit self, edit coder: any Coder, rank: Number) -> Number {
-  width = code_width_by_both(
-    edit coder,
-    edit @ranks_by_rival[@rival][level_of(@rank_trend)],
-    edit @ranks_by_history[@history][min(@last_size_width, 3)],
-    width_of(rank),
-  )
+// Writes a number's steps at `count`, and returns its width.
+inline fn list_number(
+  contexts: (Int, Int),
+  trees: Int,
+  number: Int,
+  edit steps: [Step; most_steps],
+  edit count: Int,
+) -> Width {
+  width = width_of(number)
+  first = new_step(contexts.0, contexts.1)
+  layer = new_step(layer_size, layer_size)
+  if number < 1 << lanes {
+    edit room = steps[count..count + 2 * lanes]
+    for i in 0..lanes { room[i] = first +% (one_bit | (u64(i) * layer)) }
+    room[width] = first +% u64(width) * layer
+    digits = short_digits[number]
+    for i in 0..lanes { room[width + 1 + i] = digits[i] +% new_step(trees, trees) }
+    count += 2 * width + 1
+  } else {
+    hint.cold_path()
+    count += list_long_number(first, trees, number, edit steps[count..])
+  }
 
-  coded = @rank_digits.code(edit coder, width, rank)
-  follow(edit @rank_trend, width)
-  @history = (@history <<% 2) | u8(min(coded - 1, 3))
-  coded
+  width
 }
 
-inline fn Model.code_size(edit self, edit coder: any Coder, byte: u8, size: Number) -> Number {
-  width = code_width_by_both(
-    edit coder,
-    edit @sizes_by_byte[byte][level_of(@byte_trends[byte])],
-    edit @sizes_by_history[@history % 16][level_of(@size_trend)],
-    width_of(size),
-  )
+// Returns how many steps it wrote.
+fn list_long_number(first: Step, trees: Int, number: Int, edit steps: [Step]) -> Int {
+  hint.no_inline()
+  width = width_of(number)
+  unary_size = min(width + 1, max_width)
+  for i in 0..unary_size {
+    steps[i] = first + u64(i) * new_step(layer_size, layer_size) + one_bit * u64(i < width)
+  }
 
-  follow(edit @size_trend, width)
-  follow(edit @byte_trends[byte], width)
-  @last_size_width = width
-  @rival = replace(edit @last_byte, byte)
-  @size_digits.code(edit coder, width, size)
+  list_digits(trees, number, edit steps[unary_size..])
+  unary_size + width
 }
 
-pub fn encode(bytes: [u8]) -> List<u8> {
-  var encoder = Encoder.new(), model = Model.new()
-  each_run(bytes, (rank, byte, size) => {
-    _ = model.code_rank(edit encoder, if rank == 0 { rank_zero_code } else { Int(rank) })
-    _ = model.code_size(edit encoder, byte, size)
-  })
+simd fn code_steps(steps: [Step], edit table: [Estimate], take encoder: Encoder) -> Encoder {
+  require table.size == table_size
+
+  hint.no_inline()
+  var local = encoder
+  for step in steps {
+    first_place = u32.wrap(step)
+    second_place = (step & ~one_bit) >> 32
+    first = table[first_place]
+    second = table[second_place]
+    bit = local.code_branchless(first.average_with(second), step >= one_bit)
+    table[first_place] = first.after(bit)
+    table[second_place] = second.after(bit)
+  }
+
+  local
+}
+
+// Neighboring runs have different bytes.
+pub simd fn encode(sorted: [Run]) -> List<u8> {
+  var encoder = Encoder.new(), table = List.filled(table_size, Estimate.new())
+  var recency = Recency.new(), history = History {}, byte_trends = [Trend(0); 256]
+  var steps = [Step(0); most_steps], start = 0
+  for batch in sorted.chunks(batch_size) {
+    var count = 0
+    for run in batch {
+      byte = run.byte()
+      rank = recency.rank_of(byte)
+      recency.promote(rank, byte)
+      code = Int(rank -% 1) + 1
+      history.add_rank(
+        code,
+        list_number(history.rank_contexts(), rank_digits, code, edit steps, edit count),
+      )
+
+      contexts = history.size_contexts(byte, byte_trends[byte])
+      width = list_number(contexts, size_digits, run.end() - start, edit steps, edit count)
+      history.add_size(byte, edit byte_trends[byte], width)
+      start = run.end()
+    }
+
+    encoder = code_steps(steps[..count], edit table, encoder)
+  }
 
   encoder.finish()
 }
 
-pub fn decode(input: [u8], total_size: Size) -> List<u8> {
-  var decoder = Decoder.new(input), model = Model.new(), recency = Recency.new()
-  var bytes = List.filled(total_size, u8(0)), filled = 0
+// Returns a number and its width.
+inline fn read_number(
+  edit decoder: Decoder,
+  edit table: [Estimate],
+  contexts: (Int, Int),
+  trees: Int,
+) -> (Int, Width) {
+  if not read_by_both(edit decoder, edit table, contexts.0, contexts.1) { return (1, 0) }
+
+  var width = 1
+  while width < max_width
+      and read_by_both(
+        edit decoder,
+        edit table,
+        contexts.0 + width * layer_size,
+        contexts.1 + width * layer_size,
+      ) {
+    width += 1
+  }
+
+  edit tree = table[trees + width * tree_size..][..tree_size]
+  var number = 2 + Int(tree[1].code_branchless(edit decoder, false))
+  for _ in 1..width {
+    number = 2 *% number +% Int(tree[node_of(number)].code_branchless(edit decoder, false))
+  }
+
+  (number, width)
+}
+
+inline fn read_by_both(edit decoder: Decoder, edit table: [Estimate], a: Int, b: Int) -> Bool {
+  (first, second) = (table[a], table[b])
+  if decoder.code(first.average_with(second), false) {
+    (table[a], table[b]) = (first.after(true), second.after(true))
+    true
+  } else {
+    (table[a], table[b]) = (first.after(false), second.after(false))
+    false
+  }
+}
+
+pub simd fn decode(input: [u8], total_size: Size) -> List<Run> {
+  require total_size <= runs.max_size
+
+  var decoder = Decoder.new(input), estimates = List.filled(table_size, Estimate.new())
+  var recency = Recency.new(), history = History {}, byte_trends = [Trend(0); 256]
+  var found = List<Run>(), filled = 0
+  edit table = estimates[..table_size]
+  found.reserve(min(total_size, 3 * input.size))
   while filled < total_size {
-    code = model.code_rank(edit decoder, 1)
-    rank = u8.of(if code == rank_zero_code { 0 } else { code }) else fail Damage.invalid_contents
-    byte = recency.promote(rank)
-    size = model.code_size(edit decoder, byte, 1)
+    (code, rank_width) = read_number(edit decoder, edit table, history.rank_contexts(), rank_digits)
+    if code > rank_zero_code { fail Damage.invalid_contents }
+    history.add_rank(code, rank_width)
+    rank = u8.wrap(code)
+    byte = recency.byte_at(rank)
+    recency.promote(rank, byte)
+
+    contexts = history.size_contexts(byte, byte_trends[byte])
+    (size, width) = read_number(edit decoder, edit table, contexts, size_digits)
     if size > total_size - filled { fail Damage.invalid_contents }
-    bytes[filled..filled + size].fill(byte)
+    history.add_size(byte, edit byte_trends[byte], width)
     filled += size
+    found.push(Run.new(byte, filled - 1))
   }
 
   decoder.finish()
-  bytes
+  found
 }

@@ -1,5 +1,6 @@
 // Inputs that the tests of several modules share.
 import random
+import ./runs { Run }
 import ./transcript { Transcript }
 
 pub fn made_up(size: Size, seed: Int, fixed_width: Int? = none) -> Text {
@@ -51,4 +52,13 @@ pub fn repetitive(seed: Int) -> List<u8> {
     .filled_by(rng.below(400), _ => words[min(rng.below(words.size), rng.below(9))].list())
     .flatten()
   concat([rng.bytes(rng.below(3)), text.first_items(3000), rng.bytes(1 + rng.below(3))])
+}
+
+pub fn runs_of(bytes: [u8]) -> List<Run> {
+  var found = List<Run>()
+  for row, byte in bytes {
+    if bytes.get(row + 1) != byte { found.push(Run.new(byte, row)) }
+  }
+
+  found
 }

@@ -1,0 +1,19 @@
+// Block-sorted bytes come in long runs, so they're passed from step to step as a list of those.
+
+// A row has 24 bits.
+pub const max_size = 1 << 24
+
+// The rows after the run before this one, up to `last_row`, all have one byte.
+pub type Run { bits: u32 }
+
+pub inline fn Run.new(byte: u8, last_row: Int) -> Run {
+  require 0 <= last_row < max_size
+
+  Run { bits: (u32(last_row) << 8) | u32(byte) }
+}
+
+pub inline fn Run.byte(self) -> u8 { u8.wrap(@bits) }
+pub inline fn Run.last_row(self) -> Int { Int(@bits >> 8) }
+pub inline fn Run.end(self) -> Int { @last_row() + 1 }
+
+pub fn size_of(runs: [Run]) -> Int { runs.last()?.end() else 0 }
