@@ -3,9 +3,13 @@
 // words.
 //
 // To invert it, we follow links from each row to the row of the next longer suffix. Nearly every
-// step misses the cache, so the text is cut into lanes, and their steps overlap.
+// step misses the cache, so the text is cut into lanes, and their steps overlap. If the text
+// repeats its words, each step covers a whole one (see word_links.stet).
+import hint
+import ./links { Links }
 import ./run_sort { count_of, value_of }
 import ./runs { Run, max_size, size_of }
+import ./word_links { WordLinks, copy_size }
 
 pub const lane_count = 16
 
@@ -54,6 +58,102 @@ pub fn transform(text: [u8]) -> Sorted {
 pub fn invert(take sorted: Sorted) -> List<u8> {
   require sorted.has_rows_in_range()
 
+  if find_words(sorted) is some(words)
+      and invert_by_words(words, size_of(sorted.runs)) is some(text) {
+    return text
+  }
+
+  invert_by_bytes(sorted)
+}
+
+// The words of each lane and of the tail are walked side by side, this many at a time.
+const walk_count = lane_count + 1
+const batch_size = 128
+
+// Where a walk through the words starts or ends.
+data Stop { at: Int, row: u32 }
+
+// Each stop is at the last separator up to the start of a lane, or of the tail. The first is that
+// of the last word, which is taken to wrap around to the text's start, so it may be negative.
+data Words { links: WordLinks, stops: [Stop; walk_count] }
+
+// Returns none if the words are too long or too varied to save any time.
+fn find_words(sorted: Sorted) -> Words? {
+  size = size_of(sorted.runs)
+  stride = lane_size(size)
+  if stride == 0 or sorted.runs.size > size / 2 { return none }
+
+  links = Links.of(sorted.runs, sorted.first_row)
+  separator = links.commonest_byte()
+  var stops = [Stop { at: 0, row: 0 }; walk_count]
+  for lane, edit stop in stops {
+    var row = if lane == 0 { sorted.first_row } else { sorted.lane_rows[lane - 1] }, steps = 0
+    while not (links.buckets[separator] <= row < links.buckets[Int(separator) + 1]) {
+      if steps == stride { return none }
+      row = links.follow(links.run_at(row), row)
+      steps += 1
+    }
+
+    stop = Stop { at: lane * stride - steps, row: row - links.buckets[separator] }
+  }
+
+  Words { links: try WordLinks.of(links, separator, size / 4), stops }
+}
+
+// Returns none if a lane doesn't lead to the next one's row, as it does in any real transform.
+simd fn invert_by_words(words: Words, size: Size) -> List<u8>? {
+  links = words.links
+  var text = List.filled(size, u8(0)), lanes = copy words.stops, ends = copy words.stops
+  ends.rotate_left(1)
+  ends[lane_count].at += size
+
+  wrapping = links.word_at(lanes[0].row)
+  for i, byte in links.bytes[wrapping.start..][..wrapping.size] {
+    text[(lanes[0].at + i).floor_mod(size)] = byte
+  }
+
+  lanes[0] = Stop { at: lanes[0].at + wrapping.size, row: links.next[lanes[0].row] }
+  if lanes[0].at < 0 { return none }
+
+  // Each lane's next rows are found first, in a loop that does nothing but wait for memory.
+  var trail = [u32(0); (batch_size + 1) * walk_count], is_busy = true
+  while is_busy {
+    for lane, stop in lanes { trail[lane] = stop.row }
+    links.follow(edit trail, walk_count)
+    is_busy = false
+    for lane, edit stop in lanes {
+      (count, at) = spell(links, trail[lane..], edit text[..ends[lane].at], stop.at)
+      stop = Stop { at, row: trail[lane + count * walk_count] }
+      is_busy = is_busy or count == batch_size
+    }
+  }
+
+  if lanes == ends { text } else { none }
+}
+
+// Writes a batch of one lane's words at `start`, or as many as fit. Returns their count and end.
+simd fn spell(links: WordLinks, trail: [u32], edit text: [u8], start: Int) -> (Int, Int) {
+  require trail.size > batch_size * walk_count, 0 <= start <= max_size
+
+  hint.no_inline()
+  var at: Size = start
+  for i in 0..batch_size {
+    word = links.word_at(trail[i * walk_count])
+    if word.size <= copy_size and at + copy_size <= text.size {
+      text[at..at + copy_size].copy_from(links.bytes[word.start..Int(word.start) + copy_size])
+    } else {
+      hint.cold_path()
+      if at + word.size > text.size { return (i, at) }
+      text[at..at + word.size].copy_from(links.bytes[word.start..][..word.size])
+    }
+
+    at += word.size
+  }
+
+  (batch_size, at)
+}
+
+fn invert_by_bytes(take sorted: Sorted) -> List<u8> {
   links = link_rows(take sorted.runs, sorted.first_row)
   var text = List.filled(links.size, u8(0))
   var rows = copy sorted.lane_rows
