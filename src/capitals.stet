@@ -3,21 +3,24 @@
 // A word is a run of ASCII letters, and the stream gives each word's shape. That's predicted from
 // the phrase around the word if it has been seen before, or else from the word and the punctuation
 // before it, or else from just the punctuation.
+//
+// Words are found and hashed a batch at a time, in vectors, so that little is left for the loop
+// that has to code them one by one.
+import hint
 import ./estimates { Estimate }
-import ./positions { each_bit, mask_at }
+import ./positions { list_bits, mask_at }
 import ./range_coder { Coder, Decoder, Encoder }
 
 // Returns the stream that `restore` needs.
 pub fn extract(edit text: [u8]) -> List<u8> {
   var encoder = Encoder.new()
-  code_words(edit encoder, edit text)
-  for edit byte in text { byte = byte.lower_ascii() }
+  code_words(edit encoder, edit text, true)
   encoder.finish()
 }
 
 pub fn restore(edit text: [u8], stream: [u8]) {
   var decoder = Decoder.new(stream)
-  code_words(edit decoder, edit text)
+  code_words(edit decoder, edit text, false)
   decoder.finish()
 }
 
@@ -30,24 +33,8 @@ const case_bits: u64 = 0x2020_2020_2020_2020
 
 inline fn is_capital(letter: u8) -> Bool { letter & case_bit == 0 }
 
-// Neither the hash nor anything else that predicts a word's shape may depend on that shape.
-data Word { start: Int, end: Int, hash: u64, may_have_capitals: Bool }
-
 inline fn mix(hash: u64, more: u64) -> u64 {
   (hash.rotate_left(23) ^ more) *% 0x9e37_79b9_7f4a_7c15
-}
-
-// The hash covers the word's size and its first eight letters.
-inline fn word_at(text: [u8], start: Int, end: Int) -> Word {
-  size = end - start
-  bytes = text.le64(start) else text[start..].load_le64_padded()
-  in_word = u64.max_value() >> (64 - 8 * min(size, 8))
-  Word {
-    start,
-    end,
-    hash: mix(u64(size), (bytes | case_bits) & in_word),
-    may_have_capitals: (size > 8) | (~bytes & case_bits & in_word != 0),
-  }
 }
 
 fn shape_of(letters: [u8]) -> Shape {
@@ -65,23 +52,159 @@ data Odds {
   is_mixed: Estimate = Estimate.new(),
 }
 
-inline fn Odds.code(edit self, edit coder: any Coder, shape: Shape) -> Shape {
-  if not @has_capital.code(edit coder, shape != :lower) { return :lower }
+// Codes the shape of a word that's known to have a capital.
+inline fn Odds.code_capitals(edit self, edit coder: any Coder, shape: Shape) -> Shape {
   if not @is_not_title.code(edit coder, shape != :title) { return :title }
   if @is_mixed.code(edit coder, shape == :mixed) { :mixed } else { :upper }
 }
 
-fn Odds.learn(edit self, shape: Shape) {
+inline fn Odds.learn(edit self, shape: Shape) {
   @has_capital.learn(shape != :lower)
   if shape != :lower { @is_not_title.learn(shape != :title) }
   if shape is :upper | :mixed { @is_mixed.learn(shape == :mixed) }
 }
 
+const batch_size = 256
+const lanes = 8
+
+// How many words ahead the table is prefetched.
+const lookahead = 16
+
+// A batch also knows the word before it, at index 0, and the one after it.
+const room = batch_size + 2 * lookahead
+
+type Batch {
+  // Word i starts at edges[2 * i] and ends at edges[2 * i + 1]. More may have been found.
+  edges: [u32; 2 * room + 64] = [0; 2 * room + 64],
+  edge_count: Int = 2,
+  scanned: Size = 0,
+  is_in_word: Bool = false,
+
+  heads: [u64; room] = [0; room],       // The eight bytes at each word's start.
+  separators: [u64; room] = [0; room],  // Up to two bytes between it and the last word.
+
+  // A hash covers a word's size and its first eight letters, and doesn't depend on its shape.
+  hashes: [u64; room] = [0; room],
+
+  // When restoring, a shape is :lower until it has been decoded.
+  shapes: [Shape; room] = [:lower; room],
+
+  phrases: [u64; room] = [0; room],  // The context of each word's phrase.
+}
+
+inline fn Batch.start(self, i: Int) -> Int { @edges[2 * i] }
+inline fn Batch.end(self, i: Int) -> Int { @edges[2 * i + 1] }
+
+// Finds the next words, and returns how many of them to code.
+simd fn Batch.find_words(edit self, text: [u8]) -> Int {
+  var count = @edge_count, start = @scanned, is_in_word = u64(@is_in_word)
+
+  // A word at the very end still has to meet a mask in which it ends.
+  while count < 2 * (batch_size + 2) and start <= text.size {
+    letters = mask_at(text, start, byte => (byte | case_bit) -% 'a' < 26)
+    count += list_bits(letters ^ ((letters <<% 1) | is_in_word), u32(start), edit @edges[count..])
+    is_in_word = letters >> 63
+    start += 64
+  }
+
+  (@edge_count, @scanned, @is_in_word) = (count, start, is_in_word == 1)
+  found = min(count / 2 - 1, batch_size + 1)
+  for i in 1..=found {
+    at = @start(i)
+    if 2 <= at <= text.size - 8 {
+      @heads[i] = text.load_le64(at)
+      @separators[i] = u64(text.load_be16(at - 2))
+    } else {
+      hint.cold_path()
+      @heads[i] = text[at..].load_le64_padded()
+      @separators[i] = if at >= 2 {
+        u64(text.load_be16(at - 2))
+      } else if at == 1 {
+        text[0]
+      } else {
+        0
+      }
+    }
+  }
+
+  for first in 1..=batch_size + 1 by lanes { @hash_words(first) }
+  if found <= batch_size { @hashes[found + 1] = 0 }
+  min(found, batch_size)
+}
+
+inline fn Batch.hash_words(edit self, first: Int) {
+  var sizes = [u64(0); lanes], gaps = [u64(0); lanes]
+  for k in 0..lanes {
+    sizes[k] = u64(@edges[2 * (first + k) + 1] -% @edges[2 * (first + k)])
+  }
+
+  for k in 0..lanes {
+    gaps[k] = u64(@edges[2 * (first + k)] -% @edges[2 * (first + k) - 1])
+  }
+
+  for k in 0..lanes {
+    @hashes[first + k] = mix(sizes[k], (@heads[first + k] | case_bits) & in_word(sizes[k]))
+  }
+
+  for k in 0..lanes {
+    @separators[first + k] &= if gaps[k] == 1 { 0xff } else { 0xffff }
+  }
+}
+
+// A mask for the bytes of a head that are in its word.
+inline fn in_word(size: u64) -> u64 { u64.max_value() >> Int((64 -% 8 *% min(size, 8)) & 63) }
+
+simd fn Batch.find_shapes(edit self, text: [u8], count: Int) {
+  for i in 1..=batch_size {
+    @shapes[i] = if is_capital(u8.wrap(@heads[i])) { :title } else { :lower }
+  }
+
+  // Any other capital follows a letter, and those are rare.
+  var at = @start(1), i = 1
+  end = @end(count)
+  while at < end {
+    letters = mask_at(text[..end], at, byte => (byte | case_bit) -% 'a' < 26)
+    inner = mask_at(text[..end], at + 1, byte => byte -% 'A' < 26) & letters
+    if inner == 0 {
+      at += 64
+    } else {
+      while @end(i) <= at + inner.trailing_zeros() { i += 1 }
+      @shapes[i] = shape_of(text[@start(i)..@end(i)])
+      at = @end(i)
+    }
+  }
+}
+
+inline fn Batch.by_punctuation(self, i: Int) -> u64 {
+  mix(u64(Int(@shapes[i - 1])) + 1, @separators[i])
+}
+
+inline fn Batch.by_word(self, i: Int) -> u64 { mix(@by_punctuation(i), @hashes[i]) }
+
+inline fn Batch.by_phrase(self, i: Int) -> u64 {
+  mix(mix(@by_word(i), @hashes[i - 1]), @hashes[i + 1])
+}
+
+simd fn Batch.find_phrases(edit self) {
+  for first in 1..=batch_size by lanes {
+    var phrases = [u64(0); lanes]
+    for k in 0..lanes { phrases[k] = @by_phrase(first + k) }
+    @phrases[first..first + lanes].copy_from(phrases)
+  }
+}
+
+// Makes word `count` the one before the next batch.
+fn Batch.advance(edit self, count: Int) {
+  @edge_count -= 2 * count
+  @edges.copy_items(2 * count, 0, @edge_count)
+  @hashes[0] = @hashes[count]
+  @shapes[0] = @shapes[count]
+  @shapes[1..].fill(:lower)
+}
+
 type Model {
   table: List<Odds>,
   mixed_letters: [Estimate; 6],  // By whether the last letter was a capital, and the position.
-  previous: Word = Word { start: 0, end: 0, hash: 0, may_have_capitals: false },
-  previous_shape: Shape = :lower,
 }
 
 fn Model.new(text_size: Size) -> Model {
@@ -89,13 +212,13 @@ fn Model.new(text_size: Size) -> Model {
   Model { table: List.filled(size, Odds {}), mixed_letters: [Estimate.new(); 6] }
 }
 
-inline fn Model.place(self, context: u64) -> Int { Int(context >> 40) & (@table.size - 1) }
+inline fn place_in(table: [Odds], context: u64) -> Int { Int(context >> 40) & (table.size - 1) }
 
 inline fn tag_of(context: u64) -> u32 { u32.wrap(context >> 16) }
 
 // If a context isn't in the table, this adds it with the odds of a more general one.
-fn Model.introduce(edit self, context: u64, general: Odds) -> Odds {
-  edit odds = @table[@place(context)]
+inline fn introduce(edit table: [Odds], context: u64, general: Odds) -> Odds {
+  edit odds = table[place_in(table, context)]
   if odds.tag != tag_of(context) {
     odds = Odds {
       tag: tag_of(context),
@@ -108,77 +231,75 @@ fn Model.introduce(edit self, context: u64, general: Odds) -> Odds {
   odds
 }
 
-// Codes the word's shape, and gives it its capitals if it hasn't got them.
+// Codes the words' shapes, and gives them their capitals if they haven't got them.
 inline fn Model.code(
   edit self,
   edit coder: any Coder,
   edit text: [u8],
-  word: Word,
-  next_hash: u64,
+  edit batch: Batch,
+  count: Int,
 ) {
-  var separator = u64(0)
-  for byte in text[@previous.end..word.start].last_items(2) {
-    separator = (separator << 8) | u64(byte)
+  require count <= batch_size, @table.size > 0
+
+  edit table = @table[..]
+  for i in 1..=lookahead { table.prefetch(place_in(table, batch.phrases[i])) }
+  for i in 1..count + 1 {
+    table.prefetch(place_in(table, batch.phrases[i + lookahead]))
+    by_phrase = batch.phrases[i]
+    place = place_in(table, by_phrase)
+    given = batch.shapes[i]
+    var shape = Shape.lower
+    if table[place].tag == tag_of(by_phrase) {
+      if not table[place].has_capital.code(edit coder, given != :lower) { continue }
+      shape = table[place].code_capitals(edit coder, given)
+    } else {
+      (by_word, by_punctuation) = (batch.by_word(i), batch.by_punctuation(i))
+      general = introduce(edit table, by_word, introduce(edit table, by_punctuation, Odds {}))
+      _ = introduce(edit table, by_phrase, general)
+      if table[place].has_capital.code(edit coder, given != :lower) {
+        shape = table[place].code_capitals(edit coder, given)
+      }
+
+      // The general contexts only stand in for new phrases, so they learn only from those.
+      table[place_in(table, by_word)].learn(shape)
+      table[place_in(table, by_punctuation)].learn(shape)
+    }
+
+    if shape == :mixed {
+      code_letters(edit coder, edit @mixed_letters, edit text[batch.start(i)..batch.end(i)])
+    }
+
+    if shape != given {
+      batch.shapes[i] = shape
+      batch.phrases[i + 1] = batch.by_phrase(i + 1)
+      if shape == :title { text[batch.start(i)] &= ~case_bit }
+      if shape == :upper {
+        for edit letter in text[batch.start(i)..batch.end(i)] { letter &= ~case_bit }
+      }
+    }
   }
-
-  by_punctuation = mix(u64(Int(@previous_shape)) + 1, separator)
-  by_word = mix(by_punctuation, word.hash)
-  by_phrase = mix(mix(by_word, @previous.hash), next_hash)
-
-  is_new = @table[@place(by_phrase)].tag != tag_of(by_phrase)
-  if is_new {
-    _ = @introduce(by_phrase, @introduce(by_word, @introduce(by_punctuation, Odds {})))
-  }
-
-  edit letters = text[word.start..word.end]
-  given = if word.may_have_capitals { shape_of(letters) } else { :lower }
-  shape = @table[@place(by_phrase)].code(edit coder, given)
-
-  // The general contexts only stand in for new phrases, so they learn only from those.
-  if is_new {
-    @table[@place(by_word)].learn(shape)
-    @table[@place(by_punctuation)].learn(shape)
-  }
-
-  match shape {
-    :lower => {}
-    :title => letters[0] &= ~case_bit
-    :upper => for edit letter in letters { letter &= ~case_bit }
-    :mixed => @code_letters(edit coder, edit letters)
-  }
-
-  @previous = word
-  @previous_shape = shape
 }
 
-inline fn Model.code_letters(edit self, edit coder: any Coder, edit letters: [u8]) {
+inline fn code_letters(edit coder: any Coder, edit estimates: [Estimate; 6], edit letters: [u8]) {
   var was_capital = false
   for i, edit letter in letters {
-    was_capital =
-      @mixed_letters[2 * min(i, 2) + Int(was_capital)].code(edit coder, is_capital(letter))
+    was_capital = estimates[2 * min(i, 2) + Int(was_capital)].code(edit coder, is_capital(letter))
     if was_capital { letter &= ~case_bit }
   }
 }
 
-simd fn code_words(edit coder: any Coder, edit text: [u8]) {
-  // A word is coded once the next one is found, since that's part of its phrase.
-  var model = Model.new(text.size), waiting: Word? = none
-  var word_start = 0, is_in_word = false
+simd fn code_words(edit coder: any Coder, edit text: [u8], is_extracting: Bool) {
+  var model = Model.new(text.size), batch = Batch {}
+  loop {
+    count = batch.find_words(text)
+    if count == 0 { return }
+    if is_extracting { batch.find_shapes(text, count) }
+    batch.find_phrases()
+    model.code(edit coder, edit text, edit batch, count)
+    if is_extracting {
+      for edit byte in text[batch.start(1)..batch.end(count)] { byte = byte.lower_ascii() }
+    }
 
-  // The range is inclusive so that a word at the very end still meets a mask in which it ends.
-  for start in 0..=text.size by 64 {
-    letters = mask_at(text, start, byte => (byte | case_bit) -% 'a' < 26)
-    each_bit(letters ^ ((letters <<% 1) | u64(is_in_word)), lane => {
-      is_in_word = not is_in_word
-      if is_in_word {
-        word_start = start + lane
-      } else {
-        next = word_at(text, word_start, start + lane)
-        if waiting is some(word) { model.code(edit coder, edit text, word, next.hash) }
-        waiting = next
-      }
-    })
+    batch.advance(count)
   }
-
-  if waiting is some(word) { model.code(edit coder, edit text, word, 0) }
 }
