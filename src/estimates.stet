@@ -42,9 +42,18 @@ pub inline fn Estimate.average_with(self, other: Estimate) -> Chance {
 // Returns an estimate that starts from this one's chance, but is still quick to change its mind.
 pub inline fn Estimate.as_first_guess(self) -> Estimate { Estimate { state: @state & 0xff_ffff } }
 
-pub inline fn Estimate.after(self, bit: Bool) -> Estimate {
-  seen = @state >> 24
+inline fn Estimate.seen(self) -> u8 { u8(@state >> 24) }
+
+pub inline fn Estimate.after(self, bit: Bool) -> Estimate { @after_seeing(@seen(), bit) }
+
+inline fn Estimate.after_seeing(self, seen: u8, bit: Bool) -> Estimate {
   Estimate { state: u32.wrap((u64(@state) *% rates.keep[seen] +% rates.add[Int(bit)][seen]) >> 16) }
+}
+
+// Does what `after` does, without waiting for the tables once the rate is steady. That's quicker if
+// one estimate learns many bits in a row.
+pub inline fn Estimate.after_another(self, bit: Bool) -> Estimate {
+  if @seen() == memory { @after_seeing(memory, bit) } else { @after(bit) }
 }
 
 pub inline fn Estimate.learn(edit self, bit: Bool) { self = @after(bit) }
