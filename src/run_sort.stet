@@ -7,9 +7,10 @@
 // by the runs, and not by the text's size, and they read a small dictionary in place of the text.
 //
 // The recursion ends at a text whose substrings are too varied, which gets a plain suffix array.
+import hint
 import ./lms { Cuts, Symbol }
 import ./naming { Names, name_substrings }
-import ./suffix_array
+import ./suffix_array { Queues }
 
 // Some neighboring suffixes. The low 8 bits count them, and the rest say what they have in common:
 // the symbol before them, or during the scans, their place in the dictionary.
@@ -48,20 +49,18 @@ fn sort_singly<T: Symbol>(text: [T], alphabet_size: Int, marks: [Int]) -> List<R
   var may_be_marked = [false; 4096]
   for mark in marks { may_be_marked[mark % 4096] = true }
 
-  // The runs overwrite the entries that have been read.
-  var entries = suffix_array.build(text, alphabet_size), filled = Filling {}
-  for row in 0..entries.size {
-    if row + 32 < entries.size { text.prefetch(Int(entries[row + 32]) - 1) }
-    start = Int(entries[row])
-    symbol = if may_be_marked[start & 4095] and marks.find(start) is some(mark) {
-      alphabet_size + mark
-    } else {
-      text[start - 1].number()
+  var queues = Queues.seeded(text, alphabet_size), entries = List.filled(text.size, Run(0))
+  queues.induce(text, (row, start, before) => {
+    entries[row] = new_run(before.number(), 1)
+    if may_be_marked[start & 4095] {
+      hint.cold_path()
+      if marks.find(start) is some(mark) { entries[row] = new_run(alphabet_size + mark, 1) }
     }
+  })
 
-    filled.push(edit entries, new_run(symbol, 1), 1)
-  }
-
+  // The joined runs overwrite those that have been read.
+  var filled = Filling {}
+  for row in 0..entries.size { filled.push(edit entries, entries[row], 1) }
   entries.truncate(filled.last_at + 1)
   entries.shrink_to_fit()
   entries

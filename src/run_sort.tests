@@ -1,3 +1,4 @@
+import ./suffix_array
 import ./samples { made_up, repetitive }
 
 fn plain_sort(text: [u8], marks: [Int]) -> List<Int> {

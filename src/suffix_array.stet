@@ -1,124 +1,183 @@
 // Builds a suffix array by induced sorting (SA-IS, by Nong, Zhang and Chan). That takes linear time
 // on any input, so repetition can't slow it down.
 //
-// Once the LMS suffixes (see lms.stet) are in order, two scans induce the order of the rest.
-//
-// There's no table of types. While a scan runs, an entry p says that this scan has to place suffix
-// p - 1, and an entry ~p that it doesn't. Suffix 0 has none before it, so 0 also marks a free slot.
+// Once the LMS suffixes (see lms.stet) are in order, two scans induce the order of the rest. One
+// goes up through the suffixes that follow an L-type one, and places those L-type ones. The other
+// goes down through those that follow an S-type one. Each scan has a queue of just its own
+// suffixes, so it never has to test an entry. Suffix 0 is taken to follow its own type.
+import hint
 import ./lms { Cuts, Symbol }
 
 // How many entries ahead a scan prefetches the text, which it reads in no useful order.
 const lookahead = 32
 
-// The first round of scans only sorts the LMS substrings, each of which runs from one LMS position
-// to the next. The second sorts all the suffixes.
-type Goal = lms_substrings | suffixes
-
 // Returns the start of each of the text's suffixes, from the smallest to the largest.
 pub fn build<T: Symbol>(text: [T], alphabet_size: Int) -> List<i32> {
-  require text.size < 1 << 31
-
   var suffixes = List.filled(text.size, i32(0))
   if not text.is_empty() { sort(text, alphabet_size, edit suffixes) }
   suffixes
 }
 
-// Each symbol is below alphabet_size, and `suffixes` starts as zeros.
+// Each symbol is below alphabet_size.
 fn sort<T: Symbol>(text: [T], alphabet_size: Int, edit suffixes: [i32]) {
   require text.size > 0, suffixes.size == text.size
 
-  bounds = bucket_bounds(text, alphabet_size)
+  var queues = Queues.seeded(text, alphabet_size)
+  queues.induce(text, (row, start, _) => { suffixes[row] = i32.wrap(start) })
+}
+
+// A place in each queue. Between them, they give a row of the suffix array.
+type Places = [i32; 2]
+
+// The two queues follow each other in `entries`. In each, the suffixes that begin with symbol c go
+// from starts[c] to starts[c + 1], with the L-type ones first.
+pub type Queues { entries: List<i32>, starts: List<Places> }
+
+// Returns queues that have the text's LMS suffixes in order.
+pub fn Queues.seeded<T: Symbol>(text: [T], alphabet_size: Int) -> Queues {
+  require 0 < text.size < 1 << 31
+
   cuts = Cuts.of(text)
-  lms_count = cuts.count
-  place_unsorted_lms(text, bounds, cuts, edit suffixes)
-  if lms_count > 1 {
-    induce_l_type(text, bounds, :lms_substrings, edit suffixes)
-    induce_s_type(text, bounds, :lms_substrings, edit suffixes)
-    gather_lms(edit suffixes)
-    sort_lms_suffixes(text, cuts, edit suffixes[..lms_count], edit suffixes[lms_count..])
-    place_sorted_lms(text, bounds, lms_count, edit suffixes)
+  var queues = Queues { entries: List.filled(text.size, 0), starts: lay_out(text, alphabet_size) }
+  queues.place_unsorted(text, cuts)
+  if cuts.count > 1 {
+    queues.sort_substrings(text)
+    sort_lms_suffixes(
+      text,
+      cuts,
+      edit queues.entries[..cuts.count],
+      edit queues.entries[cuts.count..],
+    )
+    queues.place_sorted(text, cuts.count)
   }
 
-  induce_l_type(text, bounds, :suffixes, edit suffixes)
-  induce_s_type(text, bounds, :suffixes, edit suffixes)
+  queues
 }
 
-// The suffixes that begin with symbol c belong in the bucket result[c]..result[c + 1].
-fn bucket_bounds<T: Symbol>(text: [T], alphabet_size: Int) -> List<i32> {
-  var bounds = List.filled(alphabet_size + 1, i32(0))
-  for symbol in text { bounds[symbol.number() + 1] += 1 }
-  for i in 0..alphabet_size { bounds[i + 1] += bounds[i] }
-  bounds
-}
-
-// Puts each LMS suffix at the end of its bucket.
-fn place_unsorted_lms<T: Symbol>(text: [T], bounds: [i32], cuts: Cuts, edit suffixes: [i32]) {
-  var tails = bounds[1..].list()
-  cuts.each(at => {
-    edit tail = tails[text[at].number()]
-    tail -= 1
-    suffixes[tail] = i32(at)
-  })
-}
-
-// Scans up the array, and fills each bucket from its start with its L-type suffixes.
-inline fn induce_l_type<T: Symbol>(text: [T], bounds: [i32], goal: Goal, edit suffixes: [i32]) {
-  var heads = bounds.list()
-  place_l_type(text, text.size - 1, edit heads, edit suffixes)
-  for i in 0..suffixes.size {
-    if i + lookahead < suffixes.size { text.prefetch(Int(suffixes[i + lookahead]) - 1) }
-    entry = suffixes[i]
-
-    // The next scan has to continue from just those entries that this one skips.
-    suffixes[i] = if goal is :lms_substrings and entry >= 0 { 0 } else { ~entry }
-    if entry > 0 {
-      place_l_type(text, Int(entry) - 1, edit heads, edit suffixes)
-    }
+fn lay_out<T: Symbol>(text: [T], alphabet_size: Int) -> List<Places> {
+  var starts = List.filled(alphabet_size + 1, [i32(0); 2]), is_s_type = false
+  var symbol = text[text.size - 1].number()
+  for earlier in reverse text[..text.size - 1] {
+    is_s_type = earlier.number() < symbol + Int(is_s_type)
+    starts[symbol][Int(is_s_type)] +%= 1
+    symbol = earlier.number()
   }
+
+  starts[symbol][Int(is_s_type)] += 1
+  var total = i32(0)
+  for queue in 0..2 {
+    for edit places in starts { total += replace(edit places[queue], total) }
+  }
+
+  starts
 }
 
-inline fn place_l_type<T: Symbol>(text: [T], at: Int, edit heads: [i32], edit suffixes: [i32]) {
-  follows_s_type = text[max(at - 1, 0)].number() < text[at].number()
-  edit head = heads[text[at].number()]
-  suffixes[head] = i32(at) ^ -i32(follows_s_type)
-  head += 1
+// An LMS suffix follows an L-type one, so it goes at the end of its part of the first queue.
+fn Queues.place_unsorted<T: Symbol>(edit self, text: [T], cuts: Cuts) {
+  var tails = @starts[1..].map(places => places[0])
+  cuts.each(at => place_lms(text, at, edit tails, edit @entries))
 }
 
-// Scans down the array, and fills each bucket from its end with its S-type suffixes. If the goal is
-// the LMS substrings, their entries are the only negative ones afterward.
-inline fn induce_s_type<T: Symbol>(text: [T], bounds: [i32], goal: Goal, edit suffixes: [i32]) {
-  var tails = bounds[1..].list()
-  for i in reverse 0..suffixes.size {
-    if i >= lookahead { text.prefetch(Int(suffixes[i - lookahead]) - 1) }
-    entry = suffixes[i]
-    if entry > 0 {
-      at = Int(entry) - 1
-      follows_l_type = text[max(at - 1, 0)].number() > text[at].number()
-      edit tail = tails[text[at].number()]
-      tail -= 1
-      suffixes[tail] = i32(at) ^ -i32(follows_l_type)
-    } else if goal is :suffixes and entry < 0 {
-      suffixes[i] = ~entry
-    }
+// Places the first `count` entries, in order.
+fn Queues.place_sorted<T: Symbol>(edit self, text: [T], count: Size) {
+  var tails = @starts[1..].map(places => places[0])
+  for i in reverse 0..count {
+    if i >= lookahead { text.prefetch(@entries[i - lookahead]) }
+    place_lms(text, @entries[i], edit tails, edit @entries)
   }
 }
 
-// Moves the LMS positions to the front, in the order of their substrings, and clears the rest.
-fn gather_lms(edit suffixes: [i32]) {
+inline fn place_lms<T: Symbol>(text: [T], at: Int, edit tails: [i32], edit entries: [i32]) {
+  edit tail = tails[text[at].number()]
+  tail -%= 1
+  entries[tail] = i32.wrap(at)
+}
+
+// Scanning from LMS suffixes in any order sorts their substrings. This does that, and moves their
+// positions to the front of the entries.
+fn Queues.sort_substrings<T: Symbol>(edit self, text: [T]) {
+  @induce(text, (_, _, _) => {})
   var count = 0
-  for i in 0..suffixes.size {
-    entry = suffixes[i]
-    suffixes[count] = ~entry
+  edit first_queue = @entries[..@starts[0][1]]
+  for i in 0..first_queue.size {
+    entry = first_queue[i]
+    first_queue[count] = ~entry
     count += Int(entry < 0)
   }
+}
 
-  suffixes[count..].fill(0)
+// Runs both scans, and visits each suffix with its row, its start and the symbol before it, in no
+// useful order. That symbol means nothing for suffix 0. Each LMS entry p is left as ~p.
+pub inline fn Queues.induce<T: Symbol>(edit self, text: [T], visit: fn(Int, Int, T)) {
+  require @entries.size == text.size, 0 <= @starts[0][1] <= text.size
+
+  middle = Int(@starts[0][1])
+  edit entries = @entries[..]
+  var cursors = @starts.list()
+  step_back(text, text.size, (at, before, symbol) => {
+    place_l_type(at, before, symbol, middle, edit cursors, edit entries, visit)
+  })
+
+  for i in 0..middle {
+    if i + lookahead < entries.size { text.prefetch(Int(entries[i + lookahead]) - 2) }
+    step_back(text, entries[i], (at, before, symbol) => {
+      place_l_type(at, before, symbol, middle, edit cursors, edit entries, visit)
+    })
+  }
+
+  cursors[..@starts.size - 1].copy_from(@starts[1..])
+  for i in reverse middle..entries.size {
+    if i >= lookahead { text.prefetch(Int(entries[i - lookahead]) - 2) }
+    step_back(text, entries[i], (at, before, symbol) => {
+      place_s_type(at, before, symbol, middle, edit cursors, edit entries, visit)
+    })
+  }
+}
+
+// Passes on the start of the suffix before this one, if any, with the symbols before it and at it.
+inline fn step_back<T: Symbol>(text: [T], start: Int, place: fn(Int, T, T)) {
+  if 2 <= start <= text.size { return place(start - 1, text[start - 2], text[start - 1]) }
+
+  hint.cold_path()
+  if start > 0 { place(start - 1, text[start - 1], text[start - 1]) }
+}
+
+inline fn place_l_type<T: Symbol>(
+  at: Int,
+  before: T,
+  symbol: T,
+  middle: Int,
+  edit cursors: [Places],
+  edit entries: [i32],
+  visit: fn(Int, Int, T),
+) {
+  edit heads = cursors[symbol.number()]
+  visit(Int(heads[0]) + heads[1] - middle, at, before)
+  edit head = heads[Int(before.is_below(symbol))]
+  entries[head] = i32.wrap(at)
+  head +%= 1
+}
+
+inline fn place_s_type<T: Symbol>(
+  at: Int,
+  before: T,
+  symbol: T,
+  middle: Int,
+  edit cursors: [Places],
+  edit entries: [i32],
+  visit: fn(Int, Int, T),
+) {
+  queue = Int(not symbol.is_below(before))
+  edit tails = cursors[symbol.number()]
+  visit(Int(tails[0]) + tails[1] - middle - 1, at, before)
+  tails[queue] -%= 1
+  entries[tails[queue]] = i32.wrap(at ^ (queue - 1))
 }
 
 // `sorted` has the LMS positions, in the order of their substrings. This breaks the ties, by
 // sorting a text of at most half the size that has a symbol for each substring.
 fn sort_lms_suffixes<T: Symbol>(text: [T], cuts: Cuts, edit sorted: [i32], edit scratch: [i32]) {
-  name_count = name_substrings(text, cuts, sorted, edit scratch)
+  name_count = name_in_order(text, cuts, sorted, edit scratch)
   if name_count == sorted.size { return }
 
   var next = 0
@@ -127,7 +186,6 @@ fn sort_lms_suffixes<T: Symbol>(text: [T], cuts: Cuts, edit sorted: [i32], edit 
     next += 1
   })
 
-  sorted.fill(0)
   sort(scratch[..sorted.size], name_count, edit sorted)
 
   // Turn the shorter text's positions back into this one's.
@@ -142,15 +200,16 @@ fn sort_lms_suffixes<T: Symbol>(text: [T], cuts: Cuts, edit sorted: [i32], edit 
 
 // Numbers the distinct LMS substrings in order, and returns how many there are. The one at position
 // p has its number put in names[p / 2], which is its own slot since no two of them are adjacent.
-fn name_substrings<T: Symbol>(text: [T], cuts: Cuts, sorted: [i32], edit names: [i32]) -> Int {
+fn name_in_order<T: Symbol>(text: [T], cuts: Cuts, sorted: [i32], edit names: [i32]) -> Int {
   // Each slot first holds its substring's size. The last substring equals no other, as it ends with
-  // the empty suffix, so it keeps a size of 0.
+  // the empty suffix, so it gets a size of 0.
   var start = 0
   cuts.each(at => {
     if start > 0 { names[start / 2] = i32(at - start + 1) }
     start = at
   })
 
+  names[start / 2] = 0
   var count = 0, previous = text[..0]
   for i, at in sorted {
     if i + lookahead < sorted.size {
@@ -165,17 +224,4 @@ fn name_substrings<T: Symbol>(text: [T], cuts: Cuts, sorted: [i32], edit names: 
   }
 
   count
-}
-
-// Moves the first `count` entries to the ends of their buckets, in order, and clears the rest.
-fn place_sorted_lms<T: Symbol>(text: [T], bounds: [i32], count: Size, edit suffixes: [i32]) {
-  var tails = bounds[1..].list()
-  suffixes[count..].fill(0)
-  for i in reverse 0..count {
-    if i >= lookahead { text.prefetch(suffixes[i - lookahead]) }
-    at = replace(edit suffixes[i], 0)
-    edit tail = tails[text[at].number()]
-    tail -= 1
-    suffixes[tail] = at
-  }
 }

@@ -39,3 +39,7 @@ test "a Fibonacci word, which recurses deeply" {
   while longer.size < 2000 { (shorter, longer) = (longer, longer + shorter) }
   expect build(longer.bytes, 256) == plain_build(longer)
 }
+
+test "a text of names sorts as the same bytes do" (text: List<u8>) {
+  expect build(text.map(byte => 7 * i32(byte)), 7 * 256) == plain_build(text)
+}
