@@ -10,7 +10,7 @@ import ./damage { Damage }
 import ./run_model
 import ./runs
 
-pub fn encode(text: [u8]) -> List<u8> {
+pub fn encode(take text: List<u8>) -> List<u8> {
   var output = List<u8>()
   leb128.put(edit output, u64(text.size))
   if text.is_empty() { return output }

@@ -2,8 +2,8 @@ test "any text comes back" (text: List<u8>) { expect decode(encode(text), text.s
 
 test "repetition shrinks to almost nothing" {
   text = "the honourable member will resume his seat. ".repeat(200)
-  expect encode(text).size < 200
-  expect decode(encode(text), text.size) == text.bytes
+  expect encode(text.bytes).size < 200
+  expect decode(encode(text.bytes), text.size) == text.bytes
 }
 
 test "a text that's larger than the caller allows is refused" {

@@ -27,11 +27,12 @@ pub fn Sorted.has_rows_in_range(self) -> Bool {
   @first_row < size_of(@runs) and @lane_rows.all(row => row < size_of(@runs))
 }
 
-pub fn transform(text: [u8]) -> Sorted {
+pub fn transform(take text: List<u8>) -> Sorted {
   require 0 < text.size <= max_size
 
   stride = lane_size(text.size)
   marks = List.filled_by(if stride == 0 { 1 } else { 1 + lane_count }, lane => lane * stride)
+  marked_bytes = marks.map(mark => text[(mark - 1).floor_mod(text.size)])
   pieces = run_sort.sort(text, 256, marks)
   var joined = List.filled(pieces.size, Run.new(0, 0)), rows = [u32(0); 1 + lane_count]
   var count = 0, end = 0, last_byte = -1
@@ -39,7 +40,7 @@ pub fn transform(text: [u8]) -> Sorted {
     byte = u8.of(value_of(piece)) else {
       mark = value_of(piece) - 256
       rows[mark] = u32(end)
-      text[(marks[mark] - 1).floor_mod(text.size)]
+      marked_bytes[mark]
     }
 
     end += count_of(piece)

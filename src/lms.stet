@@ -5,6 +5,7 @@
 // one that follows an L-type one, and an LMS substring runs from one of those to the next, with
 // both of its ends.
 import masks
+import ./positions { list_bits }
 
 // The input is made of bytes, and each shorter text that a sort recurses on is made of i32s.
 pub trait Symbol: Equal + Plain {
@@ -129,6 +130,30 @@ pub inline fn Cuts.each<E>(self, visit: fn(Int) fails E) {
       rest &= rest - 1
     }
   }
+}
+
+// No two LMS positions are adjacent, so a word has at most 32.
+const list_words = 32
+pub const max_list_size = 32 * list_words + 1
+
+// Visits the LMS positions a list at a time. Each list but the first begins with the one that ended
+// the last, so every substring between two of them is in some list. Returns the last position.
+pub inline fn Cuts.each_list<E>(self, visit: fn([u32]) fails E) -> Int {
+  require @count > 0
+
+  var list = [u32(0); max_list_size + 64], count = 0
+  for first in 0..@words.size by list_words {
+    for index in first..min(first + list_words, @words.size) {
+      count += list_bits(@words[index], u32(64 * index), edit list[count..])
+    }
+
+    if count > 1 {
+      visit(list[..count])
+      (list[0], count) = (list[count - 1], 1)
+    }
+  }
+
+  list[0]
 }
 
 // Returns how many LMS positions are less than `at`.

@@ -1,7 +1,7 @@
 // Numbers a text's LMS substrings in their sorted order, by looking each one up in a hash table.
 // Most texts have few distinct ones, so this is far quicker than sorting them all.
 import hint
-import ./lms { Cuts, Key, Symbol, max_names }
+import ./lms { Cuts, Key, Symbol, max_list_size, max_names }
 
 pub data Span { start: u32, size: u32 }
 
@@ -34,18 +34,23 @@ type TooVaried {}
 pub simd fn name_substrings<T: Symbol>(text: [T], cuts: Cuts) -> Names? {
   if cuts.count == 0 { return none }
 
-  var table = Table.new(), ids = List.filled(cuts.count, i32(last_id)), count = 0, start = 0
-  cuts.each(end => {
-    if start > 0 {
-      ids[count] = table.id_of(text, start, end - start + 1)
-      count += 1
+  var table = Table.new(), ids = List<i32>(), found = [i32(0); max_list_size]
+  ids.reserve_exact(cuts.count)
+  start = cuts.each_list(starts => {
+    edit wanted = found[..starts.size - 1]
+    var done = table.find_known(text, starts, 0, edit wanted)
+    while done < wanted.size {
+      span = Span { start: starts[done], size: starts[done + 1] - starts[done] + 1 }
+      wanted[done] = table.search(text, span)
+      done = table.find_known(text, starts, done + 1, edit wanted)
     }
 
-    start = end
+    ids.extend(wanted)
   }) catch TooVaried(_) {
     return none
   }
 
+  ids.push(last_id)
   table.spans[last_id] = Span { start: u32(start), size: u32(text.size - start) }
   order = sorted_ids(text, table.spans)
   var names = List.filled(order.size, i32(0))
@@ -65,38 +70,48 @@ fn Table.new() -> Table {
 
 const multiplier: u64 = 0x9e37_79b9_7f4a_7c15
 
-inline fn hash_of(key: Key) -> u64 {
-  (key.high ^ (key.high >> 29) ^ key.low.rotate_left(17)) *% multiplier
-}
+inline fn hash_of(key: Key) -> u64 { (key.high ^ key.low.rotate_right(23)) *% multiplier }
 
-inline fn Table.slot_of(self, key: Key) -> Int { Int.wrap(hash_of(key) >> (@shift & 63)) }
+inline fn Table.slot_of(self, key: Key) -> Int { Int(hash_of(key) >> @shift) }
 
 // This stands for a substring that doesn't fit in a Key, and equals the Key of none that does.
 fn long_key(hash: u64) -> Key { Key { high: u64.max_value(), low: hash } }
 
-inline fn Table.id_of<T: Symbol>(edit self, text: [T], start: Int, size: Int) -> i32 {
-  if size <= T.key_size() and start <= text.size - T.key_size() {
+// Finds the ids of the substrings from `first` on, until it meets one that takes a search.
+simd fn Table.find_known<T: Symbol>(
+  self,
+  text: [T],
+  starts: [u32],
+  first: Size,
+  edit ids: [i32],
+) -> Size {
+  require starts.size == ids.size + 1, 0 < @shift < 64
+
+  hint.no_inline()
+  for i in first..ids.size {
+    start = Int(starts[i])
+    size = Int(starts[i + 1] -% starts[i] +% 1)
+    if size > T.key_size() or start > text.size - T.key_size() { return i }
     key = T.key(text[start..start + T.key_size()], size)
     id = @slots[@slot_of(key)]
-    if @keys[id] == key { return id }
+    if @keys[id] != key { return i }
+    ids[i] = id
   }
 
-  hint.cold_path()
-  @search(text, Span { start: u32(start), size: u32(size) })
+  ids.size
 }
 
 // Finds a substring that's long or isn't in its first slot, or else adds it.
 fn Table.search<T: Symbol>(edit self, text: [T], span: Span) -> i32 {
-  hint.no_inline()
   is_long = span.size > T.key_size()
   var key = first_key(text, span.start, span.size)
   if is_long {
     for skipped in T.key_size()..Int(span.size) by T.key_size() {
       more = first_key(text, span.start + skipped, span.size - skipped)
-      key = Key { high: hash_of(key) ^ more.high, low: more.low }
+      key = Key { high: hash_of(key).rotate_left(29) ^ more.high, low: more.low }
     }
 
-    key = long_key(hash_of(key))
+    key = long_key(hash_of(key).rotate_left(29))
   }
 
   first = @slot_of(key)

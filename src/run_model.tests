@@ -72,7 +72,7 @@ test "any runs come back" (pieces: List<(u8, RunSize)>) {
 }
 
 test "a transcript's runs come back" {
-  check_runs(burrows_wheeler.transform(made_up(20_000, 1)).runs)
+  check_runs(burrows_wheeler.transform(made_up(20_000, 1).bytes).runs)
 }
 
 test "sizes of every width come back, even a whole batch of long ones" {

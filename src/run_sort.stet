@@ -31,18 +31,26 @@ pub inline fn count_of(run: Run) -> Int { Int(run) & max_count }
 // Returns the symbol before each suffix, from the smallest suffix to the largest. `marks` are
 // distinct positions, the first of which is 0. In place of the symbol before the suffix at
 // marks[i], there's alphabet_size + i, which tells the caller that suffix's row.
-pub fn sort<T: Symbol>(text: [T], alphabet_size: Int, marks: [Int]) -> List<Run> {
+pub fn sort<T: Symbol>(take text: List<T>, alphabet_size: Int, marks: [Int]) -> List<Run> {
   require text.size > 0, marks.first() == 0
 
+  some((dictionary, names)) =
+    take shorten(text, alphabet_size, marks) else return sort_singly(text, alphabet_size, marks)
+
+  text = []  // The rest of the sort can use its memory.
+  seeds = sort(names, dictionary.name_count, dictionary.marked_names)
+  induce(dictionary, seeds)
+}
+
+// Returns a dictionary and the text of names, or none if that wouldn't pay.
+fn shorten<T: Symbol>(text: [T], alphabet_size: Int, marks: [Int]) -> (Dictionary, List<i32>)? {
   cuts = Cuts.of(text)
-  names = name_substrings(text, cuts) else return sort_singly(text, alphabet_size, marks)
+  names = try name_substrings(text, cuts)
   dictionary = Dictionary.of(text, alphabet_size, marks, cuts, names) catch TooLarge(_) {
-    return sort_singly(text, alphabet_size, marks)
+    return none
   }
 
-  name_count = names.spans.size
-  var seeds = sort(take names.text, name_count, dictionary.marked_names)
-  induce(dictionary, edit seeds)
+  (dictionary, take names.text)
 }
 
 fn sort_singly<T: Symbol>(text: [T], alphabet_size: Int, marks: [Int]) -> List<Run> {
@@ -83,6 +91,7 @@ inline fn Filling.push(edit self, edit runs: [Run], run: Run, direction: Int) {
 // a mark in it gets one more copy, which only that occurrence uses.
 type Dictionary {
   alphabet_size: Int,
+  name_count: Int,
   room: Int,  // With more symbols than this, a plain suffix array would take less memory.
 
   // Each copy comes after a `boundary`.
@@ -105,7 +114,13 @@ fn Dictionary.of<T: Symbol>(
   names: Names,
 ) -> Dictionary {
   room = min(text.size / 2 + 4096, max_place)
-  var dictionary = Dictionary { alphabet_size, room, last_copy: names.text[cuts.count - 1] }
+  var dictionary = Dictionary {
+    alphabet_size,
+    name_count: names.spans.size,
+    room,
+    last_copy: names.text[cuts.count - 1],
+  }
+
   for span in names.spans { dictionary.add(span.of(text)) }
   for mark in marks {
     // The symbol before the mark is in the substring that leads up to this LMS suffix.
@@ -144,7 +159,7 @@ data Bucket {
 }
 
 // `seeds` has the copy before each LMS suffix, in their order.
-fn induce(take dictionary: Dictionary, edit seeds: [Run]) -> List<Run> {
+fn induce(take dictionary: Dictionary, take seeds: List<Run>) -> List<Run> {
   var buckets = lay_out(dictionary, edit seeds)
   var runs = List.filled(buckets[dictionary.alphabet_size].end, Run(0))
   heads = induce_l_type(dictionary, seeds, edit buckets, edit runs)
@@ -153,10 +168,14 @@ fn induce(take dictionary: Dictionary, edit seeds: [Run]) -> List<Run> {
     dictionary.symbols[place] = i32(dictionary.alphabet_size + mark)
   }
 
-  read_out(dictionary.symbols, seeds, buckets, heads, tails, runs)
+  count = read_out(dictionary.symbols, seeds, buckets, heads, tails, edit runs)
+  runs.truncate(count)
+  runs.shrink_to_fit()
+  runs
 }
 
-// Makes room for the most runs that the seeds can lead to, and points each at the end of its copy.
+// Makes room for the most runs that the seeds can lead to, and for the seeds themselves, which
+// `read_out` needs. It also points each seed at the end of its copy.
 // One more bucket follows, for the turns: the first S-type run that each seed leads to.
 fn lay_out(dictionary: Dictionary, edit seeds: [Run]) -> List<Bucket> {
   var uses = List.filled(dictionary.ends.size, i32(0))
@@ -181,7 +200,7 @@ fn lay_out(dictionary: Dictionary, edit seeds: [Run]) -> List<Bucket> {
   var total = i32(0)
   for edit bucket in buckets {
     bucket.start = total
-    total += bucket.end
+    total += bucket.end + bucket.seed_count
     bucket.end = total
   }
 
@@ -250,30 +269,27 @@ inline fn push_s_type(symbols: [i32], run: Run, edit tails: [Filling], edit runs
   if edit tails.get(symbols[value_of(run)]) is some(tail) { tail.push(edit runs, run, -1) }
 }
 
-// Lists the symbol before each run. Those before the LMS suffixes come from the seeds.
+// Lists the symbol before each run, over the runs that it has read, and returns the list's size.
+// The symbols before the LMS suffixes come from the seeds.
 fn read_out(
   symbols: [i32],
   seeds: [Run],
   buckets: [Bucket],
   heads: [Filling],
   tails: [Filling],
-  runs: [Run],
-) -> List<Run> {
-  alphabet_size = buckets.size - 1
-  var most = seeds.size
-  for symbol, bucket in buckets[..alphabet_size] {
-    most += heads[symbol].last_at + 1 - bucket.start + bucket.end - tails[symbol].last_at
-  }
-
-  var sorted = List.filled(most, Run(0)), filled = Filling {}, next_seed = 0, used = 0
-  for symbol, bucket in buckets[..alphabet_size] {
-    for run in runs[bucket.start..heads[symbol].last_at + 1] {
-      filled.push(edit sorted, new_run(symbol_before(symbols, run), count_of(run)), 1)
+  edit runs: [Run],
+) -> Int {
+  var filled = Filling {}, next_seed = 0, used = 0
+  for symbol, bucket in buckets[..buckets.size - 1] {
+    for at in Int(bucket.start)..=heads[symbol].last_at {
+      run = copy runs[at]
+      filled.push(edit runs, new_run(symbol_before(symbols, run), count_of(run)), 1)
     }
 
-    for run in runs[tails[symbol].last_at..bucket.end] {
+    for at in Int(tails[symbol].last_at)..bucket.end {
+      run = copy runs[at]
       if symbol_before(symbols, run) != boundary {
-        filled.push(edit sorted, new_run(symbol_before(symbols, run), count_of(run)), 1)
+        filled.push(edit runs, new_run(symbol_before(symbols, run), count_of(run)), 1)
         continue
       }
 
@@ -281,7 +297,7 @@ fn read_out(
       while wanted > 0 {
         seed = seeds[next_seed]
         count = min(wanted, count_of(seed) - used)
-        filled.push(edit sorted, new_run(symbol_before(symbols, seed), count), 1)
+        filled.push(edit runs, new_run(symbol_before(symbols, seed), count), 1)
         wanted -= count
         is_used_up = Int(used + count == count_of(seed))
         next_seed += is_used_up
@@ -290,8 +306,7 @@ fn read_out(
     }
   }
 
-  sorted.truncate(filled.last_at + 1)
-  sorted
+  filled.last_at + 1
 }
 
 inline fn symbol_before(symbols: [i32], run: Run) -> Int { symbols[value_of(run) - 1] }
