@@ -15,9 +15,15 @@ pub data Refusal { damage: Damage, offset: Int }
 
 // Returns the next `size` bytes, or fewer if the input ends first.
 pub fn read_up_to(edit input: io.Reader, size: Size) -> List<u8> {
-  available = min(input.fill(size), size)
-  bytes = input.buffered()[..available].list()
-  input.skip(available)
+  // Taking a chunk at a time keeps the reader's own buffer small.
+  var bytes = List<u8>()
+  while bytes.size < size and input.fill(1) > 0 {
+    bytes.reserve_exact(size - bytes.size)
+    chunk_size = min(input.buffered().size, size - bytes.size)
+    bytes.extend(input.buffered()[..chunk_size])
+    input.skip(chunk_size)
+  }
+
   bytes
 }
 

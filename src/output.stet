@@ -3,11 +3,19 @@
 import file_changes { Writer }
 import io
 
-pub type Output = file(Writer) | standard_output | nowhere
+// A file is synced each time that it has grown by this much. The disk then works while the other
+// threads do, and little is left for the sync at the end, which they would all wait for.
+const sync_interval = 8 << 20
+
+pub type Output = file(Writer) | device(Writer) | standard_output | nowhere
 
 pub fn Output.add(edit self, bytes: [u8]) {
   match edit self {
-    :file(writer) => writer.add(bytes)
+    :file(writer) => {
+      writer.add(bytes)
+      if writer.position() % sync_interval < bytes.size { writer.sync() }
+    }
+    :device(writer) => writer.add(bytes)
     :standard_output => io.write_stdout(bytes)
     :nowhere => {}
   }
@@ -26,17 +34,19 @@ pub fn write_to<E>(path: Path?, fill: fn(take Output) -> Output fails E | io.Err
 fn write_file<E>(target: Path, fill: fn(take Output) -> Output fails E | io.Error) {
   if io.stat(target) is some(found) and found.kind is not :file {
     // A pipe or a device, such as /dev/null, can't be replaced.
-    file_changes.write_from(
-      file_changes.create(target),
-      0,
-      (edit writer) => lend(edit writer, fill),
-    )
+    file_changes.write_from(file_changes.create(target), 0, (edit writer) => {
+      writer = writer_of(fill(:device(writer.take())))
+    })
   } else {
-    file_changes.save_by_writer(target, (edit writer) => lend(edit writer, fill))
+    file_changes.save_by_writer(target, (edit writer) => {
+      writer = writer_of(fill(:file(writer.take())))
+    })
   }
 }
 
-fn lend<E>(edit writer: Writer, fill: fn(take Output) -> Output fails E | io.Error) {
-  :file(returned) = fill(:file(writer.take())) else panic("`fill` returns the output it was given")
-  writer = returned
+fn writer_of(take output: Output) -> Writer {
+  match take output {
+    :file(writer) | :device(writer) => writer
+    else => panic("`fill` returns the output it was given")
+  }
 }

@@ -79,12 +79,11 @@ fn name_size(passage: [u8]) -> Size {
 }
 
 // `layout` is the same text with its line breaks still in place, and is only used to find names.
-pub fn extract(text: [u8], layout: [u8]) -> Extracted {
+pub fn extract(take text: List<u8>, layout: [u8]) -> Extracted {
   require layout.size == text.size
 
-  var rest = List<u8>(), names = List<u8>(), numbers = Map<List<u8>, Int>()
-  var encoder = Encoder.new(), model = Model.new(), start = 0
-  rest.reserve(text.size)
+  var names = List<u8>(), numbers = Map<List<u8>, Int>()
+  var encoder = Encoder.new(), model = Model.new(), start = 0, kept = 0
   while text[start..].find(':') is some(distance) {
     colon = start + distance
     name = text[colon - name_size(layout[start..colon])..colon]
@@ -95,13 +94,15 @@ pub fn extract(text: [u8], layout: [u8]) -> Extracted {
     }
 
     _ = model.code(edit encoder, speaker) catch _ { panic("an Encoder codes what it's given") }
-    rest.extend(text[start..colon - name.size])
-    rest.push(':')
+    passage_size = distance - name.size
+    text.copy_items(start, kept, passage_size)
+    text[kept + passage_size] = ':'
+    kept += passage_size + 1
     start = colon + 1
   }
 
-  rest.extend(text[start..])
-  Extracted { text: rest, turns: encoder.finish(), names }
+  text.remove_range(kept, start)
+  Extracted { text, turns: encoder.finish(), names }
 }
 
 // Refuses to make a text of more than max_size bytes.

@@ -20,7 +20,7 @@ test "a name that wraps is found by the layout" {
 
 test "ordinary words before a colon stay in the text" {
   text = each("\nThe Mayor writes: no", "\nsaid the Mayor: no", "\n:", ":")
-  expect extract(text, text).text == text.bytes
+  expect extract(text.bytes, text).text == text.bytes
 }
 
 test "any bytes come back" (bytes: List<u8>) { expect round_trip(bytes) == bytes }
