@@ -19,7 +19,7 @@ simd fn is_text(contents: [u8]) -> Bool {
   contents.count(byte => byte < ' ' and byte is not '\t'..='\r') <= contents.size / 100
 }
 
-pub fn pack(contents: [u8], models: Models) -> Packed {
+pub fn pack(take contents: List<u8>, models: Models) -> Packed {
   require 1 <= contents.size <= runs.max_size
 
   // Packing never adds more than a byte.
@@ -29,14 +29,24 @@ pub fn pack(contents: [u8], models: Models) -> Packed {
   claim result.header.contents_check == crc32(0, contents)
   claim result.header.payload_check == crc32(0, result.payload)
 
+  (size, contents_check) = (contents.size, crc32(0, contents))
   var payload: List<u8> = [sorted]
-  modelling.split(contents, if is_text(contents) { models } else { modelling.no_models })
-    .write(edit payload)
-  if payload.size > contents.size { payload = concat([[stored], contents]) }
+  if is_text(contents) {
+    // A text nearly always shrinks, so its memory is given to the sort. If not, it's decoded again.
+    modelling.split(take contents, models).write(edit payload)
+    if payload.size > size {
+      again = decode(payload, size) catch _ { panic("what was just coded can be decoded") }
+      payload = concat([[stored], again[..size]])
+    }
+  } else {
+    modelling.split(contents.list(), modelling.no_models).write(edit payload)
+    if payload.size > size { payload = concat([[stored], contents]) }
+  }
+
   header = BlockHeader {
-    size: u32(contents.size),
+    size: u32(size),
     payload_size: u32(payload.size),
-    contents_check: crc32(0, contents),
+    contents_check,
     payload_check: crc32(0, payload),
   }
 

@@ -9,7 +9,7 @@ test "any block comes back" (first: u8, rest: List<u8>) {
 }
 
 test "text is sorted, and noise is stored" {
-  packed = pack(speech, all_models)
+  packed = pack(speech.bytes, all_models)
   expect packed.payload.size < speech.size / 2 and unpack(packed) == speech.bytes
 
   var rng = random.new(1)
@@ -18,21 +18,21 @@ test "text is sorted, and noise is stored" {
 }
 
 test "the models are used for text, and not for other bytes" {
-  expect pack(speech, all_models) != pack(speech, modelling.no_models)
+  expect pack(speech.bytes, all_models) != pack(speech.bytes, modelling.no_models)
 
   binary = concat([speech, List.filled(20, u8(0))])
   expect pack(binary, all_models) == pack(binary, modelling.no_models)
 }
 
 test "a block that unpacks to other bytes is refused" {
-  var packed = pack(speech, all_models)
+  var packed = pack(speech.bytes, all_models)
   packed.header.contents_check ^= 1
   expect unpack(packed) fails :wrong_contents
 }
 
 // Someone who means harm can mend the payload's check, and so reach the decoders.
 test "a forged payload is refused, or gives the right bytes" (changes: List<(u16, u8)>, cut: u8?) {
-  var packed = pack(speech, all_models)
+  var packed = pack(speech.bytes, all_models)
   for (at, byte) in changes.first_items(3) { packed.payload[Int(at) % packed.payload.size] = byte }
   if cut is some(size) { packed.payload.truncate(size) }
   packed.header.payload_check = crc32(0, packed.payload)

@@ -17,9 +17,9 @@ test "an untidy transcript comes back, with any models" (scraps: List<Scrap>, mo
 
 test "CR LF line ends cost only a few bytes" {
   text = made_up(5000, 1)
-  streams = split(text.replace("\n", "\r\n"), all_models)
+  streams = split(text.replace("\n", "\r\n").bytes, all_models)
   expect streams.returns.size <= 12
-  expect Streams { ..streams, returns: [] } == split(text, all_models)
+  expect Streams { ..streams, returns: [] } == split(text.bytes, all_models)
 }
 
 type Victim = returns | breaks | turns | names | capitals | text
