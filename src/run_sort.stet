@@ -38,7 +38,8 @@ pub fn sort<T: Symbol>(take text: List<T>, alphabet_size: Int, marks: [Int]) -> 
     take shorten(text, alphabet_size, marks) else return sort_singly(text, alphabet_size, marks)
 
   text = []  // The rest of the sort can use its memory.
-  seeds = sort(names, dictionary.name_count, dictionary.marked_names)
+  var seeds = sort(names, dictionary.name_count, dictionary.marked_names)
+  seeds.shrink_to_fit()
   induce(dictionary, seeds)
 }
 
@@ -70,7 +71,6 @@ fn sort_singly<T: Symbol>(text: [T], alphabet_size: Int, marks: [Int]) -> List<R
   var filled = Filling {}
   for row in 0..entries.size { filled.push(edit entries, entries[row], 1) }
   entries.truncate(filled.last_at + 1)
-  entries.shrink_to_fit()
   entries
 }
 
@@ -106,6 +106,9 @@ type Dictionary {
   marked_places: List<Int> = [],  // For each mark, the place of the symbol before it.
 }
 
+// This is usually enough for the extra copies.
+const spare_size = 4096
+
 fn Dictionary.of<T: Symbol>(
   text: [T],
   alphabet_size: Int,
@@ -121,6 +124,7 @@ fn Dictionary.of<T: Symbol>(
     last_copy: names.text[cuts.count - 1],
   }
 
+  dictionary.symbols.reserve_exact(names.spans.sum(span => Int(span.size) + 1) + spare_size)
   for span in names.spans { dictionary.add(span.of(text)) }
   for mark in marks {
     // The symbol before the mark is in the substring that leads up to this LMS suffix.
@@ -170,7 +174,6 @@ fn induce(take dictionary: Dictionary, take seeds: List<Run>) -> List<Run> {
 
   count = read_out(dictionary.symbols, seeds, buckets, heads, tails, edit runs)
   runs.truncate(count)
-  runs.shrink_to_fit()
   runs
 }
 
