@@ -78,7 +78,7 @@ data Stop { at: Int, row: u32 }
 // of the last word, which is taken to wrap around to the text's start, so it may be negative.
 data Words { links: WordLinks, stops: [Stop; walk_count] }
 
-// Returns none if the words are too long or too varied to save any time.
+// Returns none if the words are too short, too long or too varied to save any time.
 fn find_words(sorted: Sorted) -> Words? {
   size = size_of(sorted.runs)
   stride = lane_size(size)
@@ -86,19 +86,22 @@ fn find_words(sorted: Sorted) -> Words? {
 
   links = Links.of(sorted.runs, sorted.first_row)
   separator = links.commonest_byte()
+  (first, end) = (links.buckets[separator], links.buckets[Int(separator) + 1])
+  if end - first > size / 3 { return none }
+
   var stops = [Stop { at: 0, row: 0 }; walk_count]
   for lane, edit stop in stops {
     var row = if lane == 0 { sorted.first_row } else { sorted.lane_rows[lane - 1] }, steps = 0
-    while not (links.buckets[separator] <= row < links.buckets[Int(separator) + 1]) {
+    while not (first <= row < end) {
       if steps == stride { return none }
       row = links.follow(links.run_at(row), row)
       steps += 1
     }
 
-    stop = Stop { at: lane * stride - steps, row: row - links.buckets[separator] }
+    stop = Stop { at: lane * stride - steps, row: row - first }
   }
 
-  Words { links: try WordLinks.of(links, separator, size / 4), stops }
+  Words { links: try WordLinks.of(links, separator, size / 6), stops }
 }
 
 // Returns none if a lane doesn't lead to the next one's row, as it does in any real transform.

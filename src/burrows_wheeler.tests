@@ -58,7 +58,7 @@ test "a transcript is inverted by words, wherever it starts and ends" {
 }
 
 test "so are words that are longer than one copy" {
-  expect check_round_trip("a  b  c  d  {"efghijklmnopq".repeat(each(1..5))} ".repeat(100))
+  expect check_round_trip("a b c d {"efghijklmnopq".repeat(each(1..5))} ".repeat(100))
 }
 
 test "a text with no separator for a whole lane is inverted by bytes" {

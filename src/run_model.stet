@@ -12,18 +12,29 @@ import ./runs { Run }
 // A Number can't be 0. That rank occurs at most once, so it gets the longest code.
 const rank_zero_code = 256
 
-// All the estimates are in one table. It begins with a layer for each bit of a width's unary code,
-// which keeps the usual ones together in the cache. In a layer, these contexts follow each other.
-const ranks_by_rival = 0                            // The byte of rank 1, and the ranks' trend.
+// All the estimates are in one table, which begins with a tree of digits for each width.
+const rank_digits = 0
+const size_digits = rank_digits + (max_width + 1) * tree_size
+const first_layer = size_digits + (max_width + 1) * tree_size
+
+// Then there's a layer for each bit of a width's unary code, which keeps the usual ones together in
+// the cache. Each layer has these contexts.
+const ranks_by_rival = first_layer                  // The byte of rank 1, and the ranks' trend.
 const ranks_by_history = ranks_by_rival + 256 * 16  // The last four ranks, and the last size.
 const sizes_by_byte = ranks_by_history + 256 * 4    // The run's byte, and the trend of its sizes.
 const sizes_by_history = sizes_by_byte + 256 * 16   // The last two ranks, and the sizes' trend.
-const layer_size = sizes_by_history + 16 * 16 + 16  // The spare 16 stagger the layers in the cache.
 
-// Then there's a tree of digits for each width.
-const rank_digits = max_width * layer_size
-const size_digits = rank_digits + (max_width + 1) * tree_size
-const table_size = size_digits + (max_width + 1) * tree_size
+// The spare 16 keep the layers from sharing sets of the cache.
+const layer_size = sizes_by_history + 16 * 16 - first_layer + 16
+
+// A short text can't have wide sizes, and filling their layers would take most of its time.
+fn layers_for(total_size: Size) -> Width {
+  min(width_of(max(total_size, rank_zero_code)) + 1, max_width)
+}
+
+fn new_table(layers: Width) -> List<Estimate> {
+  List.filled(first_layer + layers * layer_size, Estimate.new())
+}
 
 // A running average of recent numbers' widths, in 256ths.
 type Trend = u16
@@ -144,8 +155,6 @@ fn list_long_number(first: Step, trees: Int, number: Int, edit steps: [Step]) ->
 }
 
 simd fn code_steps(steps: [Step], edit table: [Estimate], take encoder: Encoder) -> Encoder {
-  require table.size == table_size
-
   hint.no_inline()
   var local = encoder
   for step in steps {
@@ -163,7 +172,7 @@ simd fn code_steps(steps: [Step], edit table: [Estimate], take encoder: Encoder)
 
 // Neighboring runs have different bytes.
 pub simd fn encode(sorted: [Run]) -> List<u8> {
-  var encoder = Encoder.new(), table = List.filled(table_size, Estimate.new())
+  var encoder = Encoder.new(), table = new_table(layers_for(runs.size_of(sorted)))
   var recency = Recency.new(), history = History {}, byte_trends = [Trend(0); 256]
   var steps = [Step(0); most_steps], start = 0
   for batch in sorted.chunks(batch_size) {
@@ -190,17 +199,18 @@ pub simd fn encode(sorted: [Run]) -> List<u8> {
   encoder.finish()
 }
 
-// Returns a number and its width.
+// Returns a number and its width. One that's too wide for the layers still comes out too large.
 inline fn read_number(
   edit decoder: Decoder,
   edit table: [Estimate],
+  layers: Width,
   contexts: (Int, Int),
   trees: Int,
 ) -> (Int, Width) {
   if not read_by_both(edit decoder, edit table, contexts.0, contexts.1) { return (1, 0) }
 
   var width = 1
-  while width < max_width
+  while width < layers
       and read_by_both(
         edit decoder,
         edit table,
@@ -233,13 +243,14 @@ inline fn read_by_both(edit decoder: Decoder, edit table: [Estimate], a: Int, b:
 pub simd fn decode(input: [u8], total_size: Size) -> List<Run> {
   require total_size <= runs.max_size
 
-  var decoder = Decoder.new(input), estimates = List.filled(table_size, Estimate.new())
+  layers = layers_for(total_size)
+  var decoder = Decoder.new(input), table = new_table(layers)
   var recency = Recency.new(), history = History {}, byte_trends = [Trend(0); 256]
   var found = List<Run>(), filled = 0
-  edit table = estimates[..table_size]
   found.reserve(min(total_size, 3 * input.size))
   while filled < total_size {
-    (code, rank_width) = read_number(edit decoder, edit table, history.rank_contexts(), rank_digits)
+    (code, rank_width) =
+      read_number(edit decoder, edit table, layers, history.rank_contexts(), rank_digits)
     if code > rank_zero_code { fail Damage.invalid_contents }
     history.add_rank(code, rank_width)
     rank = u8.wrap(code)
@@ -247,7 +258,7 @@ pub simd fn decode(input: [u8], total_size: Size) -> List<Run> {
     recency.promote(rank, byte)
 
     contexts = history.size_contexts(byte, byte_trends[byte])
-    (size, width) = read_number(edit decoder, edit table, contexts, size_digits)
+    (size, width) = read_number(edit decoder, edit table, layers, contexts, size_digits)
     if size > total_size - filled { fail Damage.invalid_contents }
     history.add_size(byte, edit byte_trends[byte], width)
     filled += size

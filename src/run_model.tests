@@ -92,3 +92,7 @@ test "a long run takes a few bytes" {
 test "runs that don't add up to the size are refused" {
   expect decode(encode(runs_of("aaabbb")), each(3, 5, 7)) fails :invalid_contents
 }
+
+test "a size that's too wide for a short text's table is refused" {
+  expect decode(encode([Run.new(0, each(511, 512, 99_999))]), 300) fails :invalid_contents
+}
