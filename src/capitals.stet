@@ -31,6 +31,7 @@ type Shape = lower | title | upper | mixed
 const case_bit: u8 = 0x20
 const case_bits: u64 = 0x2020_2020_2020_2020
 
+inline fn is_letter(byte: u8) -> Bool { (byte | case_bit) -% 'a' < 26 }
 inline fn is_capital(letter: u8) -> Bool { letter & case_bit == 0 }
 
 inline fn mix(hash: u64, more: u64) -> u64 {
@@ -101,7 +102,7 @@ simd fn Batch.find_words(edit self, text: [u8]) -> Int {
 
   // A word at the very end still has to meet a mask in which it ends.
   while count < 2 * (batch_size + 2) and start <= text.size {
-    letters = mask_at(text, start, byte => (byte | case_bit) -% 'a' < 26)
+    letters = mask_at(text, start, is_letter)
     count += list_bits(letters ^ ((letters <<% 1) | is_in_word), u32(start), edit @edges[count..])
     is_in_word = letters >> 63
     start += 64
@@ -117,13 +118,7 @@ simd fn Batch.find_words(edit self, text: [u8]) -> Int {
     } else {
       hint.cold_path()
       @heads[i] = text[at..].load_le64_padded()
-      @separators[i] = if at >= 2 {
-        u64(text.load_be16(at - 2))
-      } else if at == 1 {
-        text[0]
-      } else {
-        0
-      }
+      @separators[i] = text[..at].last_items(2).reversed().load_le64_padded()
     }
   }
 
@@ -132,6 +127,7 @@ simd fn Batch.find_words(edit self, text: [u8]) -> Int {
   min(found, batch_size)
 }
 
+// Lanes past the last word have stale edges, so their sizes may wrap. Nothing uses those.
 inline fn Batch.hash_words(edit self, first: Int) {
   var sizes = [u64(0); lanes], gaps = [u64(0); lanes]
   for k in 0..lanes {
@@ -151,8 +147,8 @@ inline fn Batch.hash_words(edit self, first: Int) {
   }
 }
 
-// A mask for the bytes of a head that are in its word.
-inline fn in_word(size: u64) -> u64 { u64.max_value() >> Int((64 -% 8 *% min(size, 8)) & 63) }
+// A mask for the bytes of a head that are in its word, which has at least one.
+inline fn in_word(size: u64) -> u64 { u64.max_value() >> Int(64 - 8 * size.clamp(1, 8)) }
 
 simd fn Batch.find_shapes(edit self, text: [u8], count: Int) {
   for i in 1..=batch_size {
@@ -163,7 +159,7 @@ simd fn Batch.find_shapes(edit self, text: [u8], count: Int) {
   var at = @start(1), i = 1
   end = @end(count)
   while at < end {
-    letters = mask_at(text[..end], at, byte => (byte | case_bit) -% 'a' < 26)
+    letters = mask_at(text[..end], at, is_letter)
     inner = mask_at(text[..end], at + 1, byte => byte -% 'A' < 26) & letters
     if inner == 0 {
       at += 64

@@ -13,7 +13,10 @@ pub type Estimate { state: u32 }
 
 // Each bit moves the chance 2 / (2 * seen + 3) of the way to its limit, and adds one to the count.
 // These tables do both at once: the next state is (state * keep + add) / 65,536.
-data Rates { keep: [u64; memory + 1], add: [[u64; memory + 1]; 2] }
+data Rates { keep: [Keep; memory + 1], add: [[Add; memory + 1]; 2] }
+
+type Keep = u64 where it <= 65536
+type Add = u64 where it < 1 << 48
 
 const rates = learning_rates()
 
@@ -47,7 +50,7 @@ inline fn Estimate.seen(self) -> u8 { u8(@state >> 24) }
 pub inline fn Estimate.after(self, bit: Bool) -> Estimate { @after_seeing(@seen(), bit) }
 
 inline fn Estimate.after_seeing(self, seen: u8, bit: Bool) -> Estimate {
-  Estimate { state: u32.wrap((u64(@state) *% rates.keep[seen] +% rates.add[Int(bit)][seen]) >> 16) }
+  Estimate { state: u32((u64(@state) * rates.keep[seen] + rates.add[Int(bit)][seen]) >> 16) }
 }
 
 // Does what `after` does, without waiting for the tables once the rate is steady. That's quicker if

@@ -18,7 +18,7 @@ pub simd fn Links.of(sorted: [Run], first_row: u32) -> Links {
   var buckets = [u32(0); 257], start = 0
   counts = sorted.map(run => {
     edit count = buckets[Int(run.byte()) + 1]
-    count +%= u32.wrap(run.end() - replace(edit start, run.end()))
+    count += u32(run.end() - replace(edit start, run.end()))
     count
   })
 

@@ -70,9 +70,9 @@ pub i32 is Symbol {
 }
 
 inline fn pack_three(names: [i32]) -> u64 {
-  (u64.wrap(names[0]) <<% (64 - name_bits))
-    | (u64.wrap(names[1]) <<% (64 - 2 * name_bits))
-    | (u64.wrap(names[2]) <<% (64 - 3 * name_bits))
+  (u64(names[0]) << (64 - name_bits))
+    | (u64(names[1]) << (64 - 2 * name_bits))
+    | (u64(names[2]) << (64 - 3 * name_bits))
 }
 
 // Has a bit for each position of a text, which is set if an LMS suffix starts there.

@@ -90,7 +90,7 @@ simd fn Table.find_known<T: Symbol>(
   hint.no_inline()
   for i in first..ids.size {
     start = Int(starts[i])
-    size = Int(starts[i + 1] -% starts[i] +% 1)
+    size = Int(starts[i + 1] - starts[i]) + 1
     if size > T.key_size() or start > text.size - T.key_size() { return i }
     key = T.key(text[start..start + T.key_size()], size)
     id = @slots[@slot_of(key)]

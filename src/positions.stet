@@ -25,10 +25,10 @@ pub inline fn each_bit(mask: u64, visit: fn(Int)) {
 }
 
 // For each byte, the positions of its set bits.
-const set_bits: List<[u32; 8]> = List.filled_by(256, byte => {
-  var lanes = [u32(0); 8], count = 0
+const set_bits: List<[u8; 8]> = List.filled_by(256, byte => {
+  var lanes = [u8(0); 8], count = 0
   each_bit(u64(byte), lane => {
-    lanes[count] = u32(lane)
+    lanes[count] = u8(lane)
     count += 1
   })
 
@@ -38,13 +38,16 @@ const set_bits: List<[u32; 8]> = List.filled_by(256, byte => {
 // Lists `start` plus the position of each set bit, and returns how many there are. It may write
 // anything in the rest of the 64 items.
 pub inline fn list_bits(mask: u64, start: u32, edit found: [u32]) -> Int {
-  require found.size >= 64
+  require found.size >= 64, start < 1 << 31
 
   var count = 0
   for index in 0..8 {
     byte = u8.wrap(mask >> (8 * index))
     lanes = set_bits[byte]
-    for lane in 0..8 { found[count + lane] = lanes[lane] +% start +% u32(8 * index) }
+    for lane in 0..8 {
+      found[count + lane] = u32(lanes[lane]) + start + u32(8 * index)
+    }
+
     count += byte.count_ones()
   }
 

@@ -19,8 +19,7 @@ pub trait Coder {
 }
 
 // An interval is the numbers from high - span to high. A 1 keeps its lower part and a 0 its upper,
-// so the usual bit only changes the span. Between bits the span is never 0, and it's never more
-// than `high`, so only the shifts here really wrap.
+// so the usual bit only changes the span. Between bits the span is never 0.
 
 // Returns the spans of the parts that stand for a 0 and for a 1.
 inline fn split(span: u64, chance: Chance) -> (u64, u64) {
@@ -28,13 +27,13 @@ inline fn split(span: u64, chance: Chance) -> (u64, u64) {
   tested claim if span > 0 { i128(result.0) + i128(result.1) + 1 == i128(span) }
 
   lower = (span >> 16) * u64(chance)
-  (span -% 1 -% lower, lower)
+  (span - lower - 1, lower)
 }
 
 // This is false for nearly every bit, and quicker than `has_settled_word`.
 inline fn may_have_settled(span: u64) -> Bool { span >> 32 == 0 }
 
-inline fn has_settled_word(high: u64, span: u64) -> Bool { ((high -% span) ^ high) >> 32 == 0 }
+inline fn has_settled_word(high: u64, span: u64) -> Bool { ((high - span) ^ high) >> 32 == 0 }
 
 inline fn shifted(number: u64, word: u32) -> u64 { (number <<% 32) | u64(word) }
 
@@ -51,7 +50,7 @@ pub Encoder is Coder {
 
   inline fn code_branchless(edit self, chance: Chance, bit: Bool) -> Bool {
     (upper, lower) = split(@span, chance)
-    @high -%= (upper +% 1) & mask_of(bit)
+    @high -= (upper + 1) & mask_of(bit)
     @span = if bit { lower } else { upper }
     if may_have_settled(@span) {
       hint.cold_path()
@@ -83,7 +82,7 @@ pub Decoder is Coder {
   inline fn code(edit self, chance: Chance, _bit: Bool) -> Bool {
     (upper, lower) = split(@span, chance)
     if @depth > upper {
-      @narrow(@depth -% upper -% 1, lower)
+      @narrow(@depth - upper - 1, lower)
       true
     } else {
       @narrow(@depth, upper)
@@ -94,6 +93,8 @@ pub Decoder is Coder {
   inline fn code_branchless(edit self, chance: Chance, _bit: Bool) -> Bool {
     (upper, lower) = split(@span, chance)
     bit = @depth > upper
+
+    // For a 0 the subtraction wraps, and so gives the larger number.
     @narrow(min(@depth, @depth -% upper -% 1), if bit { lower } else { upper })
     bit
   }
@@ -103,7 +104,7 @@ inline fn Decoder.narrow(edit self, depth: u64, span: u64) {
   (@depth, @span) = (depth, span)
   if may_have_settled(@span) {
     hint.cold_path()
-    while has_settled_word(@value +% @depth, @span) {
+    while has_settled_word(@value + @depth, @span) {
       // Past the end it reads zeros, and `finish` refuses the stream.
       word = if @position <= @input.size - 4 { @input.load_be32(@position) } else { 0 }
       @position += 4

@@ -46,7 +46,7 @@ inline fn follow(edit trend: Trend, width: Width) {
 // A level is 96 wide, and the last takes all that are left.
 const levels: List<u8> = List.filled_by(65536 / 32, i => u8(min(i / 3, 15)))
 
-inline fn level_of(trend: Trend) -> Int { levels[trend / 32] % 16 }
+inline fn level_of(trend: Trend) -> Int { levels[trend / 32] }
 
 // What the contexts are made of, apart from each byte's trend.
 type History {
@@ -91,7 +91,7 @@ type Step = u64
 
 const one_bit: Step = 1 << 63
 
-inline fn new_step(first: Int, second: Int) -> Step { u64.wrap(first) | (u64.wrap(second) <<% 32) }
+inline fn new_step(first: Int, second: Int) -> Step { u64(first) | (u64(second) << 32) }
 
 const batch_size = 128
 
@@ -128,10 +128,10 @@ inline fn list_number(
   layer = new_step(layer_size, layer_size)
   if number < 1 << lanes {
     edit room = steps[count..count + 2 * lanes]
-    for i in 0..lanes { room[i] = first +% (one_bit | (u64(i) * layer)) }
-    room[width] = first +% u64(width) * layer
+    for i in 0..lanes { room[i] = first + (one_bit | (u64(i) * layer)) }
+    room[width] = first + u64(width) * layer
     digits = short_digits[number]
-    for i in 0..lanes { room[width + 1 + i] = digits[i] +% new_step(trees, trees) }
+    for i in 0..lanes { room[width + 1 + i] = digits[i] + new_step(trees, trees) }
     count += 2 * width + 1
   } else {
     hint.cold_path()
@@ -181,7 +181,7 @@ pub simd fn encode(sorted: [Run]) -> List<u8> {
       byte = run.byte()
       rank = recency.rank_of(byte)
       recency.promote(rank, byte)
-      code = Int(rank -% 1) + 1
+      code = if rank == 0 { rank_zero_code } else { Int(rank) }
       history.add_rank(
         code,
         list_number(history.rank_contexts(), rank_digits, code, edit steps, edit count),
@@ -223,7 +223,7 @@ inline fn read_number(
   edit tree = table[trees + width * tree_size..][..tree_size]
   var number = 2 + Int(tree[1].code_branchless(edit decoder, false))
   for _ in 1..width {
-    number = 2 *% number +% Int(tree[node_of(number)].code_branchless(edit decoder, false))
+    number = 2 * number + Int(tree[node_of(number)].code_branchless(edit decoder, false))
   }
 
   (number, width)
@@ -253,7 +253,7 @@ pub simd fn decode(input: [u8], total_size: Size) -> List<Run> {
       read_number(edit decoder, edit table, layers, history.rank_contexts(), rank_digits)
     if code > rank_zero_code { fail Damage.invalid_contents }
     history.add_rank(code, rank_width)
-    rank = u8.wrap(code)
+    rank = u8(code % rank_zero_code)
     byte = recency.byte_at(rank)
     recency.promote(rank, byte)
 

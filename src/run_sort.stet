@@ -24,7 +24,7 @@ const max_place = (1 << 23) - 1
 // In the dictionary, this stands for whichever symbol comes before a substring.
 const boundary: i32 = -1
 
-inline fn new_run(value: Int, count: Int) -> Run { i32.wrap((value <<% 8) | count) }
+inline fn new_run(value: Int, count: Int) -> Run { i32((value << 8) | count) }
 pub inline fn value_of(run: Run) -> Int { Int(run) >> 8 }
 pub inline fn count_of(run: Run) -> Int { Int(run) & max_count }
 
@@ -82,8 +82,8 @@ inline fn Filling.push(edit self, edit runs: [Run], run: Run, direction: Int) {
   // This is the last run's count if their values are equal, and otherwise too large for a count.
   difference = u32.wrap(@last) -% u32.wrap(run & ~max_count)
   joins = -i32(difference <= u32(max_count - count_of(run)))
-  @last = run +% (i32.wrap(difference) & joins)
-  @last_at +%= i32(direction) & ~joins
+  @last = run + (i32.wrap(difference) & joins)
+  @last_at += i32(direction) & ~joins
   runs[@last_at] = @last
 }
 
@@ -211,7 +211,7 @@ fn lay_out(dictionary: Dictionary, edit seeds: [Run]) -> List<Bucket> {
 }
 
 // The run for the suffixes that are one symbol longer.
-inline fn step_back(run: Run) -> Run { run -% new_run(1, 0) }
+inline fn step_back(run: Run) -> Run { run - new_run(1, 0) }
 
 // Scans up, and returns where each bucket's L-type runs end.
 fn induce_l_type(

@@ -23,7 +23,7 @@ fn sort<T: Symbol>(text: [T], alphabet_size: Int, edit suffixes: [i32]) {
   require text.size > 0, suffixes.size == text.size
 
   var queues = Queues.seeded(text, alphabet_size)
-  queues.induce(text, (row, start, _) => { suffixes[row] = i32.wrap(start) })
+  queues.induce(text, (row, start, _) => { suffixes[row] = i32(start) })
 }
 
 // A place in each queue. Between them, they give a row of the suffix array.
@@ -59,7 +59,7 @@ fn lay_out<T: Symbol>(text: [T], alphabet_size: Int) -> List<Places> {
   var symbol = text[text.size - 1].number()
   for earlier in reverse text[..text.size - 1] {
     is_s_type = earlier.number() < symbol + Int(is_s_type)
-    starts[symbol][Int(is_s_type)] +%= 1
+    starts[symbol][Int(is_s_type)] += 1
     symbol = earlier.number()
   }
 
@@ -89,8 +89,8 @@ fn Queues.place_sorted<T: Symbol>(edit self, text: [T], count: Size) {
 
 inline fn place_lms<T: Symbol>(text: [T], at: Int, edit tails: [i32], edit entries: [i32]) {
   edit tail = tails[text[at].number()]
-  tail -%= 1
-  entries[tail] = i32.wrap(at)
+  tail -= 1
+  entries[tail] = i32(at)
 }
 
 // Scanning from LMS suffixes in any order sorts their substrings. This does that, and moves their
@@ -154,8 +154,8 @@ inline fn place_l_type<T: Symbol>(
   edit heads = cursors[symbol.number()]
   visit(Int(heads[0]) + heads[1] - middle, at, before)
   edit head = heads[Int(before.is_below(symbol))]
-  entries[head] = i32.wrap(at)
-  head +%= 1
+  entries[head] = i32(at)
+  head += 1
 }
 
 inline fn place_s_type<T: Symbol>(
@@ -170,8 +170,8 @@ inline fn place_s_type<T: Symbol>(
   queue = Int(not symbol.is_below(before))
   edit tails = cursors[symbol.number()]
   visit(Int(tails[0]) + tails[1] - middle - 1, at, before)
-  tails[queue] -%= 1
-  entries[tails[queue]] = i32.wrap(at ^ (queue - 1))
+  tails[queue] -= 1
+  entries[tails[queue]] = i32(at ^ (queue - 1))
 }
 
 // `sorted` has the LMS positions, in the order of their substrings. This breaks the ties, by

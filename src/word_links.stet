@@ -74,7 +74,7 @@ pub simd fn WordLinks.of(links: Links, separator: u8, most_endings: Size) -> Wor
   var search = Search {
     separator,
     first_row,
-    origins: List.filled_by(2 * Int(size) + lanes, row => u32.wrap(row)),
+    origins: List.filled_by(2 * Int(size) + lanes, row => u32(row)),
     found: [Ending { letters: Letters {}, row: first_row, size, origins_at: 0 }],
     next: List.filled(size, 0),
   }
@@ -122,7 +122,7 @@ simd fn Search.extend(edit self, edit endings: [Ending], links: Links, edit part
   }
 }
 
-inline fn Ending.has(self, row: Int) -> Bool { u32.wrap(row) -% @row < @size }
+inline fn Ending.has(self, row: Int) -> Bool { u32(row) -% @row < @size }
 
 // An ending that has reached a separator is a word, once its origins are in place.
 inline fn Search.add(edit self, ending: Ending) {
@@ -175,9 +175,9 @@ simd fn Search.split(edit self, ending: Ending, links: Links, edit parts: Parts)
   var part_count = 0, row = ending.row
   for i, run in runs {
     run_end = min(u32(run.end()), end)
-    parts.first_runs[part_count] = u32.wrap(i)
+    parts.first_runs[part_count] = u32(i)
     part_count += Int(parts.sizes[run.byte()] == 0)
-    parts.sizes[run.byte()] +%= run_end -% replace(edit row, run_end)
+    parts.sizes[run.byte()] += run_end - replace(edit row, run_end)
   }
 
   half = u32(@next.size)
@@ -199,9 +199,9 @@ simd fn Search.split(edit self, ending: Ending, links: Links, edit parts: Parts)
   row = ending.row
   for run in runs {
     run_end = min(u32(run.end()), end)
-    size = run_end -% replace(edit row, run_end)
+    size = run_end - replace(edit row, run_end)
     to = parts.next[run.byte()]
-    parts.next[run.byte()] = to +% size
+    parts.next[run.byte()] = to + size
     move(edit origins, from, to, size, parts.ends[run.byte()])
     from += size
   }
