@@ -24,7 +24,7 @@ pub trait Coder {
 // Returns the spans of the parts that stand for a 0 and for a 1.
 inline fn split(span: u64, chance: Chance) -> (u64, u64) {
   // The parts fill the interval and neither is empty, so no bit is ever impossible to write.
-  tested claim if span > 0 { i128(result.0) + i128(result.1) + 1 == i128(span) }
+  claim if span > 0 { i128(result.0) + i128(result.1) + 1 == i128(span) }
 
   lower = (span >> 16) * u64(chance)
   (span - lower - 1, lower)
