@@ -5,7 +5,6 @@
 // To invert it, we follow links from each row to the row of the next longer suffix. Nearly every
 // step misses the cache, so the text is cut into lanes, and their steps overlap. If the text
 // repeats its words, each step covers a whole one (see word_links.stet).
-import hint
 import ./links { Links }
 import ./run_sort { count_of, value_of }
 import ./runs { Run, max_size, size_of }
@@ -139,14 +138,12 @@ simd fn invert_by_words(words: Words, size: Size) -> List<u8>? {
 simd fn spell(links: WordLinks, trail: [u32], edit text: [u8], start: Int) -> (Int, Int) {
   require trail.size > batch_size * walk_count, 0 <= start <= max_size
 
-  hint.no_inline()
   var at: Size = start
   for i in 0..batch_size {
     word = links.word_at(trail[i * walk_count])
     if word.size <= copy_size and at + copy_size <= text.size {
       text[at..at + copy_size].copy_from(links.bytes[word.start..Int(word.start) + copy_size])
     } else {
-      hint.cold_path()
       if at + word.size > text.size { return (i, at) }
       text[at..at + word.size].copy_from(links.bytes[word.start..][..word.size])
     }

@@ -6,7 +6,6 @@
 //
 // Words are found and hashed a batch at a time, in vectors, so that little is left for the loop
 // that has to code them one by one.
-import hint
 import ./estimates { Estimate }
 import ./positions { list_bits, mask_at }
 import ./range_coder { Coder, Decoder, Encoder }
@@ -116,7 +115,6 @@ simd fn Batch.find_words(edit self, text: [u8]) -> Int {
       @heads[i] = text.load_le64(at)
       @separators[i] = u64(text.load_be16(at - 2))
     } else {
-      hint.cold_path()
       @heads[i] = text[at..].load_le64_padded()
       @separators[i] = text[..at].last_items(2).reversed().load_le64_padded()
     }

@@ -4,7 +4,6 @@
 // byte that repeats becomes a 0. Zero-run coding then replaces each stretch of zeros with its size.
 // Together they turn each run of equal bytes into one rank and one size, so the list is only
 // touched once for each run.
-import hint
 import masks
 
 // Nearly every rank in a text is below this, so that much of the list is moved as one vector.
@@ -28,7 +27,6 @@ pub inline fn Recency.rank_of(self, byte: u8) -> u8 {
   matches = masks.bitmask_x32(lane => @front[lane] == byte)
   if matches != 0 { return u8(matches.trailing_zeros()) }
 
-  hint.cold_path()
   for start in 0..@back.size by 32 {
     found = masks.bitmask_x32(lane => @back[start + lane] == byte)
     if found != 0 { return u8(near + start + found.trailing_zeros()) }
@@ -40,7 +38,6 @@ pub inline fn Recency.rank_of(self, byte: u8) -> u8 {
 // Moves `byte`, which has this rank, to the front.
 pub inline fn Recency.promote(edit self, rank: u8, byte: u8) {
   if rank >= near {
-    hint.cold_path()
     @back.copy_items(0, 1, rank - near)
     @back[0] = @front[near - 1]
   }

@@ -1,6 +1,5 @@
 // Numbers a text's LMS substrings in their sorted order, by looking each one up in a hash table.
 // Most texts have few distinct ones, so this is far quicker than sorting them all.
-import hint
 import ./lms { Cuts, Key, Symbol, max_list_size, max_names }
 
 pub data Span { start: u32, size: u32 }
@@ -87,7 +86,6 @@ simd fn Table.find_known<T: Symbol>(
 ) -> Size {
   require starts.size == ids.size + 1, 0 < @shift < 64
 
-  hint.no_inline()
   for i in first..ids.size {
     start = Int(starts[i])
     size = Int(starts[i + 1] - starts[i]) + 1

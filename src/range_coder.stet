@@ -3,7 +3,6 @@
 // Both sides keep an interval of 64-bit numbers, and each bit narrows it to one of two parts, whose
 // sizes follow the bit's chance. Once the two ends have the same high 32 bits, those are written.
 // So there's never a carry.
-import hint
 import ./damage { Damage }
 
 // The chance that a bit is 1, in 65,536ths. Either bit can be coded at any chance.
@@ -53,7 +52,6 @@ pub Encoder is Coder {
     @high -= (upper + 1) & mask_of(bit)
     @span = if bit { lower } else { upper }
     if may_have_settled(@span) {
-      hint.cold_path()
       while has_settled_word(@high, @span) {
         @output.put_be32(u32(@high >> 32))
         @high = shifted(@high, u32.max_value())
@@ -103,7 +101,6 @@ pub Decoder is Coder {
 inline fn Decoder.narrow(edit self, depth: u64, span: u64) {
   (@depth, @span) = (depth, span)
   if may_have_settled(@span) {
-    hint.cold_path()
     while has_settled_word(@value + @depth, @span) {
       // Past the end it reads zeros, and `finish` refuses the stream.
       word = if @position <= @input.size - 4 { @input.load_be32(@position) } else { 0 }

@@ -2,7 +2,6 @@
 //
 // Each is a Number (see estimates.stet). Its width is coded by two contexts at once, and its digits
 // by none.
-import hint
 import ./damage { Damage }
 import ./estimates { Estimate, Width, max_width, node_of, tree_size, width_of }
 import ./move_to_front { Recency }
@@ -134,7 +133,6 @@ inline fn list_number(
     for i in 0..lanes { room[width + 1 + i] = digits[i] + new_step(trees, trees) }
     count += 2 * width + 1
   } else {
-    hint.cold_path()
     count += list_long_number(first, trees, number, edit steps[count..])
   }
 
@@ -143,7 +141,6 @@ inline fn list_number(
 
 // Returns how many steps it wrote.
 fn list_long_number(first: Step, trees: Int, number: Int, edit steps: [Step]) -> Int {
-  hint.no_inline()
   width = width_of(number)
   unary_size = min(width + 1, max_width)
   for i in 0..unary_size {
@@ -155,7 +152,6 @@ fn list_long_number(first: Step, trees: Int, number: Int, edit steps: [Step]) ->
 }
 
 simd fn code_steps(steps: [Step], edit table: [Estimate], take encoder: Encoder) -> Encoder {
-  hint.no_inline()
   var local = encoder
   for step in steps {
     first_place = u32.wrap(step)

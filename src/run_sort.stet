@@ -7,7 +7,6 @@
 // by the runs, and not by the text's size, and they read a small dictionary in place of the text.
 //
 // The recursion ends at a text whose substrings are too varied, which gets a plain suffix array.
-import hint
 import ./lms { Cuts, Symbol }
 import ./naming { Names, name_substrings }
 import ./suffix_array { Queues }
@@ -62,7 +61,6 @@ fn sort_singly<T: Symbol>(text: [T], alphabet_size: Int, marks: [Int]) -> List<R
   queues.induce(text, (row, start, before) => {
     entries[row] = new_run(before.number(), 1)
     if may_be_marked[start & 4095] {
-      hint.cold_path()
       if marks.find(start) is some(mark) { entries[row] = new_run(alphabet_size + mark, 1) }
     }
   })

@@ -5,7 +5,6 @@
 // goes up through the suffixes that follow an L-type one, and places those L-type ones. The other
 // goes down through those that follow an S-type one. Each scan has a queue of just its own
 // suffixes, so it never has to test an entry. Suffix 0 is taken to follow its own type.
-import hint
 import ./lms { Cuts, Symbol }
 
 // How many entries ahead a scan prefetches the text, which it reads in no useful order.
@@ -138,7 +137,6 @@ pub inline fn Queues.induce<T: Symbol>(edit self, text: [T], visit: fn(Int, Int,
 inline fn step_back<T: Symbol>(text: [T], start: Int, place: fn(Int, T, T)) {
   if 2 <= start <= text.size { return place(start - 1, text[start - 2], text[start - 1]) }
 
-  hint.cold_path()
   if start > 0 { place(start - 1, text[start - 1], text[start - 1]) }
 }
 

@@ -5,7 +5,6 @@
 // begin with a separator are in neighboring rows, and so are those that begin with any one ending
 // of a word and then a separator. So this follows the links of a whole range of rows at once, and
 // splits the range wherever its words differ. That takes time by the runs and the distinct words.
-import hint
 import ./links { Links }
 import ./ranges { Ranges }
 
@@ -26,7 +25,6 @@ pub inline fn WordLinks.word_at(self, row: u32) -> Spelling { @spellings[@words.
 
 // `trail` begins with a row for each of some walks. This fills it with the rows that they lead to.
 pub fn WordLinks.follow(self, edit trail: [u32], walk_count: Size) {
-  hint.no_inline()
   for i in walk_count..trail.size { trail[i] = @next[trail[i - walk_count]] }
 }
 

@@ -4,7 +4,6 @@
 // and then a bit for each gap, which says whether it was a break. That bit is predicted from
 // whether the next word would have fitted, so a tidy wrap costs almost nothing, and a ragged line
 // only costs more bits.
-import hint
 import ./estimates { Estimate, NumberModel }
 import ./positions { each_bit, list_bits, mask_at }
 import ./range_coder { Coder, Decoder, Encoder }
@@ -189,8 +188,6 @@ simd fn Model.code(
   break_byte: u8,
 ) {
   require 0 < width < 1 << 25
-
-  hint.no_inline()
 
   // The column at which this line is full.
   var limit = Int(batch.columns[0]) - @column + width
