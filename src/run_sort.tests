@@ -36,3 +36,10 @@ test "a Fibonacci word, which recurses deeply" {
   while longer.size < 20_000 { (shorter, longer) = (longer, longer + shorter) }
   check_sort(longer, [5000, 5001])
 }
+
+test "a text whose dictionary would be most of it gets a plain suffix array" {
+  text = "a".repeat(12_000) + "banana".repeat(100)
+  expect name_substrings(text.bytes, Cuts.of(text.bytes)) is not none
+  expect shorten(text.bytes, 256, [0]) is none
+  check_sort(text, [6000, 12_300])
+}

@@ -1,6 +1,7 @@
 #!/usr/bin/env python3
 # Runs the built program at full size, and checks its time and memory. It runs in an empty folder.
 import filecmp
+import hashlib
 import os
 import random
 import subprocess
@@ -56,6 +57,12 @@ assert usual < 0.5, usual
 
 round_trip("century", threads=4, block_megabytes=4)
 assert os.path.getsize("packed") < 4 * MB
+
+# This is the archive that the plain program made of it, before any tuning.
+with open("packed", "rb") as file:
+    digest = hashlib.sha256(file.read()).hexdigest()
+assert digest == "014c11db5bd7a64d97d51ad6ef106da0a9ca7f3bd1332e183b5bc3d104a40f91", digest
+
 run("-j", "3", "pack", "century", "-o", "again")
 assert filecmp.cmp("packed", "again", shallow=False)
 
