@@ -17,6 +17,11 @@ test "text is sorted, and noise is stored" {
   expect pack(noise, all_models).payload == concat([[stored], noise])
 }
 
+test "a text that's too short to shrink is stored as it was" {
+  text = "\nThe SPEAKER: Order,\r\nORDER!"
+  expect pack(text.bytes, all_models).payload == concat([[stored], text])
+}
+
 test "the models are used for text, and not for other bytes" {
   expect pack(speech.bytes, all_models) != pack(speech.bytes, modelling.no_models)
 
