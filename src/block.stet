@@ -19,34 +19,34 @@ simd fn is_text(contents: [u8]) -> Bool {
   contents.count(byte => byte < ' ' and byte is not '\t'..='\r') <= contents.size / 100
 }
 
-pub fn pack(take contents: List<u8>, models: Models) -> Packed {
+// Returns a payload of the sorted kind, even if that's larger than the block.
+fn encode(contents: [u8], models: Models) -> List<u8> {
+  var payload: List<u8> = [sorted]
+  streams = modelling.split(contents, if is_text(contents) { models } else { modelling.no_models })
+  streams.write(edit payload)
+  payload
+}
+
+pub fn pack(contents: [u8], models: Models) -> Packed {
   require 1 <= contents.size <= runs.max_size
 
   // Packing never adds more than a byte.
   claim result.payload.size <= contents.size + 1
 
+  // A stored payload holds the original.
+  claim if result.payload.first() == stored { result.payload[1..] == contents }
+
   claim result.header.size == contents.size and result.header.payload_size == result.payload.size
   claim result.header.contents_check == crc32(0, contents)
   claim result.header.payload_check == crc32(0, result.payload)
 
-  (size, contents_check) = (contents.size, crc32(0, contents))
-  var payload: List<u8> = [sorted]
-  if is_text(contents) {
-    // A text nearly always shrinks, so its memory is given to the sort. If not, it's decoded again.
-    modelling.split(take contents, models).write(edit payload)
-    if payload.size > size {
-      again = decode(payload, size) catch _ { panic("what was just coded can be decoded") }
-      payload = concat([[stored], again[..size]])
-    }
-  } else {
-    modelling.split(contents.list(), modelling.no_models).write(edit payload)
-    if payload.size > size { payload = concat([[stored], contents]) }
-  }
+  var payload = encode(contents, models)
+  if payload.size > contents.size { payload = concat([[stored], contents]) }
 
   header = BlockHeader {
-    size: u32(size),
+    size: u32(contents.size),
     payload_size: u32(payload.size),
-    contents_check,
+    contents_check: crc32(0, contents),
     payload_check: crc32(0, payload),
   }
 

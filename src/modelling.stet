@@ -25,15 +25,14 @@ pub data Streams {
   text: List<u8> = [],
 }
 
-pub fn split(take contents: List<u8>, models: Models) -> Streams {
+pub fn split(contents: [u8], models: Models) -> Streams {
   if not (models.wraps and contents.contains("\r\n")) { return split_lines(contents, models) }
 
   (lines, returns) = line_ends.extract(contents)
-  contents = []
   Streams { ..split_lines(lines, models), returns }
 }
 
-fn split_lines(take contents: List<u8>, models: Models) -> Streams {
+fn split_lines(contents: [u8], models: Models) -> Streams {
   var streams = Streams {}, text = contents.list()
   if models.wraps { streams.breaks = wraps.extract(edit text) }
   if models.speakers {
@@ -43,7 +42,6 @@ fn split_lines(take contents: List<u8>, models: Models) -> Streams {
     text = take extracted.text
   }
 
-  contents = []  // The sort can use its memory.
   if models.capitals { streams.capitals = capitals.extract(edit text) }
   streams.text = block_sort.encode(text)
   streams
