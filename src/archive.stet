@@ -4,7 +4,7 @@
 // the input arrives. A fold stays only a few blocks per thread ahead, which bounds the memory.
 import cores
 import io
-import ./block { Packed }
+import ./block { Checking, Packed }
 import ./container { BlockSize, Chain }
 import ./damage { Damage }
 import ./modelling
@@ -34,7 +34,12 @@ pub fn read_block(edit input: io.Reader, block_size: BlockSize) -> List<u8>? {
 
 type ArchiveWriter { output: Output, chain: Chain }
 
-pub fn pack(take input: io.Reader, block_size: BlockSize, take destination: Output) -> Output {
+pub fn pack(
+  take input: io.Reader,
+  block_size: BlockSize,
+  checking: Checking,
+  take destination: Output,
+) -> Output {
   (header, chain) = container.write_archive_header(block_size)
   destination.add(header)
   var (archive, _) = cores.fold_stream(
@@ -42,7 +47,7 @@ pub fn pack(take input: io.Reader, block_size: BlockSize, take destination: Outp
     (edit source) => read_block(edit source, block_size),
     :in_order,
     ArchiveWriter { output: destination, chain },
-    contents => block.pack(contents, modelling.all_models),
+    contents => block.pack(contents, modelling.all_models, checking),
     (edit writer, take packed) => {
       writer.output.add(writer.chain.write_header(packed.header))
       writer.output.add(packed.payload)

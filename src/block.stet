@@ -27,8 +27,29 @@ fn encode(contents: [u8], models: Models) -> List<u8> {
   payload
 }
 
-pub fn pack(contents: [u8], models: Models) -> Packed {
+fn decodes_to(payload: [u8], contents: [u8]) -> Bool {
+  decoded = decode(payload, contents.size) catch _ { return false }
+  decoded == contents
+}
+
+// Nothing proves that the sort and the models are right. If they ever slip, storing the block costs
+// some space, but loses nothing.
+fn choose_payload(take encoded: List<u8>, contents: [u8], checking: Checking) -> List<u8> {
+  if encoded.size <= contents.size and (checking == :unchecked or decodes_to(encoded, contents)) {
+    encoded
+  } else {
+    concat([[stored], contents])
+  }
+}
+
+// Checking decodes the block again, and so takes as long as unpacking it.
+pub type Checking = checked | unchecked
+
+pub fn pack(contents: [u8], models: Models, checking: Checking = :checked) -> Packed uses nothing {
   require 1 <= contents.size <= runs.max_size
+
+  // A checked block unpacks to the bytes that were packed.
+  claim if checking == :checked { unpack(result) == contents }
 
   // Packing never adds more than a byte.
   claim result.payload.size <= contents.size + 1
@@ -40,9 +61,7 @@ pub fn pack(contents: [u8], models: Models) -> Packed {
   claim result.header.contents_check == crc32(0, contents)
   claim result.header.payload_check == crc32(0, result.payload)
 
-  var payload = encode(contents, models)
-  if payload.size > contents.size { payload = concat([[stored], contents]) }
-
+  payload = choose_payload(encode(contents, models), contents, checking)
   header = BlockHeader {
     size: u32(contents.size),
     payload_size: u32(payload.size),

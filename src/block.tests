@@ -1,11 +1,30 @@
 import random
 import ./modelling { all_models }
+import ./samples { made_up, repetitive }
 
 const speech = "Mr. OTTER (Fenby): I beg to move, That the\nBill be now read.\n\n".repeat(6)
 
 test "any block comes back" (first: u8, rest: List<u8>) {
   contents = concat([[first], rest])
-  expect unpack(pack(contents, all_models)) == contents
+  expect unpack(pack(contents, all_models, each(Checking.all))) == contents
+}
+
+// The check would hide a slip in the sort or the models from any test of a round trip.
+test "the check never has to step in" (seed: u32) {
+  for contents in [repetitive(seed), made_up(2000, seed).bytes.list()] {
+    expect decodes_to(encode(contents, all_models), contents)
+    expect pack(contents, all_models, :checked) == pack(contents, all_models, :unchecked)
+  }
+}
+
+test "a block that's coded wrongly is stored" {
+  right = encode(speech, all_models)
+  for wrong in [encode(speech.lower_ascii(), all_models), right[..right.size - 1].list()] {
+    expect choose_payload(wrong, speech, :checked) == concat([[stored], speech])
+    expect choose_payload(wrong, speech, :unchecked) == wrong
+  }
+
+  expect choose_payload(right, speech, :checked) == right
 }
 
 test "text is sorted, and noise is stored" {

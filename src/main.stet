@@ -8,6 +8,7 @@ import sockets
 import system
 import tasks
 import ./archive { Refusal }
+import ./block { Checking }
 import ./container { BlockSize }
 import ./output
 import ./savings
@@ -37,6 +38,7 @@ data Generating {
 data Packing {
   out: cli.FileOrDash?,    // where to write the archive
   block_size: ByteCount?,  // bytes in each block, up to 16M (default: 4M)
+  no_check: Bool,          // save time by not unpacking each block to check it
 }
 
 data Unpacking {
@@ -98,9 +100,17 @@ fn generate(options: Generating) {
   })
 }
 
-fn pack(file: Path?, out: Path?, block_size: BlockSize) {
+fn pack(file: Path?, options: Packing) {
+  // Every block is checked, unless the user says not to.
+  claim before block.pack(_, _, checking) { checking == :checked or options.no_check }
+
+  (out, block_size) = (options.out?.path(), parse_block_size(options.block_size))
+  checking: Checking = if options.no_check { :unchecked } else { :checked }
   refuse_same_file(file, out)
-  output.write_to(out, (take to) => archive.pack(io.reader_or_stdin(file), block_size, to))
+  output.write_to(
+    out,
+    (take to) => archive.pack(io.reader_or_stdin(file), block_size, checking, to),
+  )
 }
 
 fn unpack(file: Path?, out: Path?) {
@@ -120,8 +130,7 @@ fn report(file: Path?, block_size: BlockSize) {
 fn run(command: Command) {
   match command {
     :generate(options) => generate(options)
-    :pack(file, options) =>
-      pack(file?.path(), options.out?.path(), parse_block_size(options.block_size))
+    :pack(file, options) => pack(file?.path(), options)
     :unpack(file, options) => unpack(file?.path(), options.out?.path())
     :check(file) => check(file?.path())
     :report(file, options) => report(file?.path(), parse_block_size(options.block_size))

@@ -57,6 +57,14 @@ test "the archive is the same on any number of threads" with scenarios {
   })
 }
 
+test "the archive is the same without the check" with scenarios {
+  with_tool(() => {
+    expect run_command("pack in -o checked") == CommandResult {}
+    expect run_command("pack in -o unchecked --no-check") == CommandResult {}
+    expect contents_of("checked") == contents_of("unchecked")
+  })
+}
+
 test "each kind of damage is named, and leaves the output alone" with scenarios {
   with_tool(() => {
     expect run_command("pack other -o packed") == CommandResult {}

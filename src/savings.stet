@@ -23,7 +23,8 @@ pub data Sizes { original: Int, archives: [Int; way_count] }
 fn measure_block(contents: [u8]) -> Sizes {
   var archives = [0; way_count]
   for way in Way.all {
-    archives[Int(way)] = block_header_size + block.pack(contents, way.models).payload.size
+    packed = block.pack(contents, way.models, :unchecked)
+    archives[Int(way)] = block_header_size + packed.payload.size
   }
 
   Sizes { original: contents.size, archives }
