@@ -6,6 +6,7 @@
 // goes down through those that follow an S-type one. Each scan has a queue of just its own
 // suffixes, so it never has to test an entry. Suffix 0 is taken to follow its own type.
 import ./lms { Cuts, Symbol }
+import ./positions { each_bit }
 
 // How many entries ahead a scan prefetches the text, which it reads in no useful order.
 const lookahead = 32
@@ -28,16 +29,64 @@ fn sort<T: Symbol>(text: [T], alphabet_size: Int, edit suffixes: [i32]) {
 // A place in each queue. Between them, they give a row of the suffix array.
 type Places = [i32; 2]
 
-// The two queues follow each other in `entries`. In each, the suffixes that begin with symbol c go
-// from starts[c] to starts[c + 1], with the L-type ones first.
-pub type Queues { entries: List<i32>, starts: List<Places> }
+// Where each symbol's suffixes start in each queue. Noise recurses on a text with nearly as many
+// symbols as suffixes, and a list of those is too large to keep beside a scan's own copy of it.
+type Starts = listed(List<Places>) | packed(PackedStarts)
+
+const most_listed = 1 << 19
+
+fn Starts.of(take starts: List<Places>) -> Starts {
+  if starts.size <= most_listed { :listed(starts) } else { :packed(PackedStarts.of(starts)) }
+}
+
+fn Starts.list(self) -> List<Places> {
+  match self {
+    :listed(starts) => starts
+    :packed(starts) => starts.list()
+  }
+}
+
+// This numbers the starts, a queue at a time, and sets the bit at each one's place plus its number.
+type PackedStarts { bits: List<u64>, count: Size }
+
+fn PackedStarts.of(starts: [Places]) -> PackedStarts {
+  bit_count = Int(starts[starts.size - 1][1]) + 2 * starts.size
+  var bits = List.filled(bit_count.ceil_div(64), u64(0))
+  for queue in 0..2 {
+    for symbol, places in starts {
+      bit = queue * starts.size + symbol + places[queue]
+      bits[bit / 64] |= u64(1) << (bit % 64)
+    }
+  }
+
+  PackedStarts { bits, count: starts.size }
+}
+
+fn PackedStarts.list(self) -> List<Places> {
+  var starts = List.filled(@count, [i32(0); 2]), number = 0
+  for index, word in @bits {
+    each_bit(word, lane => {
+      queue = Int(number >= @count)
+      starts[number - queue * @count][queue] = i32(64 * index + lane - number)
+      number += 1
+    })
+  }
+
+  starts
+}
+
+// The two queues follow each other in `entries`, and meet at `middle`. In each, the suffixes
+// that begin with one symbol go from its start to the next symbol's, with the L-type ones first.
+pub type Queues { entries: List<i32>, middle: Int, starts: Starts }
 
 // Returns queues that have the text's LMS suffixes in order.
 pub fn Queues.seeded<T: Symbol>(text: [T], alphabet_size: Int) -> Queues {
   require 0 < text.size < 1 << 31
 
   cuts = Cuts.of(text)
-  var queues = Queues { entries: List.filled(text.size, 0), starts: lay_out(text, alphabet_size) }
+  starts = lay_out(text, alphabet_size)
+  middle = Int(starts[0][1])
+  var queues = Queues { starts: Starts.of(take starts), middle, entries: List.filled(text.size, 0) }
   queues.place_unsorted(text, cuts)
   if cuts.count > 1 {
     queues.sort_substrings(text)
@@ -73,21 +122,21 @@ fn lay_out<T: Symbol>(text: [T], alphabet_size: Int) -> List<Places> {
 
 // An LMS suffix follows an L-type one, so it goes at the end of its part of the first queue.
 fn Queues.place_unsorted<T: Symbol>(edit self, text: [T], cuts: Cuts) {
-  var tails = @starts[1..].map(places => places[0])
-  cuts.each(at => place_lms(text, at, edit tails, edit @entries))
+  var starts = @starts.list()
+  cuts.each(at => place_lms(text, at, edit starts[1..], edit @entries))
 }
 
 // Places the first `count` entries, in order.
 fn Queues.place_sorted<T: Symbol>(edit self, text: [T], count: Size) {
-  var tails = @starts[1..].map(places => places[0])
+  var starts = @starts.list()
   for i in reverse 0..count {
     if i >= lookahead { text.prefetch(@entries[i - lookahead]) }
-    place_lms(text, @entries[i], edit tails, edit @entries)
+    place_lms(text, @entries[i], edit starts[1..], edit @entries)
   }
 }
 
-inline fn place_lms<T: Symbol>(text: [T], at: Int, edit tails: [i32], edit entries: [i32]) {
-  edit tail = tails[text[at].number()]
+inline fn place_lms<T: Symbol>(text: [T], at: Int, edit tails: [Places], edit entries: [i32]) {
+  edit tail = tails[text[at].number()][0]
   tail -= 1
   entries[tail] = i32(at)
 }
@@ -97,7 +146,7 @@ inline fn place_lms<T: Symbol>(text: [T], at: Int, edit tails: [i32], edit entri
 fn Queues.sort_substrings<T: Symbol>(edit self, text: [T]) {
   @induce(text, (_, _, _) => {})
   var count = 0
-  edit first_queue = @entries[..@starts[0][1]]
+  edit first_queue = @entries[..@middle]
   for i in 0..first_queue.size {
     entry = first_queue[i]
     first_queue[count] = ~entry
@@ -108,9 +157,9 @@ fn Queues.sort_substrings<T: Symbol>(edit self, text: [T]) {
 // Runs both scans, and visits each suffix with its row, its start and the symbol before it, in no
 // useful order. That symbol means nothing for suffix 0. Each LMS entry p is left as ~p.
 pub inline fn Queues.induce<T: Symbol>(edit self, text: [T], visit: fn(Int, Int, T)) {
-  require @entries.size == text.size, 0 <= @starts[0][1] <= text.size
+  require @entries.size == text.size, 0 <= @middle <= text.size
 
-  middle = Int(@starts[0][1])
+  middle = @middle
   edit entries = @entries[..]
   var cursors = @starts.list()
   step_back(text, text.size, (at, before, symbol) => {
@@ -124,11 +173,13 @@ pub inline fn Queues.induce<T: Symbol>(edit self, text: [T], visit: fn(Int, Int,
     })
   }
 
-  cursors[..@starts.size - 1].copy_from(@starts[1..])
+  cursors = []  // The next scan's can use this memory.
+  cursors = @starts.list()
+  edit tails = cursors[1..]
   for i in reverse middle..entries.size {
     if i >= lookahead { text.prefetch(Int(entries[i - lookahead]) - 2) }
     step_back(text, entries[i], (at, before, symbol) => {
-      place_s_type(at, before, symbol, middle, edit cursors, edit entries, visit)
+      place_s_type(at, before, symbol, middle, edit tails, edit entries, visit)
     })
   }
 }

@@ -1,4 +1,5 @@
 import random
+import ./samples
 
 // Sorts the suffixes by comparing them.
 fn plain_build(text: [u8]) -> List<i32> {
@@ -42,4 +43,24 @@ test "a Fibonacci word, which recurses deeply" {
 
 test "a text of names sorts as the same bytes do" (text: List<u8>) {
   expect build(text.map(byte => 7 * i32(byte)), 7 * 256) == plain_build(text)
+}
+
+test "so does one with too many names to list their starts" {
+  text = samples.repetitive(1)
+  step = most_listed / 256
+  expect build(text.map(byte => i32(step * byte)), step * 256) == plain_build(text)
+}
+
+test "packed starts read back" (sizes: List<(u8, u8)>) {
+  var total = i32(0), starts = List.filled(sizes.size + 1, [i32(0); 2])
+  for queue in 0..2 {
+    for symbol, edit places in starts {
+      places[queue] = total
+      if sizes.get(symbol) is some(size) {
+        total += if queue == 0 { size.0 } else { size.1 }
+      }
+    }
+  }
+
+  expect PackedStarts.of(starts).list() == starts
 }
