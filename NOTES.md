@@ -21,6 +21,7 @@
 - Anything after an archive's end marker is refused, so archives can't be joined with `cat`.
 - A block in which over 1% of the bytes are control bytes, other than whitespace, gets no models,
   in `report` too. A block that wouldn't shrink is stored as it is.
+- Only the first 65,536 speakers in a block have their names moved out. Later ones stay in the text.
 - `-j` can't raise the number of threads above the number of CPUs.
 - `generate` adjourns after the speech that reaches `--size`, so it writes a little more than that.
   The same options always give the same text. `--width` goes up to 1,000, which is the widest

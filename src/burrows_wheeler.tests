@@ -65,6 +65,17 @@ test "a text with no separator for a whole lane is inverted by bytes" {
   expect not check_round_trip("a ".repeat(2000) + "bcd".repeat(400))
 }
 
+test "the search for words gives up if too many endings have one size" {
+  var rng = random.new(1)
+  words = List.filled_by(4000, _ => concat([" ", rng.bytes(2).map(byte => byte | 0x80)]))
+  text = words.flatten().repeat(20)
+  links = Links.of(transform(text).runs, transform(text).first_row)
+  expect WordLinks.of(links, ' ', text.size / 6) is not none
+
+  // That allows three times as many endings as there are in all.
+  expect WordLinks.of(links, ' ', 3 * words.size) is none
+}
+
 test "a forged transform gives the same text by words as by bytes" (seed: u32) {
   var rng = random.new(seed), sorted = transform(repetitive(seed))
   row = u32(rng.below(size_of(sorted.runs)))

@@ -13,6 +13,10 @@ const name_reach = 102
 // A debate goes back and forth between a few members, so those have codes of their own.
 const recent_count = 12
 
+// Once a text has had this many speakers, new names stay in it. A file can have a new name every
+// few bytes, and remembering them all would take more memory than the sort does.
+const max_speakers = 1 << 16
+
 // The codes for a colon. Those from first_recent_code on are ranks among the recent speakers.
 const nobody_code = 1
 const newcomer_code = 2
@@ -86,7 +90,8 @@ pub fn extract(take text: List<u8>, layout: [u8]) -> Extracted {
   var encoder = Encoder.new(), model = Model.new(), start = 0, kept = 0
   while text[start..].find(':') is some(distance) {
     colon = start + distance
-    name = text[colon - name_size(layout[start..colon])..colon]
+    found = text[colon - name_size(layout[start..colon])..colon]
+    name = if numbers.size < max_speakers or numbers.has(found) { found } else { found[..0] }
     var speaker: Int? = none
     if not name.is_empty() {
       if not numbers.has(name) { names.extend(text[colon - name.size..=colon]) }

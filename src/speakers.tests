@@ -34,6 +34,14 @@ test "more speakers than have recent codes come back" (members: List<u8>) {
   expect round_trip(text) == text.bytes
 }
 
+test "once there are too many speakers, only new names stay in the text" {
+  crowd = List.filled_by(max_speakers, n => "\nM{n}:").join("")
+  text = crowd + "\nLate:\nM7:"
+  parts = extract(text.bytes, text)
+  expect parts.text == ("\n:".repeat(max_speakers) + "\nLate:\n:").bytes
+  expect restore(parts.text, parts.turns, parts.names, text.size) == text.bytes
+}
+
 test "streams that don't belong together are refused" {
   parts = extract(exchange, exchange)
   expect restore(parts.text, parts.turns, parts.names, exchange.size - 1) fails :invalid_contents

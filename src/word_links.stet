@@ -58,6 +58,8 @@ type Search {
 
   depth: Int = 0,  // The size of the endings that are being found.
   found: List<Ending>,
+  // The endings of one size take 32 bytes each, so the search stops at this many.
+  most_found: Size,
   saved: List<Letters> = [],
 
   next: List<u32>,
@@ -65,7 +67,7 @@ type Search {
   words: List<Word> = [],
 }
 
-// Returns none if that would take more than `most_endings`.
+// Returns none if that would take more than `most_endings`, or too many of one size.
 pub simd fn WordLinks.of(links: Links, separator: u8, most_endings: Size) -> WordLinks? {
   first_row = links.buckets[separator]
   size = links.buckets[Int(separator) + 1] - first_row
@@ -74,13 +76,14 @@ pub simd fn WordLinks.of(links: Links, separator: u8, most_endings: Size) -> Wor
     first_row,
     origins: List.filled_by(2 * Int(size) + lanes, row => u32(row)),
     found: [Ending { letters: Letters {}, row: first_row, size, origins_at: 0 }],
+    most_found: most_endings / 4 + 256,
     next: List.filled(size, 0),
   }
 
   var endings = List<Ending>(), parts = Parts {}, ending_count = 0
   while not search.found.is_empty() {
     ending_count += search.found.size
-    if ending_count > most_endings { return none }
+    if ending_count > most_endings or search.found.size > search.most_found { return none }
     endings.clear()
     swap(edit endings, edit search.found)
     search.extend(edit endings, links, edit parts)
@@ -104,6 +107,7 @@ simd fn Search.extend(edit self, edit endings: [Ending], links: Links, edit part
 
   @depth += 1
   for i, ending in endings {
+    if @found.size > @most_found { return }
     if endings.get(i + 16) is some(later) { links.prefetch_run_number(later.row) }
     if endings.get(i + 8) is some(later) {
       links.prefetch_run(later.row)

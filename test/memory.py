@@ -24,4 +24,25 @@ def noise(rng):
     return rng.randbytes(MB)
 
 
+def new_speakers(rng):
+    """Has a new name every six bytes. As words, those have very many endings of one size."""
+    lines = bytearray(rng.randbytes(MB // 6 * 6).translate(bytes(128 | i for i in range(256))))
+    for at, byte in [(0, b"\n"), (1, b"A"), (5, b":")]:
+        lines[at::6] = byte * (MB // 6)
+    return lines
+
+
+def varied_text(rng):
+    """Has about as many distinct words as can be inverted a word at a time."""
+    return b" ".join(rng.choices(VOCABULARY, k=MB // 8))
+
+
+def make_word(rng):
+    return bytes(rng.choices(b"abcdefghijklmnopqrstuvwxyz", k=rng.randint(2, 12)))
+
+
+VOCABULARY = [make_word(random.Random(seed)) for seed in range(100_000)]
+
+assert check("new speakers", 40, new_speakers) < 20 * MB
+assert check("varied text", 40, varied_text) < 16 * MB
 assert check("noise", 100, noise) == 100 * MB + 33 + 25 * 21
