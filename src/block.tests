@@ -1,6 +1,10 @@
+import leb128
 import random
+import ./block_sort
+import ./burrows_wheeler { Sorted, lane_count }
 import ./modelling { all_models }
-import ./samples { made_up, repetitive }
+import ./run_model
+import ./samples { made_up, repetitive, sitting, runs_of }
 
 const speech = "Mr. OTTER (Fenby): I beg to move, That the\nBill be now read.\n\n".repeat(6)
 
@@ -55,11 +59,69 @@ test "a block that unpacks to other bytes is refused" {
 }
 
 // Someone who means harm can mend the payload's check, and so reach the decoders.
-test "a forged payload is refused, or gives the right bytes" (changes: List<(u16, u8)>, cut: u8?) {
-  var packed = pack(speech.bytes, all_models)
-  for (at, byte) in changes.first_items(3) { packed.payload[Int(at) % packed.payload.size] = byte }
-  if cut is some(size) { packed.payload.truncate(size) }
-  packed.header.payload_check = crc32(0, packed.payload)
-  contents = unpack(packed) catch _ { return }
-  expect contents == speech.bytes
+fn check_forgery(contents: [u8], payload: [u8]) {
+  header = BlockHeader {
+    size: u32(contents.size),
+    payload_size: u32(payload.size),
+    contents_check: crc32(0, contents),
+    payload_check: crc32(0, payload),
+  }
+
+  unpacked = unpack(Packed { header, payload }) catch _ { return }
+  expect unpacked == contents
+}
+
+test "a forged payload is refused, or gives the right bytes" (changes: List<(u16, u8)>, cut: u16?) {
+  for contents in [speech.bytes.list(), sitting()] {
+    var payload = encode(contents, all_models)
+    expect decodes_to(payload, contents)
+    for (at, byte) in changes.first_items(3) { payload[Int(at) % payload.size] = byte }
+    if cut is some(size) { payload.truncate(Int(size) % payload.size) }
+    check_forgery(contents, payload)
+  }
+}
+
+type Forgery = first_row | lane_row | swapped_rows | changed_byte | swapped_bytes | moved_bytes
+
+fn forge(edit transform: Sorted, forgery: Forgery, edit rng: random.Rng) {
+  var bytes = List<u8>()
+  for run in transform.runs { bytes.grow_to(run.end(), run.byte()) }
+
+  (a, b, lane) = (rng.below(bytes.size), rng.below(bytes.size), rng.below(lane_count))
+  match forgery {
+    :first_row => transform.first_row = u32(a)
+    :lane_row => transform.lane_rows[lane] = u32(a)
+    :swapped_rows => transform.lane_rows.swap(lane, rng.below(lane_count))
+    :changed_byte => bytes[a] = bytes[b] ^ u8(rng.below(2))
+    :swapped_bytes => bytes.swap(a, b)
+    :moved_bytes => bytes[min(a, b)..max(a, b)].reverse()
+  }
+
+  transform.runs = runs_of(bytes)
+}
+
+// Codes it as block_sort.stet does.
+fn encode_transform(transform: Sorted) -> List<u8> {
+  var output = List<u8>()
+  leb128.put(edit output, u64(runs.size_of(transform.runs)))
+  leb128.put(edit output, transform.first_row)
+  for row in transform.lane_rows { leb128.put(edit output, row) }
+  output + run_model.encode(transform.runs)
+}
+
+// The entropy decoder refuses nearly any changed byte. These forgeries are coded properly, so they
+// reach the inverse of the sort, and the models then get a text that isn't theirs.
+test "so is a forged transform" (forgeries: List<Forgery>, seed: u32) {
+  contents = sitting()
+  var rng = random.new(seed), streams = modelling.split(contents, all_models)
+  var transform = burrows_wheeler.transform(block_sort.decode(streams.text, contents.size))
+  expect encode_transform(transform) == streams.text
+
+  for forgery in forgeries.first_items(4) { forge(edit transform, forgery, edit rng) }
+  streams.text = encode_transform(transform)
+  expect block_sort.decode(streams.text, contents.size).size == runs.size_of(transform.runs)
+
+  var payload: List<u8> = [sorted]
+  streams.write(edit payload)
+  check_forgery(contents, payload)
 }

@@ -1,4 +1,6 @@
 import random
+import ./block_sort
+import ./modelling
 import ./samples { made_up, repetitive, runs_of }
 import ./suffix_array
 
@@ -55,6 +57,11 @@ test "a repetitive text comes back" (seed: u32) { _ = check_round_trip(repetitiv
 
 test "a transcript is inverted by words, wherever it starts and ends" {
   expect check_round_trip(each("", "x", "x ") + made_up(30_000, 1) + each("", " ", "e"))
+}
+
+test "so is the sitting that block.tests forges" {
+  streams = modelling.split(samples.sitting(), modelling.all_models)
+  expect check_round_trip(block_sort.decode(streams.text, max_size))
 }
 
 test "so are words that are longer than one copy" {

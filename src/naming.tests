@@ -34,3 +34,16 @@ test "noise is left to the plain sort" {
   var rng = random.new(1)
   expect check_names(rng.bytes(2000), 256) is none
 }
+
+test "substrings that were made to collide are left to the plain sort too" {
+  var usual = List<List<u8>>(), colliding = List<List<u8>>()
+  for letters in 0..100_000 {
+    word: List<u8> = [0, u8(1 + letters % 50), u8(100 + letters / 50 % 100), u8(1 + letters / 5000)]
+    if usual.size < 2 * max_probes { usual.push(word) }
+    if hash_of(first_key(word + [0], 0, 5)) >> 54 == 0 { colliding.push(word) }
+  }
+
+  expect max_probes < colliding.size < usual.size
+  expect check_names(usual.flatten().repeat(20), 256) is not none
+  expect check_names(colliding.flatten().repeat(20), 256) is none
+}

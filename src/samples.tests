@@ -9,6 +9,9 @@ pub fn made_up(size: Size, seed: Int, fixed_width: Int? = none) -> Text {
   text
 }
 
+// This needs every stream and two stretches of wraps, and it's inverted by words.
+pub fn sitting() -> List<u8> { (made_up(30_000, 1) + "McOrder, ÉCOUTEZ!\r\n").bytes }
+
 // A few pieces that make ragged lines, odd capitals and things that are nearly speakers' names.
 pub table Scrap   | text: Str {
   space           | " "

@@ -1,3 +1,4 @@
+import sim
 import ./samples { Scrap, joined }
 
 fn round_trip(text: [u8]) -> List<u8> {
@@ -48,6 +49,18 @@ test "streams that don't belong together are refused" {
   for names in ["", "Mr. OTTER (Fenby):", "A:B:C:"] {
     expect restore(parts.text, parts.turns, names, 1000) fails :invalid_contents
   }
+}
+
+// A few forged bytes can repeat a long name at every colon, which would take terabytes.
+test "a text that would grow too large is refused as soon as it has" {
+  var encoder = Encoder.new(), model = Model.new()
+  for _ in 0..2000 { _ = model.code(edit encoder, 0) }
+  (colons, turns, names) = (":".repeat(2000), encoder.finish(), "A".repeat(5000) + ":")
+  allocated = sim.bytes_allocated(() => {
+    expect restore(colons, turns, names, 10_000) fails :invalid_contents
+  })
+
+  expect allocated < 100_000
 }
 
 test "a code for a speaker who hasn't spoken is refused" {
