@@ -50,6 +50,9 @@ inline fn Estimate.seen(self) -> u8 { u8(@state >> 24) }
 pub inline fn Estimate.after(self, bit: Bool) -> Estimate { @after_seeing(@seen(), bit) }
 
 inline fn Estimate.after_seeing(self, seen: u8, bit: Bool) -> Estimate {
+  proved require seen == @seen()
+  claim never panics
+
   Estimate { state: u32((u64(@state) * rates.keep[seen] + rates.add[Int(bit)][seen]) >> 16) }
 }
 
@@ -107,10 +110,14 @@ pub fn NumberModel.new() -> NumberModel {
 pub fn NumberModel.code(edit self, edit coder: any Coder, number: Number) -> Number {
   var width = 0, coded = 1
   while width < max_width and @widths[width].code(edit coder, width_of(number) > width) {
+    invariant 0 <= width <= max_width
+
     width += 1
   }
 
   for place in reverse 0..width {
+    invariant 1 <= coded < 2 << (width - place)
+
     digit = @trees[width][node_of(coded)].code_branchless(edit coder, (number >> place) & 1 == 1)
     coded = 2 * coded + Int(digit)
   }

@@ -21,6 +21,9 @@ pub fn extract(text: [u8]) -> (List<u8>, List<u8>) {
 
 // Refuses to return a text of more than max_size bytes.
 pub fn restore(rest: [u8], stream: [u8], max_size: Size) -> List<u8> fails Damage {
+  claim never panics
+  claim terminates
+
   var text = List<u8>(), decoder = Decoder.new(stream), estimate = Estimate.new(), unread = rest
   text.reserve(max_size)
   while unread.cut('\n') is (line, some(after)) {

@@ -22,6 +22,9 @@ pub trait Coder {
 
 // Returns the spans of the parts that stand for a 0 and for a 1.
 inline fn split(span: u64, chance: Chance) -> (u64, u64) {
+  proved require span > 0
+  claim never panics
+
   // The parts fill the interval and neither is empty, so no bit is ever impossible to write.
   claim if span > 0 { i128(result.0) + i128(result.1) + 1 == i128(span) }
 
@@ -32,13 +35,22 @@ inline fn split(span: u64, chance: Chance) -> (u64, u64) {
 // This is false for nearly every bit, and quicker than `has_settled_word`.
 inline fn may_have_settled(span: u64) -> Bool { span >> 32 == 0 }
 
-inline fn has_settled_word(high: u64, span: u64) -> Bool { ((high - span) ^ high) >> 32 == 0 }
+inline fn has_settled_word(high: u64, span: u64) -> Bool {
+  claim result == ((high - span) >> 32 == high >> 32)
 
-inline fn shifted(number: u64, word: u32) -> u64 { (number <<% 32) | u64(word) }
+  ((high - span) ^ high) >> 32 == 0
+}
+
+inline fn shifted(number: u64, word: u32) -> u64 {
+  claim result == number % (1 << 32) * (1 << 32) + word
+
+  (number <<% 32) | u64(word)
+}
 
 inline fn mask_of(bit: Bool) -> u64 { u64(0) -% u64(bit) }
 
 pub type Encoder { high: u64, span: u64, output: List<u8> }
+  claim 0 < @span <= @high
 
 pub fn Encoder.new() -> Encoder {
   Encoder { high: u64.max_value(), span: u64.max_value(), output: [] }
@@ -53,6 +65,8 @@ pub Encoder is Coder {
     @span = if bit { lower } else { upper }
     if may_have_settled(@span) {
       while has_settled_word(@high, @span) {
+        invariant @span <= @high
+
         @output.put_be32(u32(@high >> 32))
         @high = shifted(@high, u32.max_value())
         @span = shifted(@span, u32.max_value())
@@ -69,7 +83,9 @@ pub inline fn Encoder.finish(take self) -> List<u8> {
 }
 
 // The interval's high end is value + depth, so each bit changes just two numbers.
-pub type Decoder { depth: u64, span: u64, value: u64, input: [u8], position: Int }
+pub type Decoder { depth: u64, span: u64, value: u64, input: [u8], position: Size }
+  // Whatever the input, the value is inside the interval, and the interval fits in 64 bits.
+  claim 0 < @span and @depth <= @span <= @value + @depth <= u64.max_value()
 
 pub inline fn Decoder.new(input: [u8]) -> Decoder {
   value = input.be64(0) else fail Damage.invalid_contents
@@ -78,6 +94,9 @@ pub inline fn Decoder.new(input: [u8]) -> Decoder {
 
 pub Decoder is Coder {
   inline fn code(edit self, chance: Chance, _bit: Bool) -> Bool {
+    claim never panics
+    claim terminates
+
     (upper, lower) = split(@span, chance)
     if @depth > upper {
       @narrow(@depth - upper - 1, lower)
@@ -89,6 +108,9 @@ pub Decoder is Coder {
   }
 
   inline fn code_branchless(edit self, chance: Chance, _bit: Bool) -> Bool {
+    claim never panics
+    claim terminates
+
     (upper, lower) = split(@span, chance)
     bit = @depth > upper
 
@@ -99,12 +121,19 @@ pub Decoder is Coder {
 }
 
 inline fn Decoder.narrow(edit self, depth: u64, span: u64) {
+  proved require depth <= span <= @value + depth <= u64.max_value()
+  claim never panics
+  claim terminates
+
   (@depth, @span) = (depth, span)
   if may_have_settled(@span) {
     while has_settled_word(@value + @depth, @span) {
+      invariant @depth <= @span <= @value + @depth <= u64.max_value()
+      decreases u64.max_value() - @span
+
       // Past the end it reads zeros, and `finish` refuses the stream.
       word = if @position <= @input.size - 4 { @input.load_be32(@position) } else { 0 }
-      @position += 4
+      @position = min(@position, @input.size) + 4
       @value = shifted(@value, word)
       @depth = shifted(@depth, ~word)
       @span = shifted(@span, u32.max_value())

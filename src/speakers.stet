@@ -25,12 +25,14 @@ const first_recent_code = 4
 
 pub data Extracted { text: List<u8>, turns: List<u8>, names: List<u8> }
 
+type Context = Int where 0 <= it < 4
+
 type Model {
   codes: [NumberModel; 4],  // By the last code.
   numbers: NumberModel,
-  context: Int = 0,
-  recent: List<Int> = [],  // The latest speaker is first.
-  speaker_count: Int = 0,
+  context: Context = 0,
+  recent: List<Size> = [],  // The latest speaker is first.
+  speaker_count: Size = 0,
 }
 
 fn Model.new() -> Model {
@@ -39,13 +41,19 @@ fn Model.new() -> Model {
 
 fn Model.code_for(self, speaker: Int?) -> Number {
   number = speaker else return nobody_code
-  if @recent.find(number) is some(rank) { return first_recent_code + rank }
+  if @recent.find(Size(number)) is some(rank) { return first_recent_code + rank }
   if number == @speaker_count { newcomer_code } else { returning_code }
 }
 
 // Codes who is speaking, if anyone is. Speakers are numbered in the order that they first speak.
 // Only a Decoder can fail.
 fn Model.code(edit self, edit coder: any Coder, speaker: Int?) -> Int? fails Damage {
+  // The count only grows when a newcomer is returned.
+  claim if succeeds {
+    @speaker_count == max(old @speaker_count, (result else -1) + 1)
+      and (result is none or 0 <= (result else 0) <= old @speaker_count)
+  }
+
   code = @codes[@context].code(edit coder, @code_for(speaker))
   if code == nobody_code { return none }
   @context = min(code - newcomer_code, @codes.size - 1)
@@ -112,12 +120,17 @@ pub fn extract(take text: List<u8>, layout: [u8]) -> Extracted {
 
 // Refuses to make a text of more than max_size bytes.
 pub fn restore(rest: [u8], turns: [u8], names: [u8], max_size: Size) -> List<u8> fails Damage {
+  claim never panics
+  claim terminates
+
   claim if succeeds { result.size <= max_size }
 
   var text = List<u8>(), decoder = Decoder.new(turns), model = Model.new()
   var known = List<[u8]>(), unused_names = names, unread = rest
   text.reserve(max_size)
   while unread.cut(':') is (passage, some(after)) {
+    invariant known.size == model.speaker_count
+
     text.extend(passage)
     if model.code(edit decoder, none) is some(speaker) {
       if speaker == known.size {
