@@ -26,6 +26,8 @@ const sizes_by_history = sizes_by_byte + 256 * 16   // The last two ranks, and t
 // The spare 16 keep the layers from sharing sets of the cache.
 const layer_size = sizes_by_history + 16 * 16 - first_layer + 16
 
+spec fn is_context(place: Int) -> Bool { first_layer <= place < first_layer + layer_size }
+
 // A short text can't have wide sizes, and filling their layers would take most of its time.
 fn layers_for(total_size: Size) -> Width {
   min(width_of(max(total_size, rank_zero_code)) + 1, max_width)
@@ -58,6 +60,8 @@ type History {
 }
 
 inline fn History.rank_contexts(self) -> (Int, Int) {
+  claim is_context(result.0) and is_context(result.1)
+
   (
     ranks_by_rival + 16 * Int(@rival) + level_of(@rank_trend),
     ranks_by_history + 4 * Int(@ranks) + min(@last_size_width, 3),
@@ -70,6 +74,8 @@ inline fn History.add_rank(edit self, code: Int, width: Width) {
 }
 
 inline fn History.size_contexts(self, byte: u8, byte_trend: Trend) -> (Int, Int) {
+  claim is_context(result.0) and is_context(result.1)
+
   (
     sizes_by_byte + 16 * Int(byte) + level_of(byte_trend),
     sizes_by_history + 16 * Int(@ranks % 16) + level_of(@size_trend),
@@ -203,6 +209,12 @@ inline fn read_number(
   contexts: (Int, Int),
   trees: Int,
 ) -> (Int, Width) {
+  proved require layers >= 1 and table.size == first_layer + layers * layer_size
+  proved require is_context(contexts.0) and is_context(contexts.1) and 0 <= trees <= size_digits
+  claim never panics
+  claim terminates
+  claim 1 <= result.0 < 2 << max_width
+
   if not read_by_both(edit decoder, edit table, contexts.0, contexts.1) { return (1, 0) }
 
   var width = 1
@@ -218,7 +230,9 @@ inline fn read_number(
 
   edit tree = table[trees + width * tree_size..][..tree_size]
   var number = 2 + Int(tree[1].code_branchless(edit decoder, false))
-  for _ in 1..width {
+  for digit in 1..width {
+    invariant 2 <= number < 2 << digit
+
     number = 2 * number + Int(tree[node_of(number)].code_branchless(edit decoder, false))
   }
 
@@ -226,6 +240,9 @@ inline fn read_number(
 }
 
 inline fn read_by_both(edit decoder: Decoder, edit table: [Estimate], a: Int, b: Int) -> Bool {
+  proved require 0 <= a < table.size and 0 <= b < table.size
+  claim never panics
+
   (first, second) = (table[a], table[b])
   if decoder.code(first.average_with(second), false) {
     (table[a], table[b]) = (first.after(true), second.after(true))
@@ -239,12 +256,21 @@ inline fn read_by_both(edit decoder: Decoder, edit table: [Estimate], a: Int, b:
 pub simd fn decode(input: [u8], total_size: Size) -> List<Run> {
   require total_size <= runs.max_size
 
+  claim never panics
+  claim terminates
+  claim if succeeds {
+    runs.are_in_order(result) and runs.size_of(result) == total_size
+  }
+
   layers = layers_for(total_size)
   var decoder = Decoder.new(input), table = new_table(layers)
   var recency = Recency.new(), history = History {}, byte_trends = [Trend(0); 256]
   var found = List<Run>(), filled = 0
   found.reserve(min(total_size, 3 * input.size))
   while filled < total_size {
+    invariant runs.are_in_order(found) and runs.size_of(found) == filled <= total_size
+    invariant every run in found { run.end() <= filled }
+
     (code, rank_width) =
       read_number(edit decoder, edit table, layers, history.rank_contexts(), rank_digits)
     if code > rank_zero_code { fail Damage.invalid_contents }

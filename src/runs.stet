@@ -9,6 +9,8 @@ pub type Run { bits: u32 }
 pub inline fn Run.new(byte: u8, last_row: Int) -> Run {
   require 0 <= last_row < max_size
 
+  claim result.byte() == byte and result.last_row() == last_row
+
   Run { bits: (u32(last_row) << 8) | u32(byte) }
 }
 
@@ -17,3 +19,10 @@ pub inline fn Run.last_row(self) -> Int { Int(@bits >> 8) }
 pub inline fn Run.end(self) -> Int { @last_row() + 1 }
 
 pub fn size_of(runs: [Run]) -> Int { runs.last()?.end() else 0 }
+
+// No run is empty.
+pub spec fn are_in_order(runs: [Run]) -> Bool {
+  every j in 0..runs.size {
+    every i in 0..j { runs[i].end() < runs[j].end() }
+  }
+}
