@@ -7,8 +7,9 @@
 // Words are found and hashed a batch at a time, in vectors, so that little is left for the loop
 // that has to code them one by one.
 import ./estimates { Estimate }
-import ./positions { list_bits, mask_at }
+import ./positions { list_bits, mask_at, rises_within }
 import ./range_coder { Coder, Decoder, Encoder }
+import ./runs { max_size }
 
 // Returns the stream that `restore` needs.
 pub fn extract(edit text: [u8]) -> List<u8> {
@@ -18,6 +19,11 @@ pub fn extract(edit text: [u8]) -> List<u8> {
 }
 
 pub fn restore(edit text: [u8], stream: [u8]) {
+  require text.size <= max_size
+
+  claim never panics
+  claim terminates
+
   var decoder = Decoder.new(stream)
   code_words(edit decoder, edit text, false)
   decoder.finish()
@@ -54,11 +60,16 @@ data Odds {
 
 // Codes the shape of a word that's known to have a capital.
 inline fn Odds.code_capitals(edit self, edit coder: any Coder, shape: Shape) -> Shape {
+  claim never panics
+  claim terminates
+
   if not @is_not_title.code(edit coder, shape != :title) { return :title }
   if @is_mixed.code(edit coder, shape == :mixed) { :mixed } else { :upper }
 }
 
 inline fn Odds.learn(edit self, shape: Shape) {
+  claim never panics
+
   @has_capital.learn(shape != :lower)
   if shape != :lower { @is_not_title.learn(shape != :title) }
   if shape is :upper | :mixed { @is_mixed.learn(shape == :mixed) }
@@ -95,13 +106,31 @@ type Batch {
 inline fn Batch.start(self, i: Int) -> Int { @edges[2 * i] }
 inline fn Batch.end(self, i: Int) -> Int { @edges[2 * i + 1] }
 
+// The edges that have been found, apart from those of the word before the batch, are in order.
+spec fn Batch.is_in(self, text_size: Int) -> Bool {
+  2 <= @edge_count < 2 * (batch_size + 2) + 64
+    and @scanned <= text_size + 64
+    and rises_within(@edges[2..@edge_count], 0, min(@scanned, text_size + 1))
+}
+
 // Finds the next words, and returns how many of them to code.
 simd fn Batch.find_words(edit self, text: [u8]) -> Int {
+  proved require @is_in(text.size) and text.size <= max_size
+  claim never panics
+  claim terminates
+  claim @is_in(text.size) and 0 <= result <= batch_size and 2 * result + 2 <= @edge_count
+  claim @edge_count - @scanned <= old @edge_count - old @scanned
+
   var count = @edge_count, start = @scanned, is_in_word = u64(@is_in_word)
 
   // A word at the very end still has to meet a mask in which it ends.
   while count < 2 * (batch_size + 2) and start <= text.size {
+    invariant 2 <= count < 2 * (batch_size + 2) + 64 and count - start <= @edge_count - @scanned
+    invariant start <= text.size + 64 and is_in_word <= 1
+    invariant rises_within(@edges[2..count], 0, min(start, text.size + 1))
+
     letters = mask_at(text, start, is_letter)
+    prove (letters ^ ((letters <<% 1) | is_in_word)).bit_width() <= letters.bit_width() + 1
     count += list_bits(letters ^ ((letters <<% 1) | is_in_word), u32(start), edit @edges[count..])
     is_in_word = letters >> 63
     start += 64
@@ -149,6 +178,10 @@ inline fn Batch.hash_words(edit self, first: Int) {
 inline fn in_word(size: u64) -> u64 { u64.max_value() >> Int(64 - 8 * size.clamp(1, 8)) }
 
 simd fn Batch.find_shapes(edit self, text: [u8], count: Int) {
+  proved require @is_in(text.size) and 0 < count <= batch_size and 2 * count + 2 <= @edge_count
+  claim never panics
+  claim terminates
+
   for i in 1..=batch_size {
     @shapes[i] = if is_capital(u8.wrap(@heads[i])) { :title } else { :lower }
   }
@@ -157,12 +190,21 @@ simd fn Batch.find_shapes(edit self, text: [u8], count: Int) {
   var at = @start(1), i = 1
   end = @end(count)
   while at < end {
+    invariant 1 <= i <= count and at >= 0
+    decreases end - at
+
     letters = mask_at(text[..end], at, is_letter)
     inner = mask_at(text[..end], at + 1, byte => byte -% 'A' < 26) & letters
     if inner == 0 {
       at += 64
     } else {
-      while @end(i) <= at + inner.trailing_zeros() { i += 1 }
+      prove inner.trailing_zeros() < letters.bit_width()
+      while @end(i) <= at + inner.trailing_zeros() {
+        invariant 1 <= i <= count
+
+        i += 1
+      }
+
       @shapes[i] = shape_of(text[@start(i)..@end(i)])
       at = @end(i)
     }
@@ -189,6 +231,13 @@ simd fn Batch.find_phrases(edit self) {
 
 // Makes word `count` the one before the next batch.
 fn Batch.advance(edit self, count: Int) {
+  proved require 0 < count <= batch_size and 2 * count + 2 <= @edge_count <= @edges.size
+  claim never panics
+  claim @edge_count == old @edge_count - 2 * count
+  claim every size in 0..=max_size {
+    if (old self).is_in(size) { @is_in(size) }
+  }
+
   @edge_count -= 2 * count
   @edges.copy_items(2 * count, 0, @edge_count)
   @hashes[0] = @hashes[count]
@@ -206,7 +255,11 @@ fn Model.new(text_size: Size) -> Model {
   Model { table: List.filled(size, Odds {}), mixed_letters: [Estimate.new(); 6] }
 }
 
-inline fn place_in(table: [Odds], context: u64) -> Int { Int(context >> 40) & (table.size - 1) }
+inline fn place_in(table: [Odds], context: u64) -> Int {
+  claim if table.size > 0 { 0 <= result < table.size }
+
+  Int(context >> 40) & (table.size - 1)
+}
 
 inline fn tag_of(context: u64) -> u32 { u32.wrap(context >> 16) }
 
@@ -225,6 +278,32 @@ inline fn introduce(edit table: [Odds], context: u64, general: Odds) -> Odds {
   odds
 }
 
+// Codes the shape of word i, whose phrase isn't in the table.
+inline fn code_new_phrase(
+  edit coder: any Coder,
+  edit table: [Odds],
+  batch: Batch,
+  i: Int,
+) -> Shape {
+  proved require table.size > 0 and 1 <= i <= batch_size
+  claim never panics
+  claim terminates
+
+  (by_word, by_punctuation) = (batch.by_word(i), batch.by_punctuation(i))
+  general = introduce(edit table, by_word, introduce(edit table, by_punctuation, Odds {}))
+  _ = introduce(edit table, batch.phrases[i], general)
+  edit odds = table[place_in(table, batch.phrases[i])]
+  var shape = Shape.lower
+  if odds.has_capital.code(edit coder, batch.shapes[i] != :lower) {
+    shape = odds.code_capitals(edit coder, batch.shapes[i])
+  }
+
+  // The general contexts only stand in for new phrases, so they learn only from those.
+  table[place_in(table, by_word)].learn(shape)
+  table[place_in(table, by_punctuation)].learn(shape)
+  shape
+}
+
 // Codes the words' shapes, and gives them their capitals if they haven't got them.
 inline fn Model.code(
   edit self,
@@ -235,9 +314,14 @@ inline fn Model.code(
 ) {
   require count <= batch_size, @table.size > 0
 
+  proved require every i in 1..count + 1 { batch.start(i) < batch.end(i) <= text.size }
+  claim @table.size == old @table.size
+
   edit table = @table[..]
   for i in 1..=lookahead { table.prefetch(place_in(table, batch.phrases[i])) }
   for i in 1..count + 1 {
+    invariant coder.is_valid()
+
     table.prefetch(place_in(table, batch.phrases[i + lookahead]))
     by_phrase = batch.phrases[i]
     place = place_in(table, by_phrase)
@@ -247,16 +331,7 @@ inline fn Model.code(
       if not table[place].has_capital.code(edit coder, given != :lower) { continue }
       shape = table[place].code_capitals(edit coder, given)
     } else {
-      (by_word, by_punctuation) = (batch.by_word(i), batch.by_punctuation(i))
-      general = introduce(edit table, by_word, introduce(edit table, by_punctuation, Odds {}))
-      _ = introduce(edit table, by_phrase, general)
-      if table[place].has_capital.code(edit coder, given != :lower) {
-        shape = table[place].code_capitals(edit coder, given)
-      }
-
-      // The general contexts only stand in for new phrases, so they learn only from those.
-      table[place_in(table, by_word)].learn(shape)
-      table[place_in(table, by_punctuation)].learn(shape)
+      shape = code_new_phrase(edit coder, edit table, batch, i)
     }
 
     if shape == :mixed {
@@ -275,6 +350,9 @@ inline fn Model.code(
 }
 
 inline fn code_letters(edit coder: any Coder, edit estimates: [Estimate; 6], edit letters: [u8]) {
+  claim never panics
+  claim terminates
+
   var was_capital = false
   for i, edit letter in letters {
     was_capital = estimates[2 * min(i, 2) + Int(was_capital)].code(edit coder, is_capital(letter))
@@ -283,8 +361,13 @@ inline fn code_letters(edit coder: any Coder, edit estimates: [Estimate; 6], edi
 }
 
 simd fn code_words(edit coder: any Coder, edit text: [u8], is_extracting: Bool) {
+  require text.size <= max_size
+
   var model = Model.new(text.size), batch = Batch {}
   loop {
+    invariant batch.is_in(text.size) and model.table.size > 0
+    decreases batch.edge_count + text.size + 64 - batch.scanned
+
     count = batch.find_words(text)
     if count == 0 { return }
     if is_extracting { batch.find_shapes(text, count) }

@@ -47,12 +47,22 @@ pub inline fn Estimate.as_first_guess(self) -> Estimate { Estimate { state: @sta
 
 inline fn Estimate.seen(self) -> u8 { u8(@state >> 24) }
 
-pub inline fn Estimate.after(self, bit: Bool) -> Estimate { @after_seeing(@seen(), bit) }
+pub inline fn Estimate.after(self, bit: Bool) -> Estimate {
+  claim never panics
+
+  @after_seeing(@seen(), bit)
+}
+
+// The tables never take a count past its 8 bits.
+proof fn state_fits(estimate: Estimate, bit: Bool) {
+  claim estimate.state * rates.keep[estimate.seen()] + rates.add[Int(bit)][estimate.seen()]
+    < 1 << 48
+}
 
 inline fn Estimate.after_seeing(self, seen: u8, bit: Bool) -> Estimate {
   proved require seen == @seen()
-  claim never panics
 
+  proof state_fits(self, bit)
   Estimate { state: u32((u64(@state) * rates.keep[seen] + rates.add[Int(bit)][seen]) >> 16) }
 }
 
@@ -65,6 +75,9 @@ pub inline fn Estimate.after_another(self, bit: Bool) -> Estimate {
 pub inline fn Estimate.learn(edit self, bit: Bool) { self = @after(bit) }
 
 pub inline fn Estimate.code(edit self, edit coder: any Coder, bit: Bool) -> Bool {
+  claim never panics
+  claim terminates
+
   coded = coder.code(@chance(), bit)
   @learn(coded)
   coded

@@ -5,13 +5,20 @@ import masks
 pub inline fn mask_at(text: [u8], start: Size, is_wanted: fn(u8) -> Bool) -> u64 {
   require start <= text.size
 
+  claim result.bit_width() <= text.size - start
+
   if text.size - start >= 64 {
     chunk = text[start..start + 64]
     return masks.bitmask_x64(lane => is_wanted(chunk[lane]))
   }
 
   var mask = u64(0)
-  for lane, byte in text[start..] { mask |= u64(is_wanted(byte)) << lane }
+  for lane, byte in text[start..] {
+    invariant mask.bit_width() <= lane
+
+    mask |= u64(is_wanted(byte)) << lane
+  }
+
   mask
 }
 
@@ -35,16 +42,46 @@ const set_bits: List<[u8; 8]> = List.filled_by(256, byte => {
   lanes
 })
 
+// Each item is larger than the one before, and they're all from `low` up to `high`.
+pub spec fn rises_within(items: [u32], low: Int, high: Int) -> Bool {
+  (every i, item in items { low + i <= item < high }) and every j in 0..items.size {
+    every i in 0..j { items[i] < items[j] }
+  }
+}
+
+proof fn set_bits_rise(byte: u8) {
+  claim every j in 0..8 {
+    if j < byte.count_ones() {
+      j <= set_bits[byte][j] < u64(byte).bit_width()
+        and every i in 0..j { set_bits[byte][i] < set_bits[byte][j] }
+    }
+  }
+}
+
 // Lists `start` plus the position of each set bit, and returns how many there are. It may write
 // anything in the rest of the 64 items.
 pub inline fn list_bits(mask: u64, start: u32, edit found: [u32]) -> Int {
   require found.size >= 64, start < 1 << 31
 
+  claim never panics
+  claim 0 <= result <= mask.bit_width()
+  claim rises_within(found[..result], start, start + mask.bit_width())
+
   var count = 0
   for index in 0..8 {
+    invariant 0 <= count <= min(8 * index, mask.bit_width())
+    invariant rises_within(found[..count], start, start + min(8 * index, mask.bit_width()))
+
     byte = u8.wrap(mask >> (8 * index))
+    proof set_bits_rise(byte)
+    prove byte == 0 or 8 * index + u64(byte).bit_width() <= mask.bit_width()
+    prove byte.count_ones() <= u64(byte).bit_width() <= 8
+    spec listed = found[..count]
     lanes = set_bits[byte]
     for lane in 0..8 {
+      invariant found[..count] == listed
+      invariant every k in 0..lane { found[count + k] == lanes[k] + start + 8 * index }
+
       found[count + lane] = u32(lanes[lane]) + start + u32(8 * index)
     }
 

@@ -15,6 +15,9 @@ pub trait Coder {
 
   // Does the same without a branch on the bit, which is quicker if the bit is hard to predict.
   code_branchless(edit self, chance: Chance, bit: Bool) -> Bool
+
+  // This is always true. It lets a loop's invariant restate the rule of either type.
+  is_valid(self) -> Bool
 }
 
 // An interval is the numbers from high - span to high. A 1 keeps its lower part and a 0 its upper,
@@ -36,6 +39,8 @@ inline fn split(span: u64, chance: Chance) -> (u64, u64) {
 inline fn may_have_settled(span: u64) -> Bool { span >> 32 == 0 }
 
 inline fn has_settled_word(high: u64, span: u64) -> Bool {
+  proved require span <= high
+  claim never panics
   claim result == ((high - span) >> 32 == high >> 32)
 
   ((high - span) ^ high) >> 32 == 0
@@ -57,15 +62,21 @@ pub fn Encoder.new() -> Encoder {
 }
 
 pub Encoder is Coder {
+  fn is_valid(self) -> Bool { 0 < @span <= @high }
+
   inline fn code(edit self, chance: Chance, bit: Bool) -> Bool { @code_branchless(chance, bit) }
 
   inline fn code_branchless(edit self, chance: Chance, bit: Bool) -> Bool {
+    claim never panics
+    claim terminates
+
     (upper, lower) = split(@span, chance)
     @high -= (upper + 1) & mask_of(bit)
     @span = if bit { lower } else { upper }
     if may_have_settled(@span) {
       while has_settled_word(@high, @span) {
         invariant @span <= @high
+        decreases u64.max_value() - @span
 
         @output.put_be32(u32(@high >> 32))
         @high = shifted(@high, u32.max_value())
@@ -93,6 +104,10 @@ pub inline fn Decoder.new(input: [u8]) -> Decoder {
 }
 
 pub Decoder is Coder {
+  fn is_valid(self) -> Bool {
+    0 < @span and @depth <= @span <= i128(@value) + @depth <= u64.max_value()
+  }
+
   inline fn code(edit self, chance: Chance, _bit: Bool) -> Bool {
     claim never panics
     claim terminates

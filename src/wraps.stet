@@ -5,8 +5,9 @@
 // whether the next word would have fitted, so a tidy wrap costs almost nothing, and a ragged line
 // only costs more bits.
 import ./estimates { Estimate, NumberModel }
-import ./positions { each_bit, list_bits, mask_at }
+import ./positions { each_bit, list_bits, mask_at, rises_within }
 import ./range_coder { Coder, Decoder, Encoder }
+import ./runs { max_size }
 
 // The width can change after this many bytes.
 const stretch_size = 1 << 14
@@ -24,6 +25,11 @@ pub fn extract(edit text: [u8]) -> List<u8> {
 }
 
 pub fn restore(edit text: [u8], stream: [u8]) {
+  require text.size <= max_size
+
+  claim never panics
+  claim terminates
+
   var decoder = Decoder.new(stream), model = NumberModel.new()
   widths = List.filled_by(text.size.ceil_div(stretch_size), _ => Int(model.code(edit decoder, 1)))
   code_gaps(edit decoder, edit text, widths, '\n')
@@ -35,9 +41,17 @@ inline fn is_continuation(byte: u8) -> Bool { byte & 0xc0 == 0x80 }
 
 // Returns how many columns text[start..end] takes.
 inline fn columns_in(text: [u8], start: Size, end: Size) -> Int {
+  require start <= end <= text.size
+
+  claim never panics
+  claim 0 <= result <= end - start
+
   var count = end - start
   for at in start..end by 64 {
+    invariant max(end - at, 0) <= count <= end - start
+
     continues = mask_at(text, at, is_continuation)
+    prove (continues <<% max(64 - (end - at), 0)).count_ones() <= min(end - at, 64)
     count -= (continues <<% max(64 - (end - at), 0)).count_ones()
   }
 
@@ -83,6 +97,9 @@ inline fn is_gap(byte: u8) -> Bool { (byte == ' ') | (byte == '\n') }
 
 // Returns the first gap at or after `start`, or else the text's end.
 inline fn next_gap(text: [u8], start: Size) -> Size {
+  claim never panics
+  claim min(start, text.size) <= result <= text.size
+
   for at in start..text.size by 64 {
     gaps = mask_at(text, at, is_gap)
     if gaps != 0 { return at + gaps.trailing_zeros() }
@@ -130,8 +147,18 @@ type Batch {
 
 // Lists the gaps from the one at `start` up to `end`.
 simd fn Batch.find_gaps(edit self, text: [u8], start: Size, end: Size) {
+  require start < end <= min(start + batch_size, text.size)
+
+  proved require @columns[0] <= text.size <= max_size
+  claim never panics
+  claim @columns[0] <= text.size
+  claim end <= @gaps[@count] <= text.size and every i in 0..@count { @gaps[i] < text.size }
+
   var count = 0, continues = u64(0)
   for at in start..end by 64 {
+    invariant 0 <= count <= min(at, end) - start
+    invariant rises_within(@gaps[..count], start, min(at, end))
+
     count += list_bits(mask_at(text[..end], at, is_gap), u32(at), edit @gaps[count..])
     continues |= mask_at(text, at, is_continuation)
   }
@@ -142,6 +169,8 @@ simd fn Batch.find_gaps(edit self, text: [u8], start: Size, end: Size) {
     @columns[..=count].copy_from(@gaps[..=count])
   } else {
     for i in 0..count {
+      invariant @columns[0] <= text.size and @columns[i] <= text.size + @gaps[i]
+
       @columns[i + 1] = @columns[i] + u32(columns_in(text, @gaps[i], @gaps[i + 1]))
     }
   }
@@ -162,14 +191,20 @@ inline fn Batch.follow_break(edit self, i: Int) {
 
 type Model {
   estimates: [Estimate; 256] = [Estimate.new(); 256],
-  column: Size,  // That of the next gap.
+  column: Int,  // That of the next gap.
 }
 
 // Codes every gap, and writes `break_byte` at those that are breaks.
 simd fn code_gaps(edit coder: any Coder, edit text: [u8], widths: [Int], break_byte: u8) {
+  require text.size <= max_size, widths.size == text.size.ceil_div(stretch_size)
+  require widths.all(width => 0 < width < 1 << 25)
+
   var at = next_gap(text, 0), batch = Batch {}, model = Model { column: columns_in(text, 0, at) }
   batch.befores[0] = context_of(:line_break)
   while at < text.size {
+    invariant batch.columns[0] <= text.size
+    invariant model.column.abs() <= (at + 1) << 33
+
     stretch = at / stretch_size
     end = min(at + batch_size, min((stretch + 1) * stretch_size, text.size))
     batch.find_gaps(text, at, end)
@@ -189,9 +224,15 @@ simd fn Model.code(
 ) {
   require 0 < width < 1 << 25
 
+  proved require @column.abs() <= 1 << 60
+  proved require every i in 0..batch.count { batch.gaps[i] < text.size }
+  claim @column.abs() <= (old @column).abs() + (1 << 33)
+
   // The column at which this line is full.
   var limit = Int(batch.columns[0]) - @column + width
   for i in 0..batch.count {
+    invariant (limit - width).abs() <= (old @column).abs() + (1 << 32)
+
     overhang = Int(batch.columns[i + 1]) - limit
     context = batch.contexts[i]
     edit estimate = @estimates[context | fit_classes[overhang.clamp(-16, 15) + 16]]
