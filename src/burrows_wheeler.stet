@@ -5,9 +5,10 @@
 // To invert it, we follow links from each row to the row of the next longer suffix. Nearly every
 // step misses the cache, so the text is cut into lanes, and their steps overlap. If the text
 // repeats its words, each step covers a whole one (see word_links.stet).
+import ./buckets { rows_below, rows_with }
 import ./links { Links }
 import ./run_sort { count_of, value_of }
-import ./runs { Run, max_size, size_of }
+import ./runs { Run, are_in_order, max_size, size_of, start_of }
 import ./word_links { WordLinks, copy_size }
 
 pub const lane_count = 16
@@ -57,6 +58,8 @@ pub fn transform(take text: List<u8>) -> Sorted {
 // If `sorted` didn't come from `transform`, this still returns some text of the same size.
 pub fn invert(take sorted: Sorted) -> List<u8> {
   require sorted.has_rows_in_range()
+
+  proved require are_in_order(sorted.runs)
 
   if find_words(sorted) is some(words)
       and invert_by_words(words, size_of(sorted.runs)) is some(text) {
@@ -155,16 +158,31 @@ simd fn spell(links: WordLinks, trail: [u32], edit text: [u8], start: Int) -> (I
 }
 
 fn invert_by_bytes(take sorted: Sorted) -> List<u8> {
+  proved require are_in_order(sorted.runs) and sorted.has_rows_in_range()
+  claim never panics
+  claim terminates
+  claim result.size == size_of(sorted.runs)
+
   links = link_rows(take sorted.runs, sorted.first_row)
   var text = List.filled(links.size, u8(0))
   var rows = copy sorted.lane_rows
   var tail_row = sorted.first_row
   stride = lane_size(text.size)
   for offset in reverse 0..stride {
-    for lane in 0..lane_count { text[lane * stride + offset] = step(links, edit rows[lane]) }
+    invariant every row in rows { row < links.size }
+
+    for lane in 0..lane_count {
+      invariant every row in rows { row < links.size }
+
+      text[lane * stride + offset] = step(links, edit rows[lane])
+    }
   }
 
-  for at in reverse lane_count * stride..text.size { text[at] = step(links, edit tail_row) }
+  for at in reverse lane_count * stride..text.size {
+    invariant tail_row < links.size
+
+    text[at] = step(links, edit tail_row)
+  }
 
   text
 }
@@ -175,19 +193,42 @@ fn lane_size(text_size: Size) -> Size { max(text_size - 1, 0) / lane_count / lan
 
 // Each link has the next row in its high 24 bits, and this row's byte in its low 8.
 fn link_rows(take sorted: List<Run>, first_row: Int) -> List<u32> {
-  var next_rows = [u32(0); 256], links = List<u32>(), total = u32(0), start = 0
-  for run in sorted {
-    next_rows[run.byte()] += u32(run.end() - replace(edit start, run.end()))
-  }
+  proved require are_in_order(sorted) and 0 <= first_row < size_of(sorted)
+  claim never panics
+  claim terminates
+  claim result.size == size_of(sorted) and every link in result { link >> 8 < result.size }
 
-  for edit next in next_rows { total += replace(edit next, total) }
+  var next_rows = [u32(0); 256], links = List<u32>()
+  next_rows.copy_from(buckets.bounds_of(sorted)[..256])
 
   // The last byte by itself is the smallest suffix that begins with that byte, so it goes first.
-  last_byte = sorted[sorted.partition_point(run => run.last_row() < first_row)].byte()
+  first_run = sorted.partition_point(run => run.last_row() < first_row)
+  last_byte = sorted[first_run].byte()
+  spec size = size_of(sorted)
+  proof buckets.run_fits_its_bucket(sorted, first_run)
   first_link = new_link(last_byte, edit next_rows)
-  links.reserve_exact(total)
-  for run in sorted {
+  links.reserve_exact(size_of(sorted))
+  for number, run in sorted {
+    invariant links.size == start_of(sorted, number) and every link in links { link >> 8 < size }
+    invariant every byte in 0..256 {
+      next_rows[byte]
+        == rows_below(sorted, sorted.size, byte)
+          + rows_with(sorted, number, byte)
+          + Int(byte == last_byte and number <= first_run)
+    }
+
+    proof buckets.run_fits_its_bucket(sorted, number)
+    proof buckets.rows_with_grows(sorted, min(number + 1, first_run), first_run, last_byte)
+    spec before = next_rows
+    spec start = links.size
     for row in links.size..run.end() {
+      invariant links.size == row and every link in links { link >> 8 < size }
+      invariant every byte in 0..256 {
+        next_rows[byte]
+          == before[byte]
+            + if byte == run.byte() { row - start - Int(start <= first_row < row) } else { 0 }
+      }
+
       links.push(if row == first_row { first_link } else { new_link(run.byte(), edit next_rows) })
     }
   }
@@ -196,6 +237,13 @@ fn link_rows(take sorted: List<Run>, first_row: Int) -> List<u32> {
 }
 
 inline fn new_link(byte: u8, edit next_rows: [u32; 256]) -> u32 {
+  proved require next_rows[byte] < max_size
+  claim never panics
+  claim result >> 8 == (old next_rows)[byte]
+  claim every other in 0..256 {
+    next_rows[other] == (old next_rows)[other] + Int(other == byte)
+  }
+
   row = next_rows[byte]
   next_rows[byte] = row + 1
   (row << 8) | u32(byte)

@@ -26,3 +26,7 @@ pub spec fn are_in_order(runs: [Run]) -> Bool {
     every i in 0..j { runs[i].end() < runs[j].end() }
   }
 }
+
+pub spec fn start_of(runs: [Run], number: Int) -> Int {
+  if 0 < number <= runs.size { runs[number - 1].end() } else { 0 }
+}
