@@ -99,3 +99,46 @@ pub proof fn run_fits_its_bucket(runs: [Run], number: Int) {
   rows_below_is_bounded(runs, runs.size, byte)
   rows_below_is_bounded(runs, runs.size, byte + 1)
 }
+
+// How many rows before `row` have this byte.
+pub spec fn rank(runs: [Run], row: Int, byte: Int) -> Int {
+  opaque
+  rank_among(runs, runs.size, row, byte)
+}
+
+spec fn rank_among(runs: [Run], count: Int, row: Int, byte: Int) -> Int {
+  if not 0 < count <= runs.size { return 0 }
+  last = runs[count - 1]
+  rank_among(runs, count - 1, row, byte)
+    + if last.byte() == byte { max(min(last.end(), row) - start_of(runs, count - 1), 0) } else { 0 }
+}
+
+pub proof fn rank_rises(runs: [Run], row: Int, later: Int, byte: Int) {
+  require are_in_order(runs), row <= later
+
+  claim 0 <= rank(runs, row, byte) <= rank(runs, later, byte) <= rows_with(runs, runs.size, byte)
+
+  prove every count in 0..=runs.size {
+    0
+      <= rank_among(runs, count, row, byte)
+      <= rank_among(runs, count, later, byte)
+      <= rows_with(runs, count, byte)
+  }
+}
+
+pub proof fn rank_in_run(runs: [Run], number: Int, row: Int, byte: Int) {
+  require are_in_order(runs),
+    0 <= number < runs.size,
+    start_of(runs, number) <= row <= runs[number].end()
+
+  spec in_run = if runs[number].byte() == byte { row - start_of(runs, number) } else { 0 }
+  claim rank(runs, row, byte) == rows_with(runs, number, byte) + in_run
+
+  prove every count in 0..=number {
+    rank_among(runs, count, row, byte) == rows_with(runs, count, byte)
+  }
+
+  prove every count in number + 1..=runs.size {
+    rank_among(runs, count, row, byte) == rows_with(runs, number, byte) + in_run
+  }
+}

@@ -60,6 +60,9 @@ pub fn invert(take sorted: Sorted) -> List<u8> {
   require sorted.has_rows_in_range()
 
   proved require are_in_order(sorted.runs)
+  claim never panics
+  claim terminates
+  claim result.size == size_of(sorted.runs)
 
   if find_words(sorted) is some(words)
       and invert_by_words(words, size_of(sorted.runs)) is some(text) {
@@ -80,8 +83,19 @@ data Stop { at: Int, row: u32 }
 // of the last word, which is taken to wrap around to the text's start, so it may be negative.
 data Words { links: WordLinks, stops: [Stop; walk_count] }
 
+spec fn Words.fit(self, size: Int) -> Bool {
+  -size < @stops[0].at <= 0
+    and (every lane in 1..walk_count { 0 <= @stops[lane].at <= size })
+    and every stop in @stops { stop.row < @links.next.size }
+}
+
 // Returns none if the words are too short, too long or too varied to save any time.
 fn find_words(sorted: Sorted) -> Words? {
+  proved require are_in_order(sorted.runs) and sorted.has_rows_in_range()
+  claim never panics
+  claim terminates
+  claim if result is some(words) { words.fit(size_of(sorted.runs)) }
+
   size = size_of(sorted.runs)
   stride = lane_size(size)
   if stride == 0 or sorted.runs.size > size / 2 { return none }
@@ -93,8 +107,15 @@ fn find_words(sorted: Sorted) -> Words? {
 
   var stops = [Stop { at: 0, row: 0 }; walk_count]
   for lane, edit stop in stops {
+    invariant every done in 0..lane {
+      stops[done].row < end - first and (done - 1) * stride <= stops[done].at <= done * stride
+    }
+
     var row = if lane == 0 { sorted.first_row } else { sorted.lane_rows[lane - 1] }, steps = 0
     while not (first <= row < end) {
+      invariant row < size and 0 <= steps <= stride
+      decreases stride - steps
+
       if steps == stride { return none }
       row = links.follow(links.run_at(row), row)
       steps += 1
@@ -108,6 +129,11 @@ fn find_words(sorted: Sorted) -> Words? {
 
 // Returns none if a lane doesn't lead to the next one's row, as it does in any real transform.
 simd fn invert_by_words(words: Words, size: Size) -> List<u8>? {
+  proved require words.fit(size) and size <= max_size
+  claim never panics
+  claim terminates
+  claim if result is some(text) { text.size == size }
+
   links = words.links
   var text = List.filled(size, u8(0)), lanes = copy words.stops, ends = copy words.stops
   ends.rotate_left(1)
@@ -124,12 +150,24 @@ simd fn invert_by_words(words: Words, size: Size) -> List<u8>? {
   // Each lane's next rows are found first, in a loop that does nothing but wait for memory.
   var trail = [u32(0); (batch_size + 1) * walk_count], is_busy = true
   while is_busy {
-    for lane, stop in lanes { trail[lane] = stop.row }
+    invariant text.size == size and are_walking(lanes, trail, links)
+    decreases distance_left(lanes) + Int(is_busy)
+
+    for lane, stop in lanes {
+      invariant are_walking(lanes, trail, links)
+
+      trail[lane] = stop.row
+    }
+
     links.follow(edit trail, walk_count)
     is_busy = false
-    for lane, edit stop in lanes {
-      (count, at) = spell(links, trail[lane..], edit text[..ends[lane].at], stop.at)
-      stop = Stop { at, row: trail[lane + count * walk_count] }
+    spec distance = distance_left(lanes)
+    for lane in 0..walk_count {
+      invariant text.size == size and are_walking(lanes, trail, links)
+      invariant distance_left(lanes) + Int(is_busy) <= distance
+
+      (count, at) = spell(links, trail[lane..], edit text[..ends[lane].at], lanes[lane].at)
+      lanes[lane] = Stop { at, row: trail[lane + count * walk_count] }
       is_busy = is_busy or count == batch_size
     }
   }
@@ -137,12 +175,25 @@ simd fn invert_by_words(words: Words, size: Size) -> List<u8>? {
   if lanes == ends { text } else { none }
 }
 
+spec fn are_walking(lanes: [Stop], trail: [u32], links: WordLinks) -> Bool {
+  (every stop in lanes { 0 <= stop.at <= max_size and stop.row < links.next.size })
+    and every row in trail { row < links.next.size }
+}
+
+spec fn distance_left(lanes: [Stop]) -> Int { lanes.sum(stop => max_size - stop.at) }
+
 // Writes a batch of one lane's words at `start`, or as many as fit. Returns their count and end.
 simd fn spell(links: WordLinks, trail: [u32], edit text: [u8], start: Int) -> (Int, Int) {
   require trail.size > batch_size * walk_count, 0 <= start <= max_size
 
+  proved require every row in trail { row < links.next.size }
+  claim never panics
+  claim 0 <= result.0 <= batch_size and start + result.0 <= result.1 <= max(start, text.size)
+
   var at: Size = start
   for i in 0..batch_size {
+    invariant start + i <= at <= max(start, text.size)
+
     word = links.word_at(trail[i * walk_count])
     if word.size <= copy_size and at + copy_size <= text.size {
       text[at..at + copy_size].copy_from(links.bytes[word.start..Int(word.start) + copy_size])

@@ -30,3 +30,15 @@ pub spec fn are_in_order(runs: [Run]) -> Bool {
 pub spec fn start_of(runs: [Run], number: Int) -> Int {
   if 0 < number <= runs.size { runs[number - 1].end() } else { 0 }
 }
+
+pub spec fn is_in_run(runs: [Run], number: Int, row: Int) -> Bool {
+  0 <= number < runs.size and start_of(runs, number) <= row < runs[number].end()
+}
+
+pub proof fn are_few(runs: [Run]) {
+  require are_in_order(runs)
+
+  claim runs.size <= max_size
+
+  prove every count in 0..=runs.size { count <= start_of(runs, count) }
+}
