@@ -9,6 +9,7 @@ import ./container { BlockSize, Chain }
 import ./damage { Damage }
 import ./modelling
 import ./output { Output }
+import ./runs
 
 // Says why an archive was refused, and where in it the bad header or block begins.
 pub data Refusal { damage: Damage, offset: Int }
@@ -59,10 +60,14 @@ pub fn pack(
 }
 
 type ArchiveReader { input: io.Reader, chain: Chain }
+
 type Located { packed: Packed, offset: Int }
+  claim @packed.header.size <= runs.max_size
 
 // Returns none only once it has read the end marker, and found nothing after it.
 fn ArchiveReader.next(edit self) -> Located? {
+  claim if succeeds and result is none { Chain.read_header returned none }
+
   offset = @input.position()
   bytes = read_up_to(edit @input, container.block_header_size)
   found = @chain.read_header(bytes) catch damage { fail Refusal { damage, offset } }
@@ -81,6 +86,11 @@ fn ArchiveReader.next(edit self) -> Located? {
 
 // Writes each block only after it has passed its checks.
 pub fn unpack(take input: io.Reader, take destination: Output) -> Output {
+  // An archive is only accepted once its end marker has been read, and no block was refused.
+  claim if succeeds {
+    Chain.read_header returned none and block.unpack never failed
+  }
+
   header = read_up_to(edit input, container.archive_header_size)
   chain = container.read_archive_header(header) catch damage { fail Refusal { damage, offset: 0 } }
   (written, _) = cores.fold_stream(

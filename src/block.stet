@@ -74,6 +74,11 @@ pub fn pack(contents: [u8], models: Models, checking: Checking = :checked) -> Pa
 
 pub fn unpack(packed: Packed) -> List<u8> fails Damage {
   require packed.header.size <= runs.max_size
+  proved require packed.header.size <= runs.max_size
+
+  // No payload can crash or hang it, even a forged one.
+  claim never panics
+  claim terminates
 
   // Nothing gets out unless both the payload and what it unpacks to match their checks.
   claim if succeeds {

@@ -26,6 +26,10 @@ pub fn encode(take text: List<u8>) -> List<u8> {
 pub fn decode(input: [u8], max_size: Size) -> List<u8> fails Damage {
   require max_size <= runs.max_size
 
+  claim never panics
+  claim terminates
+  claim if succeeds { result.size <= max_size }
+
   var fields = cursor.new(input)
   size = read_below(edit fields, max_size + 1)
   if size == 0 {

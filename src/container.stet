@@ -101,3 +101,34 @@ pub fn header_reads_back(chain: Chain, header: BlockHeader) -> Bool {
   var writing = copy chain, reading = copy chain
   reading.read_header(writing.write_header(header)) == header and reading == writing
 }
+
+// So are the archive's own header and its end marker.
+pub fn ends_read_back(block_size: BlockSize, chain: Chain) -> Bool {
+  claim succeeds and result
+
+  (bytes, first) = write_archive_header(block_size)
+  var writing = copy chain, reading = copy chain
+  read_archive_header(bytes) == first
+    and reading.read_header(writing.write_header(end_marker)) is none
+}
+
+// A block's header or an end marker is refused if any one of its bytes has changed.
+pub fn changed_header_is_refused(chain: Chain, header: BlockHeader, at: Size, byte: u8) -> Bool {
+  require at < block_header_size
+
+  claim succeeds and result
+
+  var writing = copy chain, reading = copy chain
+  var bytes = writing.write_header(header)
+  if bytes[at] == byte { return true }
+
+  spec written = bytes
+  bytes[at] = byte
+  if at < 16 {
+    proof crc.crc32_shows_change(chain.check, written[..16], at, byte)
+    prove bytes[..16] == written[..16].with_item_at(at, byte)
+  }
+
+  _ = reading.read_header(bytes) catch damage { return damage == :damaged_header }
+  false
+}

@@ -23,6 +23,7 @@ pub fn extract(text: [u8]) -> (List<u8>, List<u8>) {
 pub fn restore(rest: [u8], stream: [u8], max_size: Size) -> List<u8> fails Damage {
   claim never panics
   claim terminates
+  claim if succeeds { result.size <= max_size }
 
   var text = List<u8>(), decoder = Decoder.new(stream), estimate = Estimate.new(), unread = rest
   text.reserve(max_size)

@@ -7,6 +7,7 @@ import ./block_sort
 import ./capitals
 import ./damage { Damage }
 import ./line_ends
+import ./runs
 import ./speakers
 import ./wraps
 
@@ -58,6 +59,12 @@ pub fn Streams.write(self, edit payload: List<u8>) {
 
 // Reads what `Streams.write` wrote, and undoes `split`.
 pub fn join(payload: [u8], max_size: Size) -> List<u8> fails Damage {
+  require max_size <= runs.max_size
+
+  claim never panics
+  claim terminates
+  claim if succeeds { result.size <= max_size }
+
   var fields = cursor.new(payload)
   returns = read_stream(edit fields)
   breaks = read_stream(edit fields)
