@@ -24,7 +24,6 @@ pub fn bounds_of(runs: [Run]) -> Bounds {
   for number, run in runs {
     invariant start == start_of(runs, number) and are_sizes(sizes, runs, number)
 
-    proof run_fits_its_bucket(runs, number)
     sizes[Int(run.byte()) + 1] += u32(run.end() - replace(edit start, run.end()))
   }
 
@@ -37,7 +36,6 @@ pub fn add_up(take sizes: Bounds, runs: [Run]) -> Bounds {
   claim never panics
   claim are_bounds(result, runs)
 
-  proof rows_below_is_bounded(runs, runs.size, 0)
   for done in 0..256 {
     invariant every byte in 0..=done { sizes[byte] == rows_below(runs, runs.size, byte) }
     invariant every byte in done..256 { sizes[byte + 1] == rows_with(runs, runs.size, byte) }
@@ -94,9 +92,6 @@ pub proof fn run_fits_its_bucket(runs: [Run], number: Int) {
   claim 0 <= rows_below(runs, runs.size, byte)
     and rows_below(runs, runs.size, byte + 1) <= size_of(runs)
 
-  rows_with_grows(runs, number, number + 1, byte)
-  rows_with_grows(runs, number + 1, runs.size, byte)
-  rows_below_is_bounded(runs, runs.size, byte)
   rows_below_is_bounded(runs, runs.size, byte + 1)
 }
 
@@ -117,13 +112,6 @@ pub proof fn rank_rises(runs: [Run], row: Int, later: Int, byte: Int) {
   require are_in_order(runs), row <= later
 
   claim 0 <= rank(runs, row, byte) <= rank(runs, later, byte) <= rows_with(runs, runs.size, byte)
-
-  prove every count in 0..=runs.size {
-    0
-      <= rank_among(runs, count, row, byte)
-      <= rank_among(runs, count, later, byte)
-      <= rows_with(runs, count, byte)
-  }
 }
 
 pub proof fn rank_in_run(runs: [Run], number: Int, row: Int, byte: Int) {
@@ -136,9 +124,5 @@ pub proof fn rank_in_run(runs: [Run], number: Int, row: Int, byte: Int) {
 
   prove every count in 0..=number {
     rank_among(runs, count, row, byte) == rows_with(runs, count, byte)
-  }
-
-  prove every count in number + 1..=runs.size {
-    rank_among(runs, count, row, byte) == rows_with(runs, number, byte) + in_run
   }
 }

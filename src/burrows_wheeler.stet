@@ -107,10 +107,6 @@ fn find_words(sorted: Sorted) -> Words? {
 
   var stops = [Stop { at: 0, row: 0 }; walk_count]
   for lane, edit stop in stops {
-    invariant every done in 0..lane {
-      stops[done].row < end - first and (done - 1) * stride <= stops[done].at <= done * stride
-    }
-
     var row = if lane == 0 { sorted.first_row } else { sorted.lane_rows[lane - 1] }, steps = 0
     while not (first <= row < end) {
       invariant row < size and 0 <= steps <= stride
@@ -153,17 +149,12 @@ simd fn invert_by_words(words: Words, size: Size) -> List<u8>? {
     invariant text.size == size and are_walking(lanes, trail, links)
     decreases distance_left(lanes) + Int(is_busy)
 
-    for lane, stop in lanes {
-      invariant are_walking(lanes, trail, links)
-
-      trail[lane] = stop.row
-    }
+    for lane, stop in lanes { trail[lane] = stop.row }
 
     links.follow(edit trail, walk_count)
     is_busy = false
     spec distance = distance_left(lanes)
     for lane in 0..walk_count {
-      invariant text.size == size and are_walking(lanes, trail, links)
       invariant distance_left(lanes) + Int(is_busy) <= distance
 
       (count, at) = spell(links, trail[lane..], edit text[..ends[lane].at], lanes[lane].at)
@@ -192,8 +183,6 @@ simd fn spell(links: WordLinks, trail: [u32], edit text: [u8], start: Int) -> (I
 
   var at: Size = start
   for i in 0..batch_size {
-    invariant start + i <= at <= max(start, text.size)
-
     word = links.word_at(trail[i * walk_count])
     if word.size <= copy_size and at + copy_size <= text.size {
       text[at..at + copy_size].copy_from(links.bytes[word.start..Int(word.start) + copy_size])
@@ -222,18 +211,10 @@ fn invert_by_bytes(take sorted: Sorted) -> List<u8> {
   for offset in reverse 0..stride {
     invariant every row in rows { row < links.size }
 
-    for lane in 0..lane_count {
-      invariant every row in rows { row < links.size }
-
-      text[lane * stride + offset] = step(links, edit rows[lane])
-    }
+    for lane in 0..lane_count { text[lane * stride + offset] = step(links, edit rows[lane]) }
   }
 
-  for at in reverse lane_count * stride..text.size {
-    invariant tail_row < links.size
-
-    text[at] = step(links, edit tail_row)
-  }
+  for at in reverse lane_count * stride..text.size { text[at] = step(links, edit tail_row) }
 
   text
 }

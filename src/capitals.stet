@@ -365,7 +365,6 @@ simd fn code_words(edit coder: any Coder, edit text: [u8], is_extracting: Bool) 
 
   var model = Model.new(text.size), batch = Batch {}
   loop {
-    invariant batch.is_in(text.size) and model.table.size > 0
     decreases batch.edge_count + text.size + 64 - batch.scanned
 
     count = batch.find_words(text)

@@ -126,7 +126,6 @@ pub fn changed_header_is_refused(chain: Chain, header: BlockHeader, at: Size, by
   bytes[at] = byte
   if at < 16 {
     proof crc.crc32_shows_change(chain.check, written[..16], at, byte)
-    prove bytes[..16] == written[..16].with_item_at(at, byte)
   }
 
   _ = reading.read_header(bytes) catch damage { return damage == :damaged_header }

@@ -123,8 +123,6 @@ pub fn NumberModel.new() -> NumberModel {
 pub fn NumberModel.code(edit self, edit coder: any Coder, number: Number) -> Number {
   var width = 0, coded = 1
   while width < max_width and @widths[width].code(edit coder, width_of(number) > width) {
-    invariant 0 <= width <= max_width
-
     width += 1
   }
 

@@ -39,6 +39,8 @@ pub simd fn Links.of(sorted: [Run], first_row: u32) -> Links {
   }
 
   ranges = Ranges.of(size_of(sorted), sorted, run => run.last_row())
+
+  // A range ends wherever a run does, so they have the same numbers.
   prove every row in 0..size_of(sorted) { is_in_run(sorted, ranges.number_of(row), row) } by {
     ranges_are_runs(ranges, sorted, row)
   }
@@ -94,6 +96,7 @@ pub inline fn Links.follow(self, number: Int, row: u32) -> u32 {
     }
   }
 
+  // A bucket has a row for each time that its byte occurs, and the rank counts those so far.
   proof link_has_room(self, number, row, row + 1)
   prove every end in 0..=size_of(@runs) {
     if @are_alike(row, end) { @has_room_for(number, row, end) }

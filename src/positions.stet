@@ -76,12 +76,8 @@ pub inline fn list_bits(mask: u64, start: u32, edit found: [u32]) -> Int {
     proof set_bits_rise(byte)
     prove byte == 0 or 8 * index + u64(byte).bit_width() <= mask.bit_width()
     prove byte.count_ones() <= u64(byte).bit_width() <= 8
-    spec listed = found[..count]
     lanes = set_bits[byte]
     for lane in 0..8 {
-      invariant found[..count] == listed
-      invariant every k in 0..lane { found[count + k] == lanes[k] + start + 8 * index }
-
       found[count + lane] = u32(lanes[lane]) + start + u32(8 * index)
     }
 

@@ -31,9 +31,7 @@ pub inline fn Ranges.of<T>(row_count: Size, ranges: [T], last_row: fn(T) -> Int)
   }
 
   var words = List.filled(row_count.ceil_div(64), Word {})
-  proof zero_has_no_bits()
   for done, range in ranges {
-    invariant words.size == row_count.ceil_div(64)
     invariant every row in 0..row_count {
       has_end(words, row) == any i in 0..done { last_row(ranges[i]) == row }
     }
@@ -62,7 +60,6 @@ fn count_ends(take words: List<Word>) -> Ranges {
   var total = 0
   for index in 0..words.size {
     invariant words.size == (old words).size and total == ends_before(old words, 64 * index)
-    invariant every i, word in words { word.ends == (old words)[i].ends }
     invariant every i in 0..index { words[i].earlier == ends_before(old words, 64 * i) }
 
     proof ends_in_word(old words, index, 64)
@@ -128,10 +125,4 @@ pub proof fn number_steps(ranges: Ranges, row: Int) {
 
   claim ranges.number_of(0) == 0
   claim ranges.number_of(row + 1) == ranges.number_of(row) + Int(ranges.ends_at(row))
-}
-
-pub proof fn numbers_rise(ranges: Ranges, row: Int, later: Int) {
-  require row <= later
-
-  claim 0 <= ranges.number_of(row) <= ranges.number_of(later)
 }

@@ -269,7 +269,6 @@ pub simd fn decode(input: [u8], total_size: Size) -> List<Run> {
   found.reserve(min(total_size, 3 * input.size))
   while filled < total_size {
     invariant runs.are_in_order(found) and runs.size_of(found) == filled <= total_size
-    invariant every run in found { run.end() <= filled }
 
     (code, rank_width) =
       read_number(edit decoder, edit table, layers, history.rank_contexts(), rank_digits)

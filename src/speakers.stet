@@ -129,8 +129,6 @@ pub fn restore(rest: [u8], turns: [u8], names: [u8], max_size: Size) -> List<u8>
   var known = List<[u8]>(), unused_names = names, unread = rest
   text.reserve(max_size)
   while unread.cut(':') is (passage, some(after)) {
-    invariant known.size == model.speaker_count
-
     text.extend(passage)
     if model.code(edit decoder, none) is some(speaker) {
       if speaker == known.size {

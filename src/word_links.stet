@@ -35,7 +35,6 @@ pub inline fn WordLinks.word_at(self, row: u32) -> Spelling {
   claim never panics
   claim result.is_in(@bytes.size)
 
-  proof ranges.numbers_rise(@words, row, @next.size - 1)
   @spellings[@words.number_at(row)]
 }
 
@@ -45,11 +44,7 @@ pub fn WordLinks.follow(self, edit trail: [u32], walk_count: Size) {
   claim never panics
   claim every row in trail { row < @next.size }
 
-  for i in walk_count..trail.size {
-    invariant every row in trail { row < @next.size }
-
-    trail[i] = @next[trail[i - walk_count]]
-  }
+  for i in walk_count..trail.size { trail[i] = @next[trail[i - walk_count]] }
 }
 
 // The first eight bytes of an ending, lowest first, and where the rest are. Each time that those
@@ -142,7 +137,6 @@ pub simd fn WordLinks.of(links: Links, separator: u8, most_endings: Size) -> Wor
 
   var endings = List<Ending>(), parts = Parts {}, ending_count = 0
   while not search.found.is_empty() {
-    invariant search.is_valid(links) and parts.is_clear() and search.next.size == size
     invariant search.depth <= ending_count <= most_endings and search.saved.size <= ending_count
     decreases most_endings - ending_count
 
@@ -166,14 +160,8 @@ simd fn link_words(take next: List<u32>, take bytes: List<u8>, found: [Word]) ->
 
   row_count = u32(next.size)
   words = Ranges.of(row_count, found, word => word.last_row)
-  proof ranges.numbers_rise(words, 0, row_count - 1)
   var spellings = List.filled(words.number_at(row_count - 1) + 1, Spelling { start: 0, size: 0 })
-  for word in found {
-    invariant spellings.size == words.number_of(row_count - 1) + 1
-
-    proof ranges.numbers_rise(words, word.last_row, row_count - 1)
-    spellings[words.number_at(word.last_row)] = word.spelling
-  }
+  for word in found { spellings[words.number_at(word.last_row)] = word.spelling }
 
   is_whole = bytes.size <= u32.max_value() and spellings.all(spelling => spelling.is_in(bytes.size))
   if not is_whole or next.count(row => row >= row_count) > 0 { return none }
@@ -202,8 +190,6 @@ simd fn Search.extend(edit self, edit endings: [Ending], links: Links, edit part
 
   @depth += 1
   for i, ending in endings {
-    invariant @is_valid(links) and parts.is_clear() and @next.size == old @next.size
-
     if @found.size > @most_found { return }
     if endings.get(i + 16) is some(later) { links.prefetch_run_number(later.row) }
     if endings.get(i + 8) is some(later) {
@@ -267,7 +253,6 @@ inline fn Search.add_word(edit self, word: Ending) {
   @bytes.put_le64(letters.first)
   @bytes.truncate(start + (@depth - 1) % 8 + 1)
   while @bytes.size < start + @depth {
-    invariant if @depth > 8 { letters.rest < @saved.size } else { @bytes.size == start + @depth }
     decreases start + @depth + 8 - @bytes.size
 
     letters = @saved[letters.rest]
@@ -290,8 +275,6 @@ inline fn Search.split_around(edit self, ending: Ending, links: Links, edit part
 
   bounds = [ending.row, u32(links.first_row), u32(links.first_row + 1), ending.row + ending.size]
   for i in 0..3 {
-    invariant @is_valid(links) and parts.is_clear() and @next.size == old @next.size
-
     if bounds[i] == bounds[i + 1] { continue }
     origins_at = ending.origins_at + bounds[i] - ending.row
     part = Ending { ..ending, row: bounds[i], size: bounds[i + 1] - bounds[i], origins_at }
@@ -390,14 +373,11 @@ inline fn Parts.measure(edit self, runs: [Run], ending: Ending, first: Int, last
     proof rank_after_run(ending, runs, first, last, number)
     run = runs[number]
     run_end = min(u32(run.end()), ending.row + ending.size)
-    spec before = self
     spec old_count = count
     prove @sizes[run.byte()] <= @sizes.sum()
     @first_runs[count] = u32(number)
     count += Int(@sizes[run.byte()] == 0)
     @sizes[run.byte()] += run_end - replace(edit row, run_end)
-    prove count == @sizes.count(size => size > 0) and count <= 256
-    prove every part in 0..old_count { @byte_of(runs, part) == before.byte_of(runs, part) }
     prove @byte_of(runs, old_count) == run.byte()
   }
 
@@ -435,7 +415,6 @@ inline fn Parts.lay_out(edit self, count: Int, runs: [Run], ending: Ending, star
     }
 
     byte = runs[@first_runs[part]].byte()
-    prove byte == @byte_of(runs, part) and unplaced[byte] <= unplaced.sum()
     @next[byte] = at
     at += @sizes[byte]
     @ends[byte] = at
