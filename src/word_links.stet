@@ -5,6 +5,8 @@
 // begin with a separator are in neighboring rows, and so are those that begin with any one ending
 // of a word and then a separator. So this follows the links of a whole range of rows at once, and
 // splits the range wherever its words differ. That takes time by the runs and the distinct words.
+part proofs/word_links
+
 import ./buckets { rank }
 import ./links { Links }
 import ./ranges { Ranges }
@@ -86,30 +88,6 @@ type Search {
   next: List<u32>,
   bytes: List<u8> = [],
   words: List<Word> = [],
-}
-
-// The ending's rows are in the text, and its origins are in one half.
-spec fn Ending.fits(self, links: Links, half: Int, saved_count: Int) -> Bool {
-  0 < @size
-    and @row + @size <= size_of(links.runs)
-    and @origins_at + @size <= (if @origins_at < half { half } else { 2 * half })
-    and @letters.rest < max(saved_count, 1)
-}
-
-spec fn Search.can_hold(self, ending: Ending, links: Links) -> Bool {
-  ending.fits(links, @next.size, @saved.size)
-}
-
-spec fn Search.is_valid(self, links: Links) -> Bool {
-  @first_row == links.buckets[@separator]
-    and @first_row + @next.size == links.buckets[@separator + 1]
-    and 0 < @next.size <= max_size
-    and @origins.size == 2 * @next.size + lanes
-    and 0 <= @depth <= max_size
-    and (@depth <= 8 or @saved.size > 0)
-    and (every letters in @saved { letters.rest < @saved.size })
-    and (every ending in @found { ending.fits(links, @next.size, @saved.size) })
-    and (every word in @words { word.last_row < @next.size })
 }
 
 // Returns none if that would take more than `most_endings`, or too many of one size.
@@ -290,75 +268,6 @@ type Parts {
   first_runs: [u32; 257] = [0; 257],
 }
 
-spec fn Parts.is_clear(self) -> Bool {
-  every size in @sizes { size == 0 }
-}
-
-// The ending's rows are in the runs first..=last.
-spec fn Ending.is_in(self, runs: [Run], first: Int, last: Int) -> Bool {
-  are_in_order(runs)
-    and first <= last
-    and is_in_run(runs, first, @row)
-    and is_in_run(runs, last, @row + @size - 1)
-    and @size > 0
-}
-
-// Where the ending's rows in run `number` start, or where they all end.
-spec fn Ending.row_in(self, runs: [Run], number: Int) -> Int {
-  min(max(start_of(runs, number), @row), @row + @size)
-}
-
-// The parts are those of the ending's rows up to `end`. Each has one byte, and starts in one run.
-spec fn Parts.cover(self, count: Int, runs: [Run], ending: Ending, end: Int) -> Bool {
-  0 <= count <= 256
-    and @sizes.sum() == end - ending.row
-    and (every byte in 0..256 {
-      @sizes[byte] == rank(runs, end, byte) - rank(runs, ending.row, byte)
-    })
-    and (every part in 0..count {
-      ending.starts_part(runs, @first_runs[part]) and @sizes[@byte_of(runs, part)] > 0
-    })
-    and (every byte in 0..256 {
-      @sizes[byte] == 0 or any part in 0..count { @byte_of(runs, part) == byte }
-    })
-    and every part in 0..count {
-      every other in 0..part { @byte_of(runs, other) != @byte_of(runs, part) }
-    }
-}
-
-spec fn Parts.byte_of(self, runs: [Run], part: Int) -> u8 {
-  if 0 <= part <= 256 and @first_runs[part] < runs.size {
-    runs[@first_runs[part]].byte()
-  } else {
-    0
-  }
-}
-
-// This is the first of the ending's runs that has its byte.
-spec fn Ending.starts_part(self, runs: [Run], number: Int) -> Bool {
-  row = @row_in(runs, number)
-  is_in_run(runs, number, row)
-    and row < @row + @size
-    and rank(runs, row, runs[number].byte()) == rank(runs, @row, runs[number].byte())
-}
-
-// Passing a run adds its rows to the rank of its own byte.
-proof fn rank_after_run(ending: Ending, runs: [Run], first: Int, last: Int, number: Int) {
-  require ending.is_in(runs, first, last), first <= number <= last
-
-  spec row = ending.row_in(runs, number)
-  spec end = ending.row_in(runs, number + 1)
-  claim is_in_run(runs, number, row)
-    and row < end == min(runs[number].end(), ending.row + ending.size)
-  claim every byte in 0..256 {
-    rank(runs, end, byte)
-      == rank(runs, row, byte) + if byte == runs[number].byte() { end - row } else { 0 }
-  } by {
-    buckets.rank_in_run(runs, number, row, byte)
-    buckets.rank_in_run(runs, number, end, byte)
-  }
-}
-
 // Finds each part's size and first run, and returns how many parts there are.
 inline fn Parts.measure(edit self, runs: [Run], ending: Ending, first: Int, last: Int) -> Int {
   proved require @is_clear() and ending.is_in(runs, first, last) and runs.size <= max_size
@@ -382,13 +291,6 @@ inline fn Parts.measure(edit self, runs: [Run], ending: Ending, first: Int, last
   }
 
   count
-}
-
-// Each part that has any rows has room for them between `start` and `end`.
-spec fn Parts.lie_within(self, start: Int, end: Int) -> Bool {
-  every byte in 0..256 {
-    @sizes[byte] == 0 or start + @sizes[byte] <= @ends[byte] <= end
-  }
 }
 
 // Puts the parts' origins one after another.
