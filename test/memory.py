@@ -7,7 +7,7 @@ import random
 from measuring import MB, round_trip
 
 
-def check(name, megabytes, make_megabyte):
+def check(name, megabytes, make_megabyte, stored_blocks=0):
     """Returns the size of the archive."""
     # A piece at a time, because a child's peak memory starts from this script's.
     rng = random.Random(1)
@@ -15,7 +15,7 @@ def check(name, megabytes, make_megabyte):
         for _ in range(megabytes):
             file.write(make_megabyte(rng))
 
-    round_trip(name, threads=4, block_megabytes=4)
+    round_trip(name, threads=4, block_megabytes=4, stored_blocks=stored_blocks)
     os.remove(name)
     return os.path.getsize("packed")
 
@@ -45,4 +45,4 @@ VOCABULARY = [make_word(random.Random(seed)) for seed in range(100_000)]
 
 assert check("new speakers", 40, new_speakers) < 20 * MB
 assert check("varied text", 40, varied_text) < 16 * MB
-assert check("noise", 100, noise) == 100 * MB + 33 + 25 * 21
+assert check("noise", 100, noise, stored_blocks=25) == 100 * MB + 33 + 25 * 21

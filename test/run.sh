@@ -28,6 +28,10 @@ dd if=numbers bs=777 status=none | "$PROGRAM" -j 2 pack -b 64K | cmp - packed
 "$PROGRAM" unpack program.hans | cmp - "$PROGRAM"
 "$PROGRAM" pack < /dev/null | "$PROGRAM" unpack | cmp - /dev/null
 
+# The check never has to step in, which would hide a slip from the round trips above.
+"$PROGRAM" pack numbers -b 64K --no-check | cmp - packed
+"$PROGRAM" pack "$PROGRAM" --no-check | cmp - program.hans
+
 # Outputs that aren't regular files.
 "$PROGRAM" unpack packed -o /dev/null
 "$PROGRAM" unpack packed -o /dev/stdout | cmp - numbers

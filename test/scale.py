@@ -65,5 +65,5 @@ for name in [*repetitions, "fibonacci"]:
 with open("noise", "wb") as file:
     for seed in range(8):
         file.write(random.Random(seed).randbytes(MB))
-round_trip("noise", threads=2, block_megabytes=4)
+round_trip("noise", threads=2, block_megabytes=4, stored_blocks=2)
 assert os.path.getsize("packed") <= 8 * MB + 33 + 2 * 21
