@@ -3,6 +3,9 @@
 ## Open questions
 - SPEC.md gives no format for a transcript. The program makes up its own, in the style of Hansard,
   and the models are built for that style. Any other file still packs and unpacks exactly.
+- SPEC.md doesn't say whether `pack` should check its own work. It does by default, since rule 1
+  matters most, and so takes about 1.6 times as long on text. `--no-check` has the tuned speed.
+  Should that be the default instead?
 
 ## Rules that must always hold
 1. Unpacking gives me back every byte that I packed, whatever the file was.

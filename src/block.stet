@@ -1,6 +1,6 @@
 // Packs and unpacks one block, which depends on no other. A payload's first byte is its method:
 //
-//   0   stored   the block's own bytes follow, since nothing made them smaller
+//   0   stored   the block's own bytes follow, since they didn't shrink or failed their check
 //   1   sorted   the block follows, as modelling.stet codes it
 import crc { crc32 }
 import ./runs
