@@ -52,6 +52,17 @@ rmdir empty
 expect_exit 1 "$PROGRAM" unpack short
 head -c "$(wc -c < out)" numbers | cmp - out
 
+# A file that's rewritten while it's packed is refused, and what was printed is no whole archive.
+# The pipe holds packing up, long before the end of the file, until the file has been rewritten.
+for operand in changing -; do
+  head -c 4000000 /dev/urandom > changing
+  touch -t 200101010000 changing
+  { code=0; "$PROGRAM" -j 1 pack "$operand" -b 64K < changing || code=$?; echo "$code" > code; } |
+    { head -c 200000; head -c 4000000 /dev/zero 1<> changing; cat; } > mixed
+  expect_exit 1 "$PROGRAM" check mixed
+  test "$(cat code)" = 2
+done
+
 # A reader that leaves early ends the program quietly.
 { code=0; "$PROGRAM" unpack packed 2> err || code=$?; echo "$code" > code; } | head -c 1 > out
 test "$(cat code)" = 141
