@@ -3,6 +3,7 @@ import server/scenarios {
   CommandResult, check_all_or_nothing, check_concurrent, read_file, read_file_bytes, run_command,
   write_file,
 }
+import sim
 import ./samples
 
 const speech = "Mr. OTTER (Fenby): I beg to move, That the\nBill be now read.\n\n".repeat(8)
@@ -146,4 +147,40 @@ test "whatever fails, unpacking leaves the old file or the whole new one" with s
 
 test "two runs that write one file act as if one ran after the other" with scenarios {
   with_tool(() => check_concurrent("pack in -o packed", "pack other -o packed"))
+}
+
+// This takes more than one read.
+const long_speech = speech.repeat(30)
+
+table Change | after: Text {
+  rewritten  | long_speech.upper_ascii()
+  longer     | long_speech.upper_ascii() + speech
+  added_to   | long_speech + speech
+  shorter    | long_speech.upper_ascii()[speech.size..]
+  emptied    | ""
+}
+
+test "however and whenever a file changes, its archive holds one whole version" with scenarios {
+  set_time_limit(120s)
+  with_tool(() => {
+    (change, operation) = (each(Change.all), each(1..=24))
+    write_file("in", long_speech)
+    scenarios.wait(1s)
+    (packing, interruption) = sim.pause_at_file_operation(
+      operation,
+      1m,
+      () => run_command("pack in -o other"),
+      _ => write_file("in", change.after),
+    )
+
+    if operation == 24 { expect interruption is none }  // So no operation was left out.
+    if packing.exit_code == 0 {
+      unpacking = run_command("unpack other")
+      expect unpacking == CommandResult { stdout: long_speech }
+        or unpacking == CommandResult { stdout: change.after }
+    } else {
+      expect interruption is not none and packing.exit_code == 2
+      expect read_file("other") == "Order!\n"
+    }
+  })
 }
