@@ -18,6 +18,8 @@
 ## Other rules
 - Sizes such as 64K and 4M are in powers of 1,024.
 - `-o` replaces an existing file without asking, but refuses the file that's named as the input.
+- `pack` and `report` exit with 2 if a file's size or modification time changes while they read it,
+  even if it was only added to. To pack a log that's still growing, pipe it in with `cat`.
 - `unpack` to standard output, a pipe or a device may write good blocks before it meets a bad one
   and exits with 1.
 - A refusal gives the offset in the archive at which the bad header or block begins.

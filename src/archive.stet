@@ -7,6 +7,7 @@ import io
 import ./block { Checking, Packed }
 import ./container { BlockSize, Chain }
 import ./damage { Damage }
+import ./input { Input }
 import ./modelling
 import ./output { Output }
 import ./runs
@@ -36,7 +37,7 @@ pub fn read_block(edit input: io.Reader, block_size: BlockSize) -> List<u8>? {
 type ArchiveWriter { output: Output, chain: Chain }
 
 pub fn pack(
-  take input: io.Reader,
+  input: Input,
   block_size: BlockSize,
   checking: Checking,
   take destination: Output,
@@ -44,7 +45,7 @@ pub fn pack(
   (header, chain) = container.write_archive_header(block_size)
   destination.add(header)
   var (archive, _) = cores.fold_stream(
-    input,
+    input.reader(),
     (edit source) => read_block(edit source, block_size),
     :in_order,
     ArchiveWriter { output: destination, chain },
@@ -55,6 +56,8 @@ pub fn pack(
     },
   )
 
+  // This comes before the end marker, so a mixed archive that was printed is left unfinished.
+  input.refuse_if_changed()
   archive.output.add(archive.chain.write_header(container.end_marker))
   take archive.output
 }

@@ -10,6 +10,7 @@ import tasks
 import ./archive { Refusal }
 import ./block { Checking }
 import ./container { BlockSize }
+import ./input { Input }
 import ./output
 import ./savings
 import ./transcript { Transcript }
@@ -107,10 +108,7 @@ fn pack(file: Path?, options: Packing) {
   (out, block_size) = (options.out?.path(), parse_block_size(options.block_size))
   checking: Checking = if options.no_check { :unchecked } else { :checked }
   refuse_same_file(file, out)
-  output.write_to(
-    out,
-    (take to) => archive.pack(io.reader_or_stdin(file), block_size, checking, to),
-  )
+  output.write_to(out, (take to) => archive.pack(Input.open(file), block_size, checking, to))
 }
 
 fn unpack(file: Path?, out: Path?) {
@@ -124,7 +122,7 @@ fn check(file: Path?) {
 }
 
 fn report(file: Path?, block_size: BlockSize) {
-  io.write_stdout(savings.measure(io.reader_or_stdin(file), block_size).table())
+  io.write_stdout(savings.measure(Input.open(file), block_size).table())
 }
 
 fn run(command: Command) {

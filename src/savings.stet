@@ -1,10 +1,10 @@
 // Measures what each model saves over plain block sorting, by packing every block several ways.
 import cores
-import io
 import unicode
 import ./archive
 import ./block
 import ./container { BlockSize, archive_header_size, block_header_size }
+import ./input { Input }
 import ./modelling { Models }
 
 table Way    | title: Str              | models: Models {
@@ -30,9 +30,9 @@ fn measure_block(contents: [u8]) -> Sizes {
   Sizes { original: contents.size, archives }
 }
 
-pub fn measure(take input: io.Reader, block_size: BlockSize) -> Sizes {
+pub fn measure(input: Input, block_size: BlockSize) -> Sizes {
   (sizes, _) = cores.fold_stream(
-    input,
+    input.reader(),
     (edit source) => archive.read_block(edit source, block_size),
     :in_order,
     Sizes { original: 0, archives: [archive_header_size + block_header_size; way_count] },
@@ -43,6 +43,7 @@ pub fn measure(take input: io.Reader, block_size: BlockSize) -> Sizes {
     },
   )
 
+  input.refuse_if_changed()
   sizes
 }
 
