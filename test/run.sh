@@ -44,6 +44,11 @@ test -L link
 cmp target numbers
 expect_exit 2 "$PROGRAM" unpack packed -o /dev/full
 
+# The output can't be the input, even by a redirection.
+cp numbers own
+expect_exit 2 sh -c '"$PROGRAM" pack own >> own'
+cmp own numbers
+
 # A refused archive leaves nothing behind, and prints only the blocks before the damage.
 head -c $(($(wc -c < packed) / 2)) packed > short
 mkdir empty
