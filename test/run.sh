@@ -44,10 +44,24 @@ test -L link
 cmp target numbers
 expect_exit 2 "$PROGRAM" unpack packed -o /dev/full
 
-# The output can't be the input, even by a redirection.
-cp numbers own
-expect_exit 2 sh -c '"$PROGRAM" pack own >> own'
-cmp own numbers
+# No command writes to the file that it reads, however each of them is named.
+cp packed own
+ln own own_too
+ln -s own own_link
+for command in pack unpack check report; do
+  for input in own own_link '< own' '- <> own' '/dev/stdin < own'; do
+    for output in '>> own' '1<> own_too' '-o own' '-o own_link' '-o - >> own' '-o /dev/stdout >> own'
+    do
+      case "$command $output" in "check -o"* | "report -o"*) continue ;; esac
+      expect_exit 2 sh -c "\"\$PROGRAM\" $command $input $output"
+      cmp own packed
+      test "$(cat err)" = "hansard: the output would overwrite the input"
+    done
+  done
+done
+
+# A device, such as a terminal, can be both.
+"$PROGRAM" pack < /dev/null > /dev/null
 
 # A refused archive leaves nothing behind, and prints only the blocks before the damage.
 head -c $(($(wc -c < packed) / 2)) packed > short
