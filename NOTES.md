@@ -17,7 +17,9 @@
 
 ## Other rules
 - Sizes such as 64K and 4M are in powers of 1,024.
-- `-o` replaces an existing file without asking, but refuses the file that's named as the input.
+- `-o` replaces an existing file without asking.
+- A command exits with 2 if its output is the file that it reads, even by a link or a redirection.
+  That can't save the file from `pack x > x`, since the shell empties it first.
 - `pack` and `report` exit with 2 if a file's size or modification time changes while they read it,
   even if it was only added to. To pack a log that's still growing, pipe it in with `cat`.
 - `unpack` to standard output, a pipe or a device may write good blocks before it meets a bad one

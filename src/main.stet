@@ -79,8 +79,13 @@ fn parse_block_size(option: ByteCount?) -> BlockSize {
   fail Misuse { message: "--block-size has to be a size from 1 to 16M" }
 }
 
-fn refuse_same_file(input: Path?, out: Path?) {
-  if input is some(source) and out is some(target) and io.is_same_file(source, target) {
+// Either may be a standard stream that's redirected to the other.
+fn refuse_same_file(file: Path?, out: Path?) {
+  source = io.stat(file else "/dev/stdin") else return
+  target = io.stat(out else "/dev/stdout") else return
+
+  // What's written to a terminal or a socket doesn't replace what's read from it.
+  if source.is_same_file(target) and source.kind is not :char_device | :socket {
     fail Misuse { message: "the output would overwrite the input" }
   }
 }
@@ -117,11 +122,13 @@ fn unpack(file: Path?, out: Path?) {
 }
 
 fn check(file: Path?) {
+  refuse_same_file(file, none)
   _ = archive.unpack(io.reader_or_stdin(file), :nowhere)
   io.write_stdout("ok\n")
 }
 
 fn report(file: Path?, block_size: BlockSize) {
+  refuse_same_file(file, none)
   io.write_stdout(savings.measure(Input.open(file), block_size).table())
 }
 
