@@ -6,6 +6,10 @@
 - SPEC.md doesn't say whether `pack` should check its own work. It does by default, since rule 1
   matters most, and so takes about 1.6 times as long on text. `--no-check` has the tuned speed.
   Should that be the default instead?
+- SPEC.md gives no figure for memory. The scripts allow 256 MB at the defaults on four threads, but
+  random hex digits reach that, and a contrived text took 270 MB. Is that a limit for every file?
+- A new archive gets the usual permissions, so others may be able to read the archive of a private
+  file. Should it take the file's own, as gzip's does?
 
 ## Rules that must always hold
 1. Unpacking gives me back every byte that I packed, whatever the file was.
@@ -24,6 +28,7 @@
   even if it was only added to. To pack a log that's still growing, pipe it in with `cat`.
 - `unpack` to standard output, a pipe or a device may write good blocks before it meets a bad one
   and exits with 1.
+- `-o /dev/stderr` and `-o /dev/fd/3` work for a pipe, but exit with 2 if they lead to a file.
 - A refusal gives the offset in the archive at which the bad header or block begins.
 - Anything after an archive's end marker is refused, so archives can't be joined with `cat`.
 - A block in which over 1% of the bytes are control bytes, other than whitespace, gets no models,
