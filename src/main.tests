@@ -1,7 +1,8 @@
 // These tests run the real main on a simulated machine.
+import file_details
 import server/scenarios {
-  CommandResult, check_all_or_nothing, check_concurrent, read_file, read_file_bytes, run_command,
-  write_file,
+  CommandResult, check_all_or_nothing, check_concurrent, main_host, read_file, read_file_bytes,
+  run_command, write_file,
 }
 import sim
 import ./samples
@@ -182,5 +183,19 @@ test "however and whenever a file changes, its archive holds one whole version" 
       expect interruption is not none and packing.exit_code == 2
       expect read_file("other") == "Order!\n"
     }
+  })
+}
+
+const closed_sitting = "Mr. OTTER (Fenby): I beg to move, That the\nHouse do sit in private.\n"
+
+test "a private file's archive is private, and so is what that unpacks to" with scenarios {
+  with_tool(() => {
+    write_file("closed.txt", closed_sitting)
+    file_details.chmod("closed.txt", 0o600)
+    expect run_command("pack closed.txt -o closed.hans") == CommandResult {}
+    expect file_details.metadata("closed.hans", true)?.mode == 0o600
+    expect run_command("unpack closed.hans -o back") == CommandResult {}
+    expect file_details.metadata("back", true)?.mode == 0o600
+    expect read_file("back") == closed_sitting
   })
 }
