@@ -8,8 +8,6 @@
   Should that be the default instead?
 - SPEC.md gives no figure for memory. The scripts allow 256 MB at the defaults on four threads, but
   random hex digits reach that, and a contrived text took 270 MB. Is that a limit for every file?
-- A new archive gets the usual permissions, so others may be able to read the archive of a private
-  file. Should it take the file's own, as gzip's does?
 
 ## Rules that must always hold
 1. Unpacking gives me back every byte that I packed, whatever the file was.
@@ -18,10 +16,13 @@
 4. Memory depends on the block size and the number of threads, and not on the size of my file.
 5. A hundred megabytes take seconds, even if they only repeat themselves.
 6. A run that fails leaves my files as they were.
+7. A new file made from my private file is never readable by anyone else, even while it's being
+   written.
 
 ## Other rules
 - Sizes such as 64K and 4M are in powers of 1,024.
-- `-o` replaces an existing file without asking.
+- `-o` replaces an existing file without asking. That file keeps its permissions even if the input
+  is private, and its temporary file has them too.
 - A command exits with 2 if its output is the file that it reads, even by a link or a redirection.
   That can't save the file from `pack x > x`, since the shell empties it first.
 - `pack` and `report` exit with 2 if a file's size or modification time changes while they read it,

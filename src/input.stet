@@ -1,4 +1,5 @@
 // Where a command's bytes come from.
+import file_details
 import io
 
 // A regular file is kept with what it was like when it was opened.
@@ -10,6 +11,17 @@ pub fn Input.open(path: Path?) -> Input {
   file = take opened else return :standard_input
   stat = file.stat()
   if stat.kind is :file { :file(file, stat) } else { :device(file) }
+}
+
+// Whether this is a regular file that "others" may not read.
+pub fn Input.is_private(self) -> Bool {
+  metadata = match self {
+    :file(file, _) | :device(file) => file_details.metadata_of(file)
+    // This can still be a file, if it's partly read or is open for writing too.
+    :standard_input => file_details.metadata("/dev/stdin", follow: true) else return false
+  }
+
+  metadata.kind is :file and metadata.mode & 0o004 == 0
 }
 
 // Call this just once.

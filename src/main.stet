@@ -5,13 +5,14 @@ import cores
 import io
 import settings
 import sockets
-import system
+import system { Disk, Fs }
 import tasks
 import ./archive { Refusal }
 import ./block { Checking }
 import ./container { BlockSize }
 import ./input { Input }
-import ./output
+import ./new_files { NewFiles }
+import ./output { Output, Target }
 import ./savings
 import ./transcript { Transcript }
 
@@ -94,7 +95,7 @@ fn generate(options: Generating) {
   size = parse_size(options.size)
     else fail Misuse { message: "--size has to be a size, such as 100M" }
   var transcript = Transcript.new(size, options.seed, options.width)
-  output.write_to(options.out?.path(), (take to) => {
+  Target.at(options.out?.path()).write((take to) => {
     while transcript.next_sitting() is some(sitting) {
       to.add(sitting)
 
@@ -106,19 +107,36 @@ fn generate(options: Generating) {
   })
 }
 
+type Conversion = pack(BlockSize, Checking) | unpack
+
+fn Conversion.run(self, input: Input, take to: Output) -> Output {
+  match self {
+    :pack(block_size, checking) => archive.pack(input, block_size, checking, to)
+    :unpack => archive.unpack(input.reader(), to)
+  }
+}
+
+fn convert(file: Path?, out: Path?, conversion: Conversion) {
+  refuse_same_file(file, out)
+  target = Target.at(out)
+  if target is :file(_) {
+    input = Input.open(file)
+    with Disk, Fs = NewFiles { are_private: input.is_private() } {
+      target.write((take to) => conversion.run(input, to))
+    }
+  } else {
+    // The input is opened last, since it may change while a named pipe waits for its reader.
+    target.write((take to) => conversion.run(Input.open(file), to))
+  }
+}
+
 fn pack(file: Path?, options: Packing) {
   // Every block is checked, unless the user says not to.
   claim before block.pack(_, _, checking) { checking == :checked or options.no_check }
 
   (out, block_size) = (options.out?.path(), parse_block_size(options.block_size))
   checking: Checking = if options.no_check { :unchecked } else { :checked }
-  refuse_same_file(file, out)
-  output.write_to(out, (take to) => archive.pack(Input.open(file), block_size, checking, to))
-}
-
-fn unpack(file: Path?, out: Path?) {
-  refuse_same_file(file, out)
-  output.write_to(out, (take to) => archive.unpack(io.reader_or_stdin(file), to))
+  convert(file, out, :pack(block_size, checking))
 }
 
 fn check(file: Path?) {
@@ -136,7 +154,7 @@ fn run(command: Command) {
   match command {
     :generate(options) => generate(options)
     :pack(file, options) => pack(file?.path(), options)
-    :unpack(file, options) => unpack(file?.path(), options.out?.path())
+    :unpack(file, options) => convert(file?.path(), options.out?.path(), :unpack)
     :check(file) => check(file?.path())
     :report(file, options) => report(file?.path(), parse_block_size(options.block_size))
   }

@@ -21,26 +21,30 @@ pub fn Output.add(edit self, bytes: [u8]) {
   }
 }
 
-// Lends `fill` the file at `path`, or standard output if there's none, and `fill` gives it back. A
-// regular file is only replaced once `fill` has succeeded.
-pub fn write_to<E>(path: Path?, fill: fn(take Output) -> Output fails E | io.Error) {
-  if path is some(target) and target.display() is not "/dev/stdout" | "/dev/fd/1" {
-    write_file(target, fill)
-  } else {
-    _ = fill(:standard_output)
-  }
+// A regular file is saved whole, or not at all. Anything else is written as the bytes come.
+pub type Target = file(Path) | device(Path) | standard_output
+
+// Finds out what's at `path`. With no path, the target is standard output.
+pub fn Target.at(path: Path?) -> Target {
+  named = path else return :standard_output
+  if named.display() is "/dev/stdout" | "/dev/fd/1" { return :standard_output }
+
+  // A pipe or a device, such as /dev/null, can't be replaced.
+  if io.stat(named) is some(found) and found.kind is not :file { return :device(named) }
+  :file(named)
 }
 
-fn write_file<E>(target: Path, fill: fn(take Output) -> Output fails E | io.Error) {
-  if io.stat(target) is some(found) and found.kind is not :file {
-    // A pipe or a device, such as /dev/null, can't be replaced.
-    file_changes.write_from(file_changes.create(target), 0, (edit writer) => {
-      writer = writer_of(fill(:device(writer.take())))
-    })
-  } else {
-    file_changes.save_by_writer(target, (edit writer) => {
+// Lends `fill` the output, and `fill` gives it back. A regular file is only replaced once `fill`
+// has succeeded, and a named pipe first waits for a reader.
+pub fn Target.write<E>(self, fill: fn(take Output) -> Output fails E | io.Error) {
+  match self {
+    :file(path) => file_changes.save_by_writer(path, (edit writer) => {
       writer = writer_of(fill(:file(writer.take())))
     })
+    :device(path) => file_changes.write_from(file_changes.create(path), 0, (edit writer) => {
+      writer = writer_of(fill(:device(writer.take())))
+    })
+    :standard_output => _ = fill(:standard_output)
   }
 }
 
