@@ -94,3 +94,13 @@ expect_exit 143 timeout --preserve-status 0.5 "$PROGRAM" generate -s 20G -o stop
 yes | expect_exit 143 timeout --preserve-status 0.5 "$PROGRAM" pack -o stopped/file
 test "$(ls -A stopped)" = file
 test "$(cat stopped/file)" = old
+
+# A named pipe that nobody reads doesn't hold up a signal.
+mkfifo unread
+expect_exit 143 timeout --preserve-status -k 5 0.5 "$PROGRAM" pack numbers -o unread
+test ! -s err
+
+# Nor does the work that `report` has in hand.
+head -c 50000000 /dev/urandom | base64 > slow
+expect_exit 143 timeout --preserve-status -k 5 1 "$PROGRAM" report slow -b 16M
+test ! -s err
