@@ -1,0 +1,76 @@
+#!/usr/bin/env python3
+# Stops each command, whatever it's working on or waiting for. It runs in an empty folder.
+import os
+import random
+import signal
+import subprocess
+import time
+from pathlib import Path
+
+from measuring import MB, PROGRAM
+
+SIGNALS = [signal.SIGINT, signal.SIGTERM, signal.SIGHUP]
+
+
+def check_stops(arguments, stdin=None, stdout=subprocess.DEVNULL):
+    """Each signal has to end a run soon, quietly, and with the files as they were."""
+    for sent in SIGNALS:
+        with subprocess.Popen(
+            [PROGRAM, *arguments.split()], stdin=stdin, stdout=stdout, stderr=subprocess.PIPE
+        ) as process:
+            try:
+                time.sleep(0.3)
+                assert process.poll() is None, (arguments, "ended by itself")
+                process.send_signal(sent)
+                assert process.wait(5) == -sent, (arguments, sent, process.returncode)
+                assert process.stderr.read() == b"", (arguments, sent)
+            finally:
+                process.kill()
+
+        assert os.listdir("kept") == ["old"], (arguments, sent)
+        assert Path("kept/old").read_text() == "old", (arguments, sent)
+
+
+# The program would inherit a signal that's ignored here, as SIGINT is in a background job.
+for number in SIGNALS:
+    signal.signal(number, signal.SIG_DFL)
+
+os.mkdir("kept")
+Path("kept/old").write_text("old")
+Path("digits").write_text(random.Random(1).randbytes(16 * MB).hex())
+Path("orders").write_text("Order!\n" * 1_000_000)
+subprocess.run([PROGRAM, "pack", "orders", "-o", "orders.hans"], check=True)
+
+# Nobody has opened the first of these, and the second has a reader that never reads.
+os.mkfifo("unopened")
+os.mkfifo("stalled")
+stalled = os.open("stalled", os.O_RDWR)
+
+# Waiting to write. Each of these writes more than the megabyte that a pipe can grow to hold.
+for command in ["generate -s 5M", "pack digits -b 64K", "unpack orders.hans"]:
+    check_stops(f"{command} -o unopened")
+    check_stops(f"{command} -o stalled")
+    check_stops(command, stdout=stalled)
+
+# Waiting to read.
+silent, _writer = os.pipe()
+for command in ["pack", "pack -o kept/old", "unpack", "unpack -o kept/new", "check", "report"]:
+    check_stops(f"{command} unopened")
+    check_stops(command, stdin=silent)
+
+# Working. A run that has a file to remove first finishes its blocks, so those are smaller.
+check_stops("report digits -b 16M")
+for output in ["", "-o /dev/null"]:
+    check_stops(f"pack digits -b 16M {output}")
+    check_stops(f"generate -s 20G {output}")
+check_stops("pack /dev/urandom -b 256K -o kept/new")
+check_stops("generate -s 20G -o kept/new")
+
+# With no signal, a named pipe's reader can come late, and it gets everything.
+for command in [["generate"], ["pack", "orders"], ["unpack", "orders.hans"]]:
+    with subprocess.Popen([PROGRAM, *command, "-o", "unopened"]) as process:
+        time.sleep(0.3)
+        assert process.poll() is None, command
+        received = Path("unopened").read_bytes()
+    assert process.returncode == 0, command
+    assert received == subprocess.check_output([PROGRAM, *command]), command
