@@ -15,7 +15,7 @@
 3. My archive is the same, byte for byte, however many threads made it.
 4. Memory depends on the block size and the number of threads, and not on the size of my file.
 5. A hundred megabytes take seconds, even if they only repeat themselves.
-6. A run that fails leaves my files as they were.
+6. A run that fails or is stopped leaves my files as they were.
 7. A new file made from my private file is never readable by anyone else, even while it's being
    written.
 
@@ -29,6 +29,7 @@
   even if it was only added to. To pack a log that's still growing, pipe it in with `cat`.
 - `unpack` to standard output, a pipe or a device may write good blocks before it meets a bad one
   and exits with 1.
+- If `-o` is a named pipe, the run waits for a reader until it gets a signal.
 - `-o /dev/stderr` and `-o /dev/fd/3` work for a pipe, but exit with 2 if they lead to a file.
 - A refusal gives the offset in the archive at which the bad header or block begins.
 - Anything after an archive's end marker is refused, so archives can't be joined with `cat`.

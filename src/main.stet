@@ -4,7 +4,6 @@ import cli
 import cores
 import io
 import settings
-import sockets
 import system { Disk, Fs }
 import tasks
 import ./archive { Refusal }
@@ -171,7 +170,7 @@ fn run_and_report(command: Command) -> u8 {
       Misuse(misuse) => report_error(2, misuse.message)
       // The reader has gone, as with `| head`, so end as quietly as SIGPIPE would.
       io.Error { reason: :closed, .. } => 141
-      // A signal stopped the work, and main will end by that signal.
+      // A signal stopped the work, and the program will end by that signal.
       Interrupted(_) | io.Error { reason: :canceled, .. } => 2
       io.Error(error) => report_error(2, "{error}")
     }
@@ -183,10 +182,5 @@ fn run_and_report(command: Command) -> u8 {
 fn main() -> u8 {
   hansard = cli.read<Hansard>("hansard") catch e { return cli.report(e) }
   if hansard.threads is some(threads) { cores.at_most(threads) }
-
-  // A signal cancels the work, so that a half-written output is removed.
-  (exit_code, received) =
-    sockets.until_signal([:int, :term, :hup], 30s, () => run_and_report(hansard.command))
-  if received is some(signal) { Signals.exit_with_signal(signal) }
-  exit_code
+  run_and_report(hansard.command)
 }

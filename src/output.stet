@@ -2,6 +2,7 @@
 // one block is written while others are being worked on.
 import file_changes { Writer }
 import io
+import sockets
 
 // A file is synced each time that it has grown by this much. The disk then works while the other
 // threads do, and little is left for the sync at the end, which they would all wait for.
@@ -38,14 +39,25 @@ pub fn Target.at(path: Path?) -> Target {
 // has succeeded, and a named pipe first waits for a reader.
 pub fn Target.write<E>(self, fill: fn(take Output) -> Output fails E | io.Error) {
   match self {
-    :file(path) => file_changes.save_by_writer(path, (edit writer) => {
-      writer = writer_of(fill(:file(writer.take())))
-    })
+    :file(path) => save(path, fill)
     :device(path) => file_changes.write_from(file_changes.create(path), 0, (edit writer) => {
       writer = writer_of(fill(:device(writer.take())))
     })
     :standard_output => _ = fill(:standard_output)
   }
+}
+
+// A signal cancels `fill`, so that the temporary file is removed before the program ends. Signals
+// are caught only here: other runs leave nothing behind, and a caught signal has to wait for the
+// blocks in hand, or for a pipe's reader.
+fn save<E>(path: Path, fill: fn(take Output) -> Output fails E | io.Error) {
+  (_, received) = sockets.until_signal([:int, :term, :hup], 30s, () => {
+    file_changes.save_by_writer(path, (edit writer) => {
+      writer = writer_of(fill(:file(writer.take())))
+    })
+  })
+
+  if received is some(signal) { Signals.exit_with_signal(signal) }
 }
 
 fn writer_of(take output: Output) -> Writer {
