@@ -67,3 +67,8 @@ with open("noise", "wb") as file:
         file.write(random.Random(seed).randbytes(MB))
 round_trip("noise", threads=2, block_megabytes=4, stored_blocks=2)
 assert os.path.getsize("packed") <= 8 * MB + 33 + 2 * 21
+
+# Noise gets no models, so `report` has no more to do than `pack`.
+packing, _ = run("pack", "noise", "-o", "packed")
+reporting, _ = run("report", "noise")
+assert reporting < 2 * packing, (reporting, packing)
