@@ -15,7 +15,7 @@ pub data Packed { header: BlockHeader, payload: List<u8> }
 
 // The models only cost time and space on a block that isn't text. Text has few control bytes
 // besides whitespace, whereas about one random byte in ten is one.
-simd fn is_text(contents: [u8]) -> Bool {
+pub simd fn is_text(contents: [u8]) -> Bool {
   contents.count(byte => byte < ' ' and byte is not '\t'..='\r') <= contents.size / 100
 }
 

@@ -257,3 +257,27 @@ test "whenever a private file takes the input's name, it's kept private or not r
       or (packed == closed_sitting and mode_of("new") == 0o600)
   })
 }
+
+test "report on bytes that aren't text, in one block or several" with scenarios {
+  with_tool(() => {
+    write_file("bytes", [1, 2, 3, 4])
+    expect run_command("report bytes").stdout.lines() == [
+      "                       bytes  bits a byte  saved",
+      "original                   4",
+      "plain block sorting       58      116.000   0.0%",
+      "with only line breaks     58      116.000   0.0%",
+      "with only speakers        58      116.000   0.0%",
+      "with only capitals        58      116.000   0.0%",
+      "with all three            58      116.000   0.0%",
+    ]
+    expect run_command("report -b 4", input: [1, 2, 3, 4, 5, 6, 7, 8, 14, 15]).stdout.lines() == [
+      "                       bytes  bits a byte  saved",
+      "original                  10",
+      "plain block sorting      106       84.800   0.0%",
+      "with only line breaks    106       84.800   0.0%",
+      "with only speakers       106       84.800   0.0%",
+      "with only capitals       106       84.800   0.0%",
+      "with all three           106       84.800   0.0%",
+    ]
+  })
+}

@@ -21,6 +21,9 @@ const way_count = 5
 pub data Sizes { original: Int, archives: [Int; way_count] }
 
 fn measure_block(contents: [u8]) -> Sizes {
+  // A block that gets no models takes no more packing here than it does in an archive.
+  claim if not block.is_text(contents) { block.pack.calls.size <= 1 }
+
   var archives = [0; way_count]
   for way in Way.all {
     packed = block.pack(contents, way.models, :unchecked)

@@ -16,3 +16,16 @@ test "the models save over a tenth of a transcript's archive" {
   sizes = measure_block(made_up(50_000, 1))
   expect 10 * sizes.archives[Int(Way.all_models)] < 9 * sizes.archives[Int(Way.plain)]
 }
+
+// Up to 1% of a text's bytes may be control bytes, so these fall on both sides of that.
+type ControlCount = Int where 0 <= it <= 40
+
+test "each way's size is what packing that way gives" (seed: Int, controls: ControlCount) {
+  contents = concat([made_up(2000, seed).bytes[..2000], List.filled(controls, u8(1))])
+  sizes = measure_block(contents)
+  expect sizes.original == contents.size
+  for way in Way.all {
+    packed = block.pack(contents, way.models, :unchecked)
+    expect sizes.archives[Int(way)] == block_header_size + packed.payload.size
+  }
+}
