@@ -1,4 +1,4 @@
-// Measures what each model saves over plain block sorting, by packing every block several ways.
+// Measures what each model saves over plain block sorting, by packing blocks of text several ways.
 import cores
 import unicode
 import ./archive
@@ -20,14 +20,19 @@ const way_count = 5
 // The size of the input, and of the whole archive that each way would make of it.
 pub data Sizes { original: Int, archives: [Int; way_count] }
 
+fn packed_size(contents: [u8], way: Way) -> Int {
+  block_header_size + block.pack(contents, way.models, :unchecked).payload.size
+}
+
 fn measure_block(contents: [u8]) -> Sizes {
   // A block that gets no models takes no more packing here than it does in an archive.
   claim if not block.is_text(contents) { block.pack.calls.size <= 1 }
 
-  var archives = [0; way_count]
-  for way in Way.all {
-    packed = block.pack(contents, way.models, :unchecked)
-    archives[Int(way)] = block_header_size + packed.payload.size
+  var archives = [packed_size(contents, :plain); way_count]
+  if block.is_text(contents) {
+    for way in Way.all {
+      if way != :plain { archives[Int(way)] = packed_size(contents, way) }
+    }
   }
 
   Sizes { original: contents.size, archives }
