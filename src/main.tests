@@ -281,3 +281,14 @@ test "report on bytes that aren't text, in one block or several" with scenarios 
     ]
   })
 }
+
+test "packing a folder writes nothing" with scenarios {
+  with_tool(() => {
+    write_file("closed.txt", closed_sitting)
+    write_file("d/a.txt", closed_sitting)
+    expect run_command("pack d") == failure(2, "\"d\": it's a folder")
+    expect run_command("pack closed.txt -o closed.hans") == CommandResult {}
+    expect run_command("pack d -o closed.hans") == failure(2, "\"d\": it's a folder")
+    expect run_command("unpack closed.hans") == CommandResult { stdout: closed_sitting }
+  })
+}
