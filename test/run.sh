@@ -63,6 +63,17 @@ done
 # A device, such as a terminal, can be both.
 "$PROGRAM" pack < /dev/null > /dev/null
 
+# An input that can't be read at all gives no output, whether it fails to open or only to be read.
+mkdir folder
+ln -s folder folder_link
+for command in pack 'pack -o /dev/fd/3' unpack 'unpack -o /dev/fd/3' check report; do
+  for input in missing folder folder_link '< folder' '0> write_only' '<&-'; do
+    expect_exit 0 sh -c "{ \"\$PROGRAM\" $command $input 3>&1; echo \$? > code; } | cat"
+    cmp out /dev/null
+    test "$(cat code)" = 2
+  done
+done
+
 # A refused archive leaves nothing behind, and prints only the blocks before the damage.
 head -c $(($(wc -c < packed) / 2)) packed > short
 mkdir empty
