@@ -27,6 +27,7 @@
   That can't save the file from `pack x > x`, since the shell empties it first.
 - `pack` and `report` exit with 2 if a file's size or modification time changes while they read it,
   even if it was only added to. To pack a log that's still growing, pipe it in with `cat`.
+- If the input can't be read at all, as with a folder, nothing is written.
 - `unpack` to standard output, a pipe or a device may write good blocks before it meets a bad one
   and exits with 1.
 - If `-o` is a named pipe, the run waits for a reader until it gets a signal.

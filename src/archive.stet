@@ -42,10 +42,14 @@ pub fn pack(
   checking: Checking,
   take destination: Output,
 ) -> Output {
+  // Some inputs, such as a folder, only fail once they're read, and nothing is written before that.
+  var reader = input.reader()
+  _ = reader.fill(1)
+
   (header, chain) = container.write_archive_header(block_size)
   destination.add(header)
   var (archive, _) = cores.fold_stream(
-    input.reader(),
+    reader,
     (edit source) => read_block(edit source, block_size),
     :in_order,
     ArchiveWriter { output: destination, chain },
