@@ -1,13 +1,7 @@
 # Notes
 
 ## Open questions
-- SPEC.md gives no format for a transcript. The program makes up its own, in the style of Hansard,
-  and the models are built for that style. Any other file still packs and unpacks exactly.
-- SPEC.md doesn't say whether `pack` should check its own work. It does by default, since rule 1
-  matters most, and so takes about 1.6 times as long on text. `--no-check` has the tuned speed.
-  Should that be the default instead?
-- SPEC.md gives no figure for memory. The scripts allow 256 MB at the defaults on four threads, but
-  random hex digits reach that, and a contrived text took 270 MB. Is that a limit for every file?
+None.
 
 ## Rules that must always hold
 1. Unpacking gives me back every byte that I packed, whatever the file was.
@@ -18,6 +12,8 @@
 6. A run that fails or is stopped leaves my files as they were.
 7. A new file made from my private file is never readable by anyone else, even while it's being
    written.
+8. An archive made by any earlier build always opens. The format doesn't change for speed alone, and
+   every archive is, byte for byte, what it was before.
 
 ## Other rules
 - Sizes such as 64K and 4M are in powers of 1,024.
