@@ -25,7 +25,8 @@ ROUTES = [
 
 def mode_after(line, command, out="out", umask=0o022):
     """Returns the mode of the output, and removes it."""
-    subprocess.run(line.format(f'"$PROGRAM" {command} -o {out}'), shell=True, check=True, umask=umask)
+    script = line.format(f'"$PROGRAM" {command} -o {out}')
+    subprocess.run(script, shell=True, check=True, umask=umask)
     mode = os.stat(out).st_mode & 0o7777
     os.remove(os.path.realpath(out))
     return mode
