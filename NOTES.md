@@ -6,14 +6,20 @@ None.
 ## Rules that must always hold
 1. Unpacking gives me back every byte that I packed, whatever the file was.
 2. A truncated or damaged archive is refused. It never unpacks to wrong bytes or crashes the program.
-3. My archive is the same, byte for byte, however many threads made it.
+   Only `salvage` reads on, and it exits with 0 just when `unpack` would accept the archive.
+3. My archive is the same, byte for byte, however many threads made it. So are the text and the
+   report from `salvage`.
 4. Memory depends on the block size and the number of threads, and not on the size of my file.
-5. A hundred megabytes take seconds, even if they only repeat themselves.
+5. A hundred megabytes take seconds, even if they only repeat themselves, or are noise, zeros or
+   plain text that I gave to `salvage`.
 6. A run that fails or is stopped leaves my files as they were.
 7. A new file made from my private file is never readable by anyone else, even while it's being
    written.
 8. An archive made by any earlier build always opens. The format doesn't change for speed alone, and
    every archive is, byte for byte, what it was before.
+9. When I salvage an archive, damage to one block never costs me another.
+10. Apart from marks, `salvage` writes only whole blocks that passed their checks, and it reports
+    every break.
 
 ## Other rules
 - Sizes such as 64K and 4M are in powers of 1,024.
@@ -38,3 +44,10 @@ None.
   The same options always give the same text. `--width` goes up to 1,000, which is the widest
   column that the model of wraps predicts.
 - A reader that closes the output pipe ends the program quietly, with 141.
+- `salvage` exits with 3 for a forged archive whose blocks are intact, but larger than its header
+  allows. Its report then has no break.
+- If the bytes lost from the end of a block or the starting header are the same as those that begin
+  the next header, both are kept, though they overlap. A break of 0 bytes comes between them.
+- A starting header is of an unknown version only if it matches its check. Otherwise `salvage` and
+  `check --all` skip it as damage.
+- `salvage` exits with 2, and leaves `-o` alone, if its report can't be written.
