@@ -28,8 +28,24 @@ pub data BlockHeader {
 
 pub const end_marker = BlockHeader {}
 
+// Whether an archive with this block size allows the header's sizes.
+pub fn BlockHeader.fits(self, block_size: BlockSize) -> Bool {
+  1 <= @size <= block_size and @payload_size <= @size + 1
+}
+
+fn read_fields(bytes: [u8]) -> BlockHeader {
+  require bytes.size >= block_header_size
+
+  BlockHeader {
+    size: bytes.load_le32(0),
+    payload_size: bytes.load_le32(4),
+    contents_check: bytes.load_le32(8),
+    payload_check: bytes.load_le32(12),
+  }
+}
+
 // What the next header depends on, whether it's being written or read.
-pub type Chain { pub readonly block_size: BlockSize, check: u32 }
+pub type Chain { pub readonly block_size: BlockSize, pub readonly check: u32 }
 
 // Returns an archive's header, and the chain that its blocks continue.
 pub fn write_archive_header(block_size: BlockSize) -> (List<u8>, Chain) {
@@ -50,6 +66,14 @@ pub fn read_archive_header(bytes: [u8]) -> Chain fails Damage {
   check = crc32(0, bytes[..9])
   if bytes.load_le32(9) != check { fail :damaged_header }
   Chain { block_size: BlockSize.of(bytes.load_le32(5)) else fail :damaged_header, check }
+}
+
+// Tells a header that another version wrote from one whose version byte was damaged.
+pub fn is_of_another_version(bytes: [u8]) -> Bool {
+  bytes.size >= archive_header_size
+    and bytes.starts_with(magic)
+    and bytes[4] != version
+    and bytes.load_le32(9) == crc32(0, bytes[..9])
 }
 
 pub fn Chain.write_header(edit self, header: BlockHeader) -> List<u8> {
@@ -76,19 +100,30 @@ pub fn Chain.read_header(edit self, bytes: [u8]) -> BlockHeader? fails Damage {
   @check = crc32(@check, bytes[..16])
   if bytes.load_le32(16) != @check { fail :damaged_header }
 
-  header = BlockHeader {
-    size: bytes.load_le32(0),
-    payload_size: bytes.load_le32(4),
-    contents_check: bytes.load_le32(8),
-    payload_check: bytes.load_le32(12),
-  }
-
+  header = read_fields(bytes)
   if header == end_marker { return none }
-  if not (1 <= header.size <= @block_size) or header.payload_size > header.size + 1 {
-    fail :damaged_header
-  }
-
+  if not header.fits(@block_size) { fail :damaged_header }
   header
+}
+
+// Bytes from anywhere in a damaged archive, taken for a block's header or an end marker.
+pub type RawHeader { bytes: [u8; block_header_size] }
+
+// Returns the one that `bytes` begins with, unless there are too few.
+pub inline fn RawHeader.of(bytes: [u8]) -> RawHeader? {
+  if bytes.size < block_header_size { return none }
+
+  var header = RawHeader { bytes: [0; block_header_size] }
+  header.bytes.copy_from(bytes[..block_header_size])
+  header
+}
+
+pub fn RawHeader.fields(self) -> BlockHeader { read_fields(@bytes) }
+pub fn RawHeader.check(self) -> u32 { @bytes.load_le32(16) }
+pub fn RawHeader.size_with_payload(self) -> Size { block_header_size + Int(@fields().payload_size) }
+
+pub fn RawHeader.continues(self, previous_check: u32) -> Bool {
+  crc32(previous_check, @bytes[..16]) == @check()
 }
 
 // Whatever header a block of this archive can have, it's read just as it was written, and leaves

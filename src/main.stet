@@ -12,6 +12,7 @@ import ./container { BlockSize }
 import ./input { Input }
 import ./new_files { NewFiles }
 import ./output { Output, Target }
+import ./salvage
 import ./savings
 import ./transcript { Transcript }
 
@@ -26,7 +27,7 @@ type Command =
   | generate(Generating)                      // make up a century of debates
   | pack(file: cli.FileOrDash?, Packing)      // compress a file
   | unpack(file: cli.FileOrDash?, Unpacking)  // restore the file that an archive holds
-  | check(file: cli.FileOrDash?)              // unpack an archive without writing anything
+  | check(file: cli.FileOrDash?, Verifying)   // unpack an archive without writing anything
   | report(file: cli.FileOrDash?, Reporting)  // compare the models with plain block sorting
 
 data Generating {
@@ -46,6 +47,10 @@ data Unpacking {
   out: cli.FileOrDash?,  // where to write the file
 }
 
+data Verifying {
+  all: Bool,  // go on past any damage, and list what's intact and what isn't
+}
+
 data Reporting {
   block_size: ByteCount?,  // bytes in each block, up to 16M (default: 4M)
 }
@@ -58,6 +63,7 @@ Generating is cli.Cli {
 
 Packing is cli.Cli { out as "-o --out FILE", block_size as "-b --block-size SIZE" }
 Unpacking is cli.Cli { out as "-o --out FILE" }
+Verifying is cli.Cli
 Reporting is cli.Cli { block_size as "-b --block-size SIZE" }
 
 type Threads = Int where it >= 1
@@ -68,6 +74,9 @@ type ByteCount = Text
 
 type Misuse { message: Text }
 type Interrupted {}
+
+// The report has already said what's wrong with the archive.
+type Reported { exit_code: u8 }
 
 const default_block_size = 4 << 20
 
@@ -144,6 +153,13 @@ fn check(file: Path?) {
   io.write_stdout("ok\n")
 }
 
+fn check_all(file: Path?) {
+  refuse_same_file(file, none)
+  condition = salvage.run(io.reader_or_stdin(file), :standard_output)
+  if condition != :sound { fail Reported { exit_code: 1 } }
+  io.write_stdout("ok\n")
+}
+
 fn report(file: Path?, block_size: BlockSize) {
   refuse_same_file(file, none)
   io.write_stdout(savings.measure(Input.open(file), block_size).table())
@@ -154,7 +170,7 @@ fn run(command: Command) {
     :generate(options) => generate(options)
     :pack(file, options) => pack(file?.path(), options)
     :unpack(file, options) => convert(file?.path(), options.out?.path(), :unpack)
-    :check(file) => check(file?.path())
+    :check(file, options) => if options.all { check_all(file?.path()) } else { check(file?.path()) }
     :report(file, options) => report(file?.path(), parse_block_size(options.block_size))
   }
 }
@@ -167,6 +183,7 @@ fn run_and_report(command: Command) -> u8 {
   run(command) catch e {
     return match e {
       Refusal(refusal) => report_error(1, "{refusal.damage.message} (at byte {refusal.offset})")
+      Reported(reported) => reported.exit_code
       Misuse(misuse) => report_error(2, misuse.message)
       // The reader has gone, as with `| head`, so end as quietly as SIGPIPE would.
       io.Error { reason: :closed, .. } => 141

@@ -292,3 +292,68 @@ test "packing a folder writes nothing" with scenarios {
     expect run_command("unpack closed.hans") == CommandResult { stdout: closed_sitting }
   })
 }
+
+// Each of these fills a block of 39 bytes, which takes 60 in the archive.
+const sittings = [
+  "Thursday 30 May 1901\nAyes 44, Noes 37.\n",
+  "Thursday 15 May 1902\nAyes 60, Noes 25.\n",
+  "Friday 27 March 1903\nAyes 73, Noes 38.\n",
+  "Monday 18 April 1904\nAyes 28, Noes 33.\n",
+]
+
+fn archive_of(contents: [u8], block_size: BlockSize) -> List<u8> {
+  samples.archive_parts(contents, block_size).flatten()
+}
+
+fn four_sittings() -> List<u8> { archive_of(sittings.join(""), 39) }
+fn second_damaged() -> List<u8> { four_sittings().replace("Thursday 15", "Thursd#y 15") }
+
+const second_damaged_report = """
+  intact: 39 bytes, 30 May 1901 to 30 May 1901
+  damaged: 60 bytes at byte 73
+  intact: 78 bytes, 27 March 1903 to 18 April 1904
+
+  """
+
+fn expect_damage(bytes: [u8], lines: Str) {
+  write_file("a.hans", bytes)
+  expect run_command("check --all a.hans") == CommandResult { exit_code: 1, stdout: lines }
+}
+
+test "check --all reports each piece and break, where plain check stops" with scenarios {
+  with_tool(() => {
+    good = four_sittings()
+    expect_damage(second_damaged(), second_damaged_report)
+    expect run_command("check a.hans") == failure(1, "a block is damaged (at byte 73)")
+
+    // A block's size is wrong, and the end marker is missing.
+    expect_damage(
+      concat([good[..73], [40], good[74..253]]),
+      second_damaged_report + "damaged: 0 bytes at byte 253\n",
+    )
+
+    lines = """
+      intact: 39 bytes, 30 May 1901 to 30 May 1901
+      damaged: 0 bytes at byte 73
+      intact: 39 bytes, 27 March 1903 to 27 March 1903
+      damaged: 5 bytes at byte 133
+      intact: 39 bytes, 18 April 1904 to 18 April 1904
+      damaged: 4 bytes at byte 218
+
+      """
+    expect_damage(concat([good[..73], good[133..193], "junk!", good[193..], "tail"]), lines)
+    expect_damage("", "damaged: 0 bytes at byte 0\n")
+  })
+}
+
+test "check --all adds ok for a sound archive, whose lines may span its blocks" with scenarios {
+  with_tool(() => {
+    text = "Ayes 76, Noes 31.\nNo. 295.\n  Monday 3 May 1926 \nFriday 7 May 1926\nNo. 873262.\n"
+      + "Bill 997169, Monday 10 May 1926\n"
+    expect run_command("check --all", input: archive_of(text, 39))
+      == CommandResult { stdout: "intact: 110 bytes, 3 May 1926 to 7 May 1926\nok\n" }
+    expect run_command("check --all", input: archive_of("x", 39))
+      == CommandResult { stdout: "intact: 1 bytes\nok\n" }
+    expect run_command("check --all", input: archive_of("", 39)) == CommandResult { stdout: "ok\n" }
+  })
+}

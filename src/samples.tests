@@ -1,5 +1,8 @@
 // Inputs that the tests of several modules share.
 import random
+import ./block
+import ./container { BlockSize }
+import ./modelling
 import ./runs { Run }
 import ./transcript { Transcript }
 
@@ -64,4 +67,20 @@ pub fn runs_of(bytes: [u8]) -> List<Run> {
   }
 
   found
+}
+
+// Returns an archive in parts: its header, each block with its own header, and the end marker.
+pub fn archive_parts(contents: [u8], block_size: BlockSize) -> List<List<u8>> {
+  var (header, chain) = container.write_archive_header(block_size)
+  var parts: List<List<u8>> = [header]
+  for chunk in contents.chunks(block_size) {
+    packed = block.pack(chunk, modelling.all_models)
+    parts.push(chain.write_header(packed.header) + packed.payload)
+  }
+
+  parts + [chain.write_header(container.end_marker)]
+}
+
+pub fn flipped(bytes: [u8], at: Size, bit: Size = 0) -> List<u8> {
+  concat([bytes[..at], [bytes[at] ^ (u8(1) << bit)], bytes[at + 1..]])
 }

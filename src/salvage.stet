@@ -1,0 +1,35 @@
+// Writes what a damaged archive still holds, and reports on it, with a block on each thread.
+//
+// What the search finds depends only on the archive's bytes, and blocks are written in the order
+// that it found them. So nothing depends on the threads.
+import cores
+import io
+import ./ledger { Condition, Entry, Ledger }
+import ./output { Output }
+import ./search { Intact, Search }
+
+type Scribe { ledger: Ledger, report: Output }
+
+fn Scribe.write_block(edit self, intact: Intact) { @write_entries(@ledger.add(intact)) }
+
+fn Scribe.write_entries(edit self, entries: [Entry]) {
+  for entry in entries { @report.add(entry.line()) }
+}
+
+pub fn run(take input: io.Reader, take report: Output) -> Condition {
+  searching = Search.new(input)
+  accounts = Ledger.new(searching.start)
+  var (scribe, searched) = cores.fold_stream(
+    searching,
+    Search.next,
+    :in_order,
+    Scribe { ledger: accounts, report },
+    (take candidate) => candidate.unpack(),
+    (edit so_far, take found) => {
+      if found is some(intact) { so_far.write_block(intact) }
+    },
+  )
+
+  scribe.write_entries(scribe.ledger.finish(searched.position()))
+  scribe.ledger.condition()
+}

@@ -1,0 +1,158 @@
+// Looks for intact blocks at every offset of a damaged archive.
+//
+// It reads the input once, and looks ahead only as far as the blocks in hand reach. So it works on
+// a pipe, and its memory doesn't grow with the file.
+import crc { crc32 }
+import io
+import ./archive { Refusal }
+import ./block { Packed }
+import ./container { BlockSize, RawHeader, archive_header_size, block_header_size }
+import ./range_checks { RangeChecks }
+import ./runs
+
+// What comes directly after a block or the starting header, and continues the check recorded there.
+pub type Sequel = block | end_marker | nothing
+
+pub data Place { offset: Size, header: RawHeader, sequel: Sequel }
+
+pub fn Place.end(self) -> Int { @offset + @header.size_with_payload() }
+
+pub type Intact { pub readonly place: Place, pub readonly contents: List<u8> }
+  // It's a whole block, which matches its check.
+  claim @contents.size == @place.header.fields().size
+  claim crc32(0, @contents) == @place.header.fields().contents_check
+
+// A block whose payload matches its check. Most are left for another thread to unpack.
+pub type Candidate = packed(Place, List<u8>) | intact(Intact)
+
+pub fn Candidate.unpack(take self) -> Intact? {
+  match take self {
+    :intact(intact) => intact
+    :packed(place, payload) => {
+      header = place.header.fields()
+      if not header.fits(runs.max_size) { return none }
+      Intact { place, contents: block.unpack(Packed { header, payload }) catch _ { return none } }
+    }
+  }
+}
+
+// What the file's starting header says, if that's valid.
+pub data Start { block_size: BlockSize, sequel: Sequel }
+
+pub type Search {
+  pub readonly start: Start?,
+  input: io.Reader,
+  checks: RangeChecks = RangeChecks.new(),
+  covered_to: Int = 0,  // The end of the last block, intact or damaged, or of the starting header.
+}
+
+pub fn Search.new(take input: io.Reader) -> Search {
+  _ = input.fill(archive_header_size + block_header_size)
+  if container.is_of_another_version(input.buffered()) {
+    fail Refusal { damage: :unknown_version, offset: 0 }
+  }
+
+  chain = container.read_archive_header(input.buffered()) catch _ {
+    return Search { start: none, input }
+  }
+
+  sequel = sequel_of(chain.check, input.buffered()[archive_header_size..])
+  if sequel != :nothing { input.skip(archive_header_size) }
+  start = Start { block_size: chain.block_size, sequel }
+  Search { start, input, covered_to: archive_header_size }
+}
+
+pub fn Search.position(self) -> Size { @input.position() }
+
+// Returns none once it has come to the end of the file.
+pub fn Search.next(edit self) -> Candidate? {
+  while @input.fill(1) > 0 {
+    if @position() < @covered_to {
+      @look_for_overlap()
+    } else if @look_for_block() is some(candidate) {
+      return candidate
+    }
+  }
+
+  none
+}
+
+// Tries the present offset, and moves on by a byte or more.
+fn Search.look_for_block(edit self) -> Candidate? {
+  if @place_at(@position()) is some(place) {
+    if @has_good_payload(place) {
+      candidate: Candidate = :packed(place, payload_of(place, @input).list())
+
+      // Whether or not this one unpacks, the search goes on from the header that continues it.
+      if place.sequel != :nothing {
+        @skip_to(place.end())
+        return candidate
+      }
+
+      if candidate.unpack() is some(intact) {
+        @covered_to = place.end()
+        @skip_to(place.end() - block_header_size + 1)
+        return :intact(intact)
+      }
+    } else if place.sequel != :nothing {
+      @covered_to = place.end()
+    }
+  }
+
+  @input.skip(1)
+  none
+}
+
+// Blocks inside another belong to an archive that it holds. But those stop at its end, so a run of
+// good blocks that goes across its end is the owner's. Lost bytes can cause that in two ways:
+//
+// - A block loses its last bytes, and the next header begins with the same ones.
+// - A damaged block holds the start of an inner one, and loses as many bytes as the outer headers
+//   add to that. The inner block's header then seems to cover the outer blocks that follow.
+fn Search.look_for_overlap(edit self) {
+  var offset = @position()
+  while @place_at(offset) is some(place) and @has_good_payload(place) {
+    if place.end() > @covered_to {
+      @covered_to = @position()
+      return
+    }
+
+    offset = place.end()
+    if offset == @covered_to or place.sequel != :block { break }
+  }
+
+  @skip_to(max(offset - block_header_size, @position()) + 1)
+}
+
+// Buffers what would be the block at `offset`, and the header after it. Returns none if no payload
+// can have its size, or the file ends too soon.
+inline fn Search.place_at(edit self, offset: Size) -> Place? {
+  start = offset - @position()
+  _ = @input.fill(start + block_header_size)
+  header = try RawHeader.of(@input.buffered()[start..])
+  if not (1 <= header.fields().payload_size <= runs.max_size + 1) { return none }
+
+  end = start + header.size_with_payload()
+  if @input.fill(end + block_header_size) < end { return none }
+  Place { offset, header, sequel: sequel_of(header.check(), @input.buffered()[end..]) }
+}
+
+fn sequel_of(check: u32, after: [u8]) -> Sequel {
+  next = RawHeader.of(after) else return :nothing
+  if not next.continues(check) { return :nothing }
+  if next.fields() == container.end_marker { :end_marker } else { :block }
+}
+
+fn Search.has_good_payload(edit self, place: Place) -> Bool {
+  header = place.header.fields()
+  header.fits(runs.max_size)
+    and @checks.of(payload_of(place, @input), place.offset + block_header_size)
+      == header.payload_check
+}
+
+fn payload_of(place: Place, input: io.Reader) -> [u8] {
+  from_header = input.buffered()[place.offset - input.position()..]
+  from_header[block_header_size..place.header.size_with_payload()]
+}
+
+fn Search.skip_to(edit self, offset: Int) { @input.skip(offset - @position()) }

@@ -1,0 +1,101 @@
+import random
+import system { FakeDisk }
+import ./samples { archive_parts, flipped }
+
+with Fs, Disk, FileInfo, FileControl = FakeDisk.new()
+
+fn blocks_in(bytes: [u8]) -> List<List<u8>> {
+  Fs.files["archive"] = bytes.list()
+  var search = Search.new(io.reader("archive")), found = List<List<u8>>()
+  while search.next() is some(candidate) {
+    if candidate.unpack() is some(intact) { found.push(intact.contents) }
+  }
+
+  expect search.position() == bytes.size
+  found
+}
+
+fn noise(size: Size) -> List<u8> {
+  var rng = random.new(size)
+  rng.bytes(size)
+}
+
+fn blocks_of(contents: [u8], size: Size) -> List<List<u8>> {
+  contents.chunks(size).map(chunk => chunk.list())
+}
+
+type Harm = change | lose | insert
+
+fn harmed(bytes: [u8], harm: Harm, at: Size) -> List<u8> {
+  match harm {
+    :change => flipped(bytes, at, at % 8)
+    :lose => concat([bytes[..at], bytes[at + 1..]])
+    :insert => concat([bytes[..at], "?", bytes[at..]])
+  }
+}
+
+test "a byte that's changed, lost or inserted anywhere costs no other block" {
+  contents = concat(["Order! ".repeat(20), noise(100), "Hear, hear! ".repeat(9)])
+  (parts, blocks) = (archive_parts(contents, 100), blocks_of(contents, 100))
+  (harm, part) = (each(Harm.all), each(0..parts.size))
+  others = blocks.filter(block => block != blocks.get(part - 1))
+  for at in 0..parts[part].size {
+    found = blocks_in(concat([
+      parts[..part].flatten(),
+      harmed(parts[part], harm, at),
+      parts[part + 1..].flatten(),
+    ]))
+    expect found == others or found == blocks
+    if harm == :change {
+      expect found == if 16 <= at < 20 { blocks } else { others }
+    }
+  }
+}
+
+test "a lost byte that the next header begins with costs no block" {
+  // The first byte of each header is the block's size, which is a newline's code.
+  parts = archive_parts("Ayes, 44.\nNoes, 37.\n", 10)
+  bytes = concat([parts[0], parts[1][..parts[1].size - 1], parts[2], parts[3]])
+  expect blocks_in(bytes) == blocks_of("Ayes, 44.\nNoes, 37.\n", 10)
+
+  contents = noise(Int(archive_parts("", 1000)[0][12]))
+  whole = archive_parts(contents, 1000).flatten()
+  expect blocks_in(harmed(whole, :lose, 12)) == [contents]
+}
+
+test "an inner archive is searched only if its block's end can't be found" {
+  inner = archive_parts(noise(200), 100).flatten()
+  outer = archive_parts(inner, 1000).flatten()
+  expect outer.contains(inner) and blocks_in(outer) == [inner]
+  for at in 13..outer.size - 20 {
+    expected: List<List<u8>> = match at - 13 {
+      4..=7 => blocks_of(noise(200), 100)  // The payload's size.
+      16..=19 => [inner]                   // The header's own check.
+      else => []
+    }
+
+    expect blocks_in(flipped(outer, at, 7)) == expected
+  }
+}
+
+test "no loss from a block that holds part of an archive costs another block" {
+  inner = archive_parts(noise(400), each(60, 250)).flatten()
+  (parts, blocks) = (archive_parts(inner, 110), blocks_of(inner, 110))
+  part = each(1..=blocks.size)
+  for kept in 0..parts[part].size {
+    found =
+      blocks_in(concat([parts[..part].flatten(), parts[part][..kept], parts[part + 1..].flatten()]))
+    expect found.first_items(part - 1) == blocks[..part - 1]
+    expect found.last_items(blocks.size - part) == blocks[part..]
+  }
+}
+
+test "another version is refused only if its header is valid" {
+  later = flipped(archive_parts("Order!", 100).flatten(), 4, 1)
+  expect blocks_in(later) == blocks_of("Order!", 100)
+  expect blocks_in(concat([
+    later[..9],
+    crc32(0, later[..9]).le_bytes(),
+    later[13..],
+  ])) fails Refusal { damage: :unknown_version, offset: 0 }
+}
