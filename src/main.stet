@@ -1,5 +1,5 @@
-// The hansard command. It exits with 1 if it refuses an archive, and with 2 for a wrong command
-// line or a file that can't be read or written.
+// The hansard command. It exits with 1 if it refuses an archive, with 2 for a wrong command line or
+// a file that can't be read or written, and with 3 if it salvaged blocks from a damaged archive.
 import cli
 import cores
 import io
@@ -12,7 +12,7 @@ import ./container { BlockSize }
 import ./input { Input }
 import ./new_files { NewFiles }
 import ./output { Output, Target }
-import ./salvage
+import ./salvage { Marking }
 import ./savings
 import ./transcript { Transcript }
 
@@ -24,11 +24,12 @@ data Hansard {
 }
 
 type Command =
-  | generate(Generating)                      // make up a century of debates
-  | pack(file: cli.FileOrDash?, Packing)      // compress a file
-  | unpack(file: cli.FileOrDash?, Unpacking)  // restore the file that an archive holds
-  | check(file: cli.FileOrDash?, Verifying)   // unpack an archive without writing anything
-  | report(file: cli.FileOrDash?, Reporting)  // compare the models with plain block sorting
+  | generate(Generating)                       // make up a century of debates
+  | pack(file: cli.FileOrDash?, Packing)       // compress a file
+  | unpack(file: cli.FileOrDash?, Unpacking)   // restore the file that an archive holds
+  | salvage(file: cli.FileOrDash?, Salvaging)  // restore what a damaged archive still holds
+  | check(file: cli.FileOrDash?, Verifying)    // unpack an archive without writing anything
+  | report(file: cli.FileOrDash?, Reporting)   // compare the models with plain block sorting
 
 data Generating {
   out: cli.FileOrDash?,    // where to write the transcript
@@ -47,6 +48,11 @@ data Unpacking {
   out: cli.FileOrDash?,  // where to write the file
 }
 
+data Salvaging {
+  out: cli.FileOrDash?,  // where to write what's intact
+  mark: Bool,            // write a line at each place where text may be missing
+}
+
 data Verifying {
   all: Bool,  // go on past any damage, and list what's intact and what isn't
 }
@@ -63,6 +69,7 @@ Generating is cli.Cli {
 
 Packing is cli.Cli { out as "-o --out FILE", block_size as "-b --block-size SIZE" }
 Unpacking is cli.Cli { out as "-o --out FILE" }
+Salvaging is cli.Cli { out as "-o --out FILE" }
 Verifying is cli.Cli
 Reporting is cli.Cli { block_size as "-b --block-size SIZE" }
 
@@ -74,9 +81,7 @@ type ByteCount = Text
 
 type Misuse { message: Text }
 type Interrupted {}
-
-// The report has already said what's wrong with the archive.
-type Reported { exit_code: u8 }
+type NothingIntact {}
 
 const default_block_size = 4 << 20
 
@@ -115,30 +120,40 @@ fn generate(options: Generating) {
   })
 }
 
-type Conversion = pack(BlockSize, Checking) | unpack
+type Conversion = pack(BlockSize, Checking) | unpack | salvage(Marking)
 
-fn Conversion.run(self, input: Input, take to: Output) -> Output {
+// Salvaging a damaged archive sets `exit_code` and succeeds, so that the output is saved.
+fn Conversion.run(self, input: Input, take to: Output, edit exit_code: u8) -> Output {
   match self {
     :pack(block_size, checking) => archive.pack(input, block_size, checking, to)
     :unpack => archive.unpack(input.reader(), to)
+    :salvage(marking) => {
+      (written, condition) = salvage.run(input.reader(), marking, to, :standard_error)
+      if condition == :ruined { fail NothingIntact {} }
+      if condition == :damaged { exit_code = 3 }
+      written
+    }
   }
 }
 
-fn convert(file: Path?, out: Path?, conversion: Conversion) {
+fn convert(file: Path?, out: Path?, conversion: Conversion) -> u8 {
   refuse_same_file(file, out)
   target = Target.at(out)
+  var exit_code: u8 = 0
   if target is :file(_) {
     input = Input.open(file)
     with Disk, Fs = NewFiles { are_private: input.is_private() } {
-      target.write((take to) => conversion.run(input, to))
+      target.write((take to) => conversion.run(input, to, edit exit_code))
     }
   } else {
     // The input is opened last, since it may change while a named pipe waits for its reader.
-    target.write((take to) => conversion.run(Input.open(file), to))
+    target.write((take to) => conversion.run(Input.open(file), to, edit exit_code))
   }
+
+  exit_code
 }
 
-fn pack(file: Path?, options: Packing) {
+fn pack(file: Path?, options: Packing) -> u8 {
   // Every block is checked, unless the user says not to.
   claim before block.pack(_, _, checking) { checking == :checked or options.no_check }
 
@@ -147,17 +162,22 @@ fn pack(file: Path?, options: Packing) {
   convert(file, out, :pack(block_size, checking))
 }
 
+fn salvage_archive(file: Path?, options: Salvaging) -> u8 {
+  convert(file, options.out?.path(), :salvage(if options.mark { :marked } else { :unmarked }))
+}
+
 fn check(file: Path?) {
   refuse_same_file(file, none)
   _ = archive.unpack(io.reader_or_stdin(file), :nowhere)
   io.write_stdout("ok\n")
 }
 
-fn check_all(file: Path?) {
+fn check_all(file: Path?) -> u8 {
   refuse_same_file(file, none)
-  condition = salvage.run(io.reader_or_stdin(file), :standard_output)
-  if condition != :sound { fail Reported { exit_code: 1 } }
+  (_, condition) = salvage.run(io.reader_or_stdin(file), :unmarked, :nowhere, :standard_output)
+  if condition != :sound { return 1 }
   io.write_stdout("ok\n")
+  0
 }
 
 fn report(file: Path?, block_size: BlockSize) {
@@ -165,14 +185,18 @@ fn report(file: Path?, block_size: BlockSize) {
   io.write_stdout(savings.measure(Input.open(file), block_size).table())
 }
 
-fn run(command: Command) {
+fn run(command: Command) -> u8 {
   match command {
     :generate(options) => generate(options)
-    :pack(file, options) => pack(file?.path(), options)
-    :unpack(file, options) => convert(file?.path(), options.out?.path(), :unpack)
-    :check(file, options) => if options.all { check_all(file?.path()) } else { check(file?.path()) }
+    :pack(file, options) => return pack(file?.path(), options)
+    :unpack(file, options) => return convert(file?.path(), options.out?.path(), :unpack)
+    :salvage(file, options) => return salvage_archive(file?.path(), options)
+    :check(file, options) if options.all => return check_all(file?.path())
+    :check(file, _) => check(file?.path())
     :report(file, options) => report(file?.path(), parse_block_size(options.block_size))
   }
+
+  0
 }
 
 fn report_error(exit_code: u8, message: Str) -> u8 {
@@ -181,9 +205,9 @@ fn report_error(exit_code: u8, message: Str) -> u8 {
 
 fn run_and_report(command: Command) -> u8 {
   run(command) catch e {
-    return match e {
+    match e {
       Refusal(refusal) => report_error(1, "{refusal.damage.message} (at byte {refusal.offset})")
-      Reported(reported) => reported.exit_code
+      NothingIntact(_) => 1  // The report has said so.
       Misuse(misuse) => report_error(2, misuse.message)
       // The reader has gone, as with `| head`, so end as quietly as SIGPIPE would.
       io.Error { reason: :closed, .. } => 141
@@ -192,8 +216,6 @@ fn run_and_report(command: Command) -> u8 {
       io.Error(error) => report_error(2, "{error}")
     }
   }
-
-  0
 }
 
 fn main() -> u8 {

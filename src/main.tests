@@ -1,4 +1,5 @@
 // These tests run the real main on a simulated machine.
+import crc { crc32 }
 import file_details
 import io
 import server/scenarios {
@@ -220,7 +221,7 @@ fn has_only_private_files(folder: Path) -> Bool {
 test "at no moment can anyone else read a file that's made from a private one" with scenarios {
   set_time_limit(120s)
   with_tool(() => {
-    (command, operation) = (each("pack", "unpack"), each(1..=30))
+    (command, operation) = (each("pack", "unpack", "salvage"), each(1..=30))
     write_input(command, "closed", closed_sitting)
     file_details.chmod("closed", 0o640)
     io.make_folders("made")
@@ -232,7 +233,8 @@ test "at no moment can anyone else read a file that's made from a private one" w
     )
 
     if operation == 30 { expect was_private is none }  // So no operation was left out.
-    expect run == CommandResult {} and was_private != false and mode_of("made/new") == 0o600
+    stderr = if command == "salvage" { "intact: 68 bytes\n" } else { "" }
+    expect run == CommandResult { stderr } and was_private != false and mode_of("made/new") == 0o600
   })
 }
 
@@ -355,5 +357,72 @@ test "check --all adds ok for a sound archive, whose lines may span its blocks" 
     expect run_command("check --all", input: archive_of("x", 39))
       == CommandResult { stdout: "intact: 1 bytes\nok\n" }
     expect run_command("check --all", input: archive_of("", 39)) == CommandResult { stdout: "ok\n" }
+  })
+}
+
+const mark = "\n[text may be missing here]\n"
+
+test "salvage writes the intact blocks, and saves them though it exits with 3" with scenarios {
+  with_tool(() => {
+    write_file("a.hans", second_damaged())
+    (text, stderr) = (sittings[0] + sittings[2] + sittings[3], second_damaged_report)
+    expect run_command("salvage a.hans") == CommandResult { exit_code: 3, stdout: text, stderr }
+    expect run_command("salvage a.hans -o other") == CommandResult { exit_code: 3, stderr }
+    expect read_file("other") == text
+  })
+}
+
+test "salvage marks the breaks at both ends" with scenarios {
+  with_tool(() => {
+    stderr = """
+      damaged: 8 bytes at byte 0
+      intact: 117 bytes, 30 May 1901 to 27 March 1903
+      damaged: 32 bytes at byte 188
+
+      """
+    expect run_command("salvage --mark", input: four_sittings()[5..225])
+      == CommandResult { exit_code: 3, stdout: mark + sittings[..3].join("") + mark, stderr }
+  })
+}
+
+test "with no intact block, salvage writes nothing, not even an inner archive's" with scenarios {
+  with_tool(() => {
+    exhibit = concat(["Exhibit 412909817:\n", archive_of("Order 790339.\n", 39)])
+    write_file("a.hans", archive_of(exhibit, 95).replace("Exhibit", "E#hibit"))
+    for out in ["", " -o in", " -o new"] {
+      expect run_command("salvage --mark a.hans{out}")
+        == CommandResult { exit_code: 1, stderr: "damaged: 128 bytes at byte 13\n" }
+    }
+
+    expect read_file("in") == speech and read_file("new") is none
+  })
+}
+
+test "salvage exits with 0 for a sound archive, even an empty one" with scenarios {
+  with_tool(() => {
+    (text, stderr) = each(("Order!\n", "intact: 7 bytes\n"), ("", ""))
+    expect run_command("salvage --mark -o in", input: archive_of(text, 4))
+      == CommandResult { stderr }
+    expect read_file("in") == text
+  })
+}
+
+test "a valid header of an unknown version is refused, whatever comes after it" with scenarios {
+  with_tool(() => {
+    header = concat(["HNSD", [2, 39, 0, 0, 0]])
+    write_file("a.hans", concat([header, crc32(0, header).le_bytes(), four_sittings()[13..]]))
+    for command in ["salvage", "salvage -o in", "check --all", "check"] {
+      expect run_command("{command} a.hans")
+        == failure(1, "the archive is in a format that this version doesn't know (at byte 0)")
+    }
+
+    expect read_file("in") == speech
+  })
+}
+
+test "whatever fails, salvaging leaves the old file or the whole new one" with scenarios {
+  with_tool(() => {
+    write_file("a.hans", four_sittings())
+    check_all_or_nothing("salvage a.hans -o other")
   })
 }

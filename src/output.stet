@@ -8,7 +8,7 @@ import sockets
 // threads do, and little is left for the sync at the end, which they would all wait for.
 const sync_interval = 8 << 20
 
-pub type Output = file(Writer) | device(Writer) | standard_output | nowhere
+pub type Output = file(Writer) | device(Writer) | standard_output | standard_error | nowhere
 
 pub fn Output.add(edit self, bytes: [u8]) {
   match edit self {
@@ -18,6 +18,9 @@ pub fn Output.add(edit self, bytes: [u8]) {
     }
     :device(writer) => writer.add(bytes)
     :standard_output => io.write_stdout(bytes)
+    :standard_error => if Stderr.write(bytes) is :failed(reason) {
+      fail io.Error { path: "standard error", reason }
+    }
     :nowhere => {}
   }
 }

@@ -8,22 +8,39 @@ import ./ledger { Condition, Entry, Ledger }
 import ./output { Output }
 import ./search { Intact, Search }
 
-type Scribe { ledger: Ledger, report: Output }
+const mark = "\n[text may be missing here]\n"
 
-fn Scribe.write_block(edit self, intact: Intact) { @write_entries(@ledger.add(intact)) }
+pub type Marking = marked | unmarked
 
-fn Scribe.write_entries(edit self, entries: [Entry]) {
-  for entry in entries { @report.add(entry.line()) }
+type Scribe { ledger: Ledger, marking: Marking, text: Output, report: Output }
+
+fn Scribe.write_block(edit self, intact: Intact) {
+  @write_entries(@ledger.add(intact))
+  @text.add(intact.contents)
 }
 
-pub fn run(take input: io.Reader, take report: Output) -> Condition {
+fn Scribe.write_entries(edit self, entries: [Entry]) {
+  for entry in entries {
+    @report.add(entry.line())
+    if entry is :damaged(_) and @marking == :marked and @ledger.condition() != :ruined {
+      @text.add(mark)
+    }
+  }
+}
+
+pub fn run(
+  take input: io.Reader,
+  marking: Marking,
+  take text: Output,
+  take report: Output,
+) -> (Output, Condition) {
   searching = Search.new(input)
   accounts = Ledger.new(searching.start)
   var (scribe, searched) = cores.fold_stream(
     searching,
     Search.next,
     :in_order,
-    Scribe { ledger: accounts, report },
+    Scribe { ledger: accounts, marking, text, report },
     (take candidate) => candidate.unpack(),
     (edit so_far, take found) => {
       if found is some(intact) { so_far.write_block(intact) }
@@ -31,5 +48,5 @@ pub fn run(take input: io.Reader, take report: Output) -> Condition {
   )
 
   scribe.write_entries(scribe.ledger.finish(searched.position()))
-  scribe.ledger.condition()
+  (take scribe.text, scribe.ledger.condition())
 }
