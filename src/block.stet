@@ -72,6 +72,11 @@ pub fn pack(contents: [u8], models: Models, checking: Checking = :checked) -> Pa
   Packed { header, payload }
 }
 
+// A quick test, which nearly all bytes that aren't a payload fail.
+pub fn has_known_method(payload: [u8], size: Int) -> Bool {
+  payload.first() == sorted or (payload.first() == stored and payload.size == size + 1)
+}
+
 pub fn unpack(packed: Packed) -> List<u8> fails Damage {
   require packed.header.size <= runs.max_size
   proved require packed.header.size <= runs.max_size
@@ -86,6 +91,9 @@ pub fn unpack(packed: Packed) -> List<u8> fails Damage {
       and crc32(0, result) == packed.header.contents_check
       and result.size == packed.header.size
   }
+
+  // The quick test never rules out a block that would unpack.
+  claim if succeeds { has_known_method(packed.payload, packed.header.size) }
 
   header = packed.header
   if crc32(0, packed.payload) != header.payload_check { fail :damaged_payload }

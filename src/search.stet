@@ -128,13 +128,19 @@ fn Search.look_for_overlap(edit self) {
 // can have its size, or the file ends too soon.
 inline fn Search.place_at(edit self, offset: Size) -> Place? {
   start = offset - @position()
-  _ = @input.fill(start + block_header_size)
+  @buffer(start + block_header_size)
   header = try RawHeader.of(@input.buffered()[start..])
   if not (1 <= header.fields().payload_size <= runs.max_size + 1) { return none }
 
   end = start + header.size_with_payload()
-  if @input.fill(end + block_header_size) < end { return none }
+  @buffer(end + block_header_size)
+  if @input.buffered().size < end { return none }
   Place { offset, header, sequel: sequel_of(header.check(), @input.buffered()[end..]) }
+}
+
+// A reader moves its whole buffer whenever it's filled, so this asks for more than it needs.
+inline fn Search.buffer(edit self, size: Int) {
+  if @input.buffered().size < size { _ = @input.fill(size + size / 16) }
 }
 
 fn sequel_of(check: u32, after: [u8]) -> Sequel {
@@ -145,9 +151,10 @@ fn sequel_of(check: u32, after: [u8]) -> Sequel {
 
 fn Search.has_good_payload(edit self, place: Place) -> Bool {
   header = place.header.fields()
+  payload = payload_of(place, @input)
   header.fits(runs.max_size)
-    and @checks.of(payload_of(place, @input), place.offset + block_header_size)
-      == header.payload_check
+    and block.has_known_method(payload, header.size)
+    and @checks.of(payload, place.offset + block_header_size) == header.payload_check
 }
 
 fn payload_of(place: Place, input: io.Reader) -> [u8] {
