@@ -2,11 +2,14 @@
 import crc { crc32 }
 import file_details
 import io
+import random
 import server/scenarios {
   CommandResult, check_all_or_nothing, check_concurrent, main_host, read_file, read_file_bytes,
   run_command, write_file,
 }
 import sim
+import ./modelling
+import ./plain_salvage
 import ./samples
 
 const speech = "Mr. OTTER (Fenby): I beg to move, That the\nBill be now read.\n\n".repeat(8)
@@ -424,5 +427,68 @@ test "whatever fails, salvaging leaves the old file or the whole new one" with s
   with_tool(() => {
     write_file("a.hans", four_sittings())
     check_all_or_nothing("salvage a.hans -o other")
+  })
+}
+
+test "blocks that are larger than a forged header allows are intact, but not sound" with scenarios {
+  with_tool(() => {
+    var (bytes, chain) = container.write_archive_header(6)
+    packed = block.pack("Order!\n", modelling.all_models)
+    bytes += chain.write_header(packed.header) + packed.payload
+    bytes += chain.write_header(container.end_marker)
+    expect_damage(bytes, "intact: 7 bytes\n")
+    expect run_command("check a.hans").exit_code == 1
+    expect run_command("salvage --mark a.hans")
+      == CommandResult { exit_code: 3, stdout: "Order!\n", stderr: "intact: 7 bytes\n" }
+  })
+}
+
+type Mishap = flip | zero | lose | insert | repeat | cut
+
+// Half of the mishaps begin or end at one of the `seams`, where the archive's headers were.
+fn suffer(bytes: [u8], mishap: Mishap, seams: [Int], edit rng: random.Rng) -> List<u8> {
+  spots = List.filled_by(3, _ => {
+    if rng.chance(0.5) {
+      min(seams[rng.below(seams.size)], bytes.size)
+    } else {
+      rng.below(bytes.size + 1)
+    }
+  })
+
+  (from, to, at) = (min(spots[0], spots[1]), max(spots[0], spots[1]), spots[2])
+  match mishap {
+    :flip => if at < bytes.size { samples.flipped(bytes, at, rng.below(8)) } else { bytes.list() }
+    :zero => concat([bytes[..from], List.filled(to - from, u8(0)), bytes[to..]])
+    :lose => concat([bytes[..from], bytes[to..]])
+    :insert => concat([bytes[..at], rng.bytes(rng.between(1, 30)), bytes[at..]])
+    :repeat => concat([bytes[..at], bytes[from..to], bytes[at..]])
+    :cut => bytes[..at].list()
+  }
+}
+
+test "after any mishaps, salvage and check --all agree with the plain version" (seed: u32)
+    with scenarios {
+  set_time_limit(120s)
+  with_tool(() => {
+    var rng = random.new(seed)
+    scraps = [sittings.join("").bytes.list(), speech.bytes.list(), archive_of(sittings[0], 25)]
+    contents = List.filled_by(rng.below(5), _ => scraps[rng.below(scraps.size)].list()).flatten()
+    parts = samples.archive_parts(contents, rng.between(10, 300))
+    seams = List.filled_by(parts.size + 1, count => parts[..count].sum(part => part.size))
+    var bytes = parts.flatten()
+    for _ in 0..4 {
+      write_file("a.hans", bytes)
+      write_file("out", "old")
+      plain = plain_salvage.salvage(bytes)
+      checked = run_command("check a.hans")
+      expect run_command("check --all a.hans")
+        == CommandResult { exit_code: checked.exit_code, stdout: plain.report + checked.stdout }
+
+      exit_code = if checked.exit_code == 0 { 0 } else if plain.text.is_empty() { 1 } else { 3 }
+      expect run_command("-j {rng.between(1, 3)} salvage --mark a.hans -o out")
+        == CommandResult { exit_code, stderr: plain.report }
+      expect contents_of("out") == if exit_code == 1 { "old".bytes.list() } else { plain.text }
+      bytes = suffer(bytes, Mishap.all[rng.below(Mishap.all.size)], seams, edit rng)
+    }
   })
 }

@@ -1,0 +1,93 @@
+// What `salvage --mark` should write, worked out slowly from the rules, with the whole file in
+// hand. Of the real code, it uses only the unpacking of one block.
+import crc { crc32 }
+import ./block { Packed }
+import ./container { BlockHeader }
+
+pub data Salvaged { text: List<u8> = [], report: Text = "", piece: List<u8> = [] }
+
+pub fn salvage(file: [u8]) -> Salvaged {
+  var out = Salvaged {}, kept_to = 0, covered_to = 0, has_ended = false, has_block = false
+  var last_check: u32? = none
+  if file.starts_with(concat(["HNSD", [1]])) and file.le32(9) == crc32(0, file.first_items(9)) {
+    kept_to = 13
+    last_check = file.le32(9)
+  }
+
+  for at in 0..file.size - 19 {
+    end = at + 20 + Int(file.load_le32(at + 4))
+    follows = at == kept_to and continues(file, at, last_check)
+    if follows and file[at..at + 16].all(byte => byte == 0) {
+      kept_to = end
+      last_check = none
+      has_ended = true
+    } else if end > covered_to and intact_at(file, at) is some(contents) {
+      if not follows { out.add_break(min(kept_to, at), at) }
+      out.piece.extend(contents)
+      kept_to = end
+      covered_to = end
+      last_check = file.le32(at + 16)
+      has_ended = false
+      has_block = true
+    } else if at >= covered_to and continues(file, end, file.le32(at + 16)) {
+      covered_to = end
+    }
+  }
+
+  if kept_to < file.size or not has_ended { out.add_break(kept_to, file.size) }
+  out.end_piece()
+  if not has_block { out.text.clear() }
+  out
+}
+
+fn continues(file: [u8], at: Int, check: u32?) -> Bool {
+  check is some(previous)
+    and file.le32(at + 16) is some(recorded)
+    and recorded == crc32(previous, file[at..at + 16])
+}
+
+fn intact_at(file: [u8], at: Int) -> List<u8>? {
+  header = BlockHeader {
+    size: file.load_le32(at),
+    payload_size: file.load_le32(at + 4),
+    contents_check: file.load_le32(at + 8),
+    payload_check: file.load_le32(at + 12),
+  }
+
+  if not (1 <= header.size <= 1 << 24) or header.payload_size > header.size + 1 { return none }
+  payload = try file.slice(at + 20, at + 20 + Int(header.payload_size))
+  block.unpack(Packed { header, payload }) catch _ { return none }
+}
+
+fn Salvaged.add_break(edit self, from: Int, to: Int) {
+  @end_piece()
+  @report.add("damaged: {to - from} bytes at byte {from}\n")
+  @text.extend("\n[text may be missing here]\n")
+}
+
+fn Salvaged.end_piece(edit self) {
+  if @piece.is_empty() { return }
+
+  lines = @piece.split('\n').list()
+  dates = lines[..lines.size - 1].filter_map(line => date_of(line.utf8_lossy()))
+  span = if dates.is_empty() { "" } else { ", {dates[0]} to {dates[dates.size - 1]}" }
+  @report.add("intact: {@piece.size} bytes{span}\n")
+  @text.append(replace(edit @piece, []))
+}
+
+const weekdays = "Monday Tuesday Wednesday Thursday Friday Saturday Sunday"
+
+const months =
+  "January February March April May June July August September October November December"
+
+fn date_of(line: Str) -> Text? {
+  [weekday, day, month, year] =
+    line.trim_suffix("\r").trim_chars(" ").split(' ').list() else return none
+  _ = (try day.to_u64(), try year.to_u64())
+  if day.size > 2 or year.size != 4 { return none }
+  if weekdays.words().has(weekday) and months.words().has(month) {
+    "{day} {month} {year}"
+  } else {
+    none
+  }
+}
