@@ -50,4 +50,5 @@ None.
   the next header, both are kept, though they overlap. A break of 0 bytes comes between them.
 - A starting header is of an unknown version only if it matches its check. Otherwise `salvage` and
   `check --all` skip it as damage.
-- `salvage` exits with 2, and leaves `-o` alone, if its report can't be written.
+- `salvage` exits with 2, and leaves `-o` alone, if its report can't be written. If standard error
+  is the archive itself, it does so at once, with no message.

@@ -94,12 +94,16 @@ fn parse_block_size(option: ByteCount?) -> BlockSize {
 }
 
 // Either may be a standard stream that's redirected to the other.
-fn refuse_same_file(file: Path?, out: Path?) {
-  source = io.stat(file else "/dev/stdin") else return
-  target = io.stat(out else "/dev/stdout") else return
+fn overwrites_input(file: Path?, out: Path) -> Bool {
+  source = io.stat(file else "/dev/stdin") else return false
+  target = io.stat(out) else return false
 
   // What's written to a terminal or a socket doesn't replace what's read from it.
-  if source.is_same_file(target) and source.kind is not :char_device | :socket {
+  source.is_same_file(target) and source.kind is not :char_device | :socket
+}
+
+fn refuse_same_file(file: Path?, out: Path?) {
+  if overwrites_input(file, out else "/dev/stdout") {
     fail Misuse { message: "the output would overwrite the input" }
   }
 }
@@ -163,6 +167,9 @@ fn pack(file: Path?, options: Packing) -> u8 {
 }
 
 fn salvage_archive(file: Path?, options: Salvaging) -> u8 {
+  // The report is an output too. There's no message, since that would also land in the archive.
+  if overwrites_input(file, "/dev/stderr") { return 2 }
+
   convert(file, options.out?.path(), :salvage(if options.mark { :marked } else { :unmarked }))
 }
 

@@ -59,7 +59,7 @@ os.mkdir("shared")
 share_new_files("shared")
 
 for (command, contents), mode in itertools.product(
-    [("pack", text), ("unpack", archive)], PRIVATE_MODES + OPEN_MODES
+    [("pack", text), ("unpack", archive), ("salvage", archive)], PRIVATE_MODES + OPEN_MODES
 ):
     write("in", contents, mode)
     write("in_after_a_byte", b"x" + contents, mode)

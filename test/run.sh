@@ -48,16 +48,23 @@ expect_exit 2 "$PROGRAM" unpack packed -o /dev/full
 cp packed own
 ln own own_too
 ln -s own own_link
-for command in pack unpack check report; do
+for command in pack unpack salvage check 'check --all' report; do
   for input in own own_link '< own' '- <> own' '/dev/stdin < own'; do
     for output in '>> own' '1<> own_too' '-o own' '-o own_link' '-o - >> own' '-o /dev/stdout >> own'
     do
-      case "$command $output" in "check -o"* | "report -o"*) continue ;; esac
+      case "$command $output" in "check -o"* | "check --all -o"* | "report -o"*) continue ;; esac
       expect_exit 2 sh -c "\"\$PROGRAM\" $command $input $output"
       cmp own packed
       test "$(cat err)" = "hansard: the output would overwrite the input"
     done
   done
+done
+
+# Nor does the report of `salvage`. If that can't be written, the text isn't saved.
+for report in '2>> own' '2<> own_too' '2> /dev/full'; do
+  expect_exit 2 sh -c "\"\$PROGRAM\" salvage own -o unreported $report"
+  cmp own packed
+  test ! -e unreported
 done
 
 # A device, such as a terminal, can be both.
@@ -66,7 +73,9 @@ done
 # An input that can't be read at all gives no output, whether it fails to open or only to be read.
 mkdir folder
 ln -s folder folder_link
-for command in pack 'pack -o /dev/fd/3' unpack 'unpack -o /dev/fd/3' check report; do
+for command in pack 'pack -o /dev/fd/3' unpack 'unpack -o /dev/fd/3' check report \
+  salvage 'salvage -o /dev/fd/3' 'check --all'
+do
   for input in missing folder folder_link '< folder' '0> write_only' '<&-'; do
     expect_exit 0 sh -c "{ \"\$PROGRAM\" $command $input 3>&1; echo \$? > code; } | cat"
     cmp out /dev/null
@@ -82,6 +91,18 @@ rmdir empty
 expect_exit 1 "$PROGRAM" unpack short
 head -c "$(wc -c < out)" numbers | cmp - out
 
+# What's salvaged depends neither on the threads nor on how the input arrives.
+cat short packed > spliced
+{ cat out; printf '\n[text may be missing here]\n'; cat numbers; } > expected
+expect_exit 1 "$PROGRAM" check --all spliced
+mv out expected_report
+for threads in 1 2 3 8; do
+  dd if=spliced bs=777 status=none | expect_exit 3 env STET_CORES=$threads "$PROGRAM" salvage --mark
+  cmp out expected
+  cmp err expected_report
+done
+expect_exit 2 "$PROGRAM" salvage spliced -o /dev/full
+
 # A file that's rewritten while it's packed is refused, and what was printed is no whole archive.
 # The pipe holds packing up, long before the end of the file, until the file has been rewritten.
 for operand in changing -; do
@@ -95,6 +116,9 @@ done
 
 # A reader that leaves early ends the program quietly.
 { code=0; "$PROGRAM" unpack packed 2> err || code=$?; echo "$code" > code; } | head -c 1 > out
+test "$(cat code)" = 141
+test ! -s err
+{ code=0; "$PROGRAM" salvage packed 2> err || code=$?; echo "$code" > code; } | head -c 1 > out
 test "$(cat code)" = 141
 test ! -s err
 

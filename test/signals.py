@@ -40,6 +40,8 @@ Path("kept/old").write_text("old")
 Path("digits").write_text(random.Random(1).randbytes(16 * MB).hex())
 Path("orders").write_text("Order!\n" * 1_000_000)
 subprocess.run([PROGRAM, "pack", "orders", "-o", "orders.hans"], check=True)
+with open("hollow", "wb") as file:
+    file.truncate(4000 * MB)
 
 # Nobody has opened the first of these, and the second has a reader that never reads.
 os.mkfifo("unopened")
@@ -47,14 +49,17 @@ os.mkfifo("stalled")
 stalled = os.open("stalled", os.O_RDWR)
 
 # Waiting to write. Each of these writes more than the megabyte that a pipe can grow to hold.
-for command in ["generate -s 5M", "pack digits -b 64K", "unpack orders.hans"]:
+for command in ["generate -s 5M", "pack digits -b 64K", "unpack orders.hans", "salvage orders.hans"]:
     check_stops(f"{command} -o unopened")
     check_stops(f"{command} -o stalled")
     check_stops(command, stdout=stalled)
 
 # Waiting to read.
 silent, _writer = os.pipe()
-for command in ["pack", "pack -o kept/old", "unpack", "unpack -o kept/new", "check", "report"]:
+for command in [
+    "pack", "pack -o kept/old", "unpack", "unpack -o kept/new", "check", "report",
+    "salvage", "salvage -o kept/old", "check --all",
+]:
     check_stops(f"{command} unopened")
     check_stops(command, stdin=silent)
 
@@ -65,6 +70,9 @@ for output in ["", "-o /dev/null"]:
     check_stops(f"generate -s 20G {output}")
 check_stops("pack /dev/urandom -b 256K -o kept/new")
 check_stops("generate -s 20G -o kept/new")
+for command in ["salvage", "salvage -o kept/old", "-j 1 salvage -o kept/new", "check --all"]:
+    check_stops(f"{command} /dev/zero")
+    check_stops(f"{command} hollow")
 
 # With no signal, a named pipe's reader can come late, and it gets everything.
 for command in [["generate"], ["pack", "orders"], ["unpack", "orders.hans"]]:
