@@ -52,3 +52,5 @@ None.
   `check --all` skip it as damage.
 - `salvage` exits with 2, and leaves `-o` alone, if its report can't be written. If standard error
   is the archive itself, it does so at once, with no message.
+- While `salvage` saves a file, a pipe or a terminal gets its report 64K at a time, and the rest at
+  the end. So a run that fails or is stopped, and saves nothing, may not print all that it found.

@@ -124,15 +124,16 @@ fn generate(options: Generating) {
   })
 }
 
-type Conversion = pack(BlockSize, Checking) | unpack | salvage(Marking)
+type Conversion = pack(BlockSize, Checking) | unpack | salvage(Marking, stderr: Target)
 
 // Salvaging a damaged archive sets `exit_code` and succeeds, so that the output is saved.
 fn Conversion.run(self, input: Input, take to: Output, edit exit_code: u8) -> Output {
   match self {
     :pack(block_size, checking) => archive.pack(input, block_size, checking, to)
     :unpack => archive.unpack(input.reader(), to)
-    :salvage(marking) => {
-      (written, condition) = salvage.run(input.reader(), marking, to, :standard_error)
+    :salvage(marking, stderr) => {
+      report_to = to.open_report(stderr)
+      (written, condition) = salvage.run(input.reader(), marking, to, report_to)
       if condition == :ruined { fail NothingIntact {} }
       if condition == :damaged { exit_code = 3 }
       written
@@ -170,7 +171,8 @@ fn salvage_archive(file: Path?, options: Salvaging) -> u8 {
   // The report is an output too. There's no message, since that would also land in the archive.
   if overwrites_input(file, "/dev/stderr") { return 2 }
 
-  convert(file, options.out?.path(), :salvage(if options.mark { :marked } else { :unmarked }))
+  marking: Marking = if options.mark { :marked } else { :unmarked }
+  convert(file, options.out?.path(), :salvage(marking, Target.at("/dev/stderr")))
 }
 
 fn check(file: Path?) {

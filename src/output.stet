@@ -1,5 +1,6 @@
 // Where a command's bytes go. Unlike `io.save_or_print`, this can be written from any thread, so
 // one block is written while others are being worked on.
+import cores
 import file_changes { Writer }
 import io
 import sockets
@@ -8,7 +9,28 @@ import sockets
 // threads do, and little is left for the sync at the end, which they would all wait for.
 const sync_interval = 8 << 20
 
-pub type Output = file(Writer) | device(Writer) | standard_output | standard_error | nowhere
+// A write that can be canceled is slow, so it waits for this many bytes.
+const batch_size = 64 << 10
+
+pub type Output =
+  | file(Writer)
+  | device(Writer)
+  | standard_output
+  | standard_error
+  | cancelable(stream: io.File, unwritten: List<u8>)
+  | nowhere
+
+// Returns standard error, for a report on what's written to this output. Flush it at the end.
+//
+// A save catches signals, and `Stderr.write` wouldn't notice one while it waits for a reader. The
+// run would hang, and then leave its temporary file behind.
+pub fn Output.open_report(self, stderr: Target) -> Output {
+  if self is :file(_) and stderr is :device(path) {
+    :cancelable(file_changes.create(path), [])
+  } else {
+    :standard_error
+  }
+}
 
 pub fn Output.add(edit self, bytes: [u8]) {
   match edit self {
@@ -21,7 +43,21 @@ pub fn Output.add(edit self, bytes: [u8]) {
     :standard_error => if Stderr.write(bytes) is :failed(reason) {
       fail io.Error { path: "standard error", reason }
     }
+    :cancelable(_, unwritten) => {
+      unwritten.extend(bytes)
+      if unwritten.size >= batch_size { @flush() }
+    }
     :nowhere => {}
+  }
+}
+
+pub fn Output.flush(edit self) {
+  if edit self is :cancelable(stream, unwritten) {
+    cores.without_blocking(() => stream.add(unwritten)) catch cores.Interrupted(_) {
+      fail stream.error(:canceled)
+    }
+
+    unwritten.clear()
   }
 }
 

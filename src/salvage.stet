@@ -48,5 +48,6 @@ pub fn run(
   )
 
   scribe.write_entries(scribe.ledger.finish(searched.position()))
+  scribe.report.flush()
   (take scribe.text, scribe.ledger.condition())
 }

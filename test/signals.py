@@ -12,18 +12,18 @@ from measuring import MB, PROGRAM
 SIGNALS = [signal.SIGINT, signal.SIGTERM, signal.SIGHUP]
 
 
-def check_stops(arguments, stdin=None, stdout=subprocess.DEVNULL):
+def check_stops(arguments, stdin=None, stdout=subprocess.DEVNULL, stderr=subprocess.PIPE):
     """Each signal has to end a run soon, quietly, and with the files as they were."""
     for sent in SIGNALS:
         with subprocess.Popen(
-            [PROGRAM, *arguments.split()], stdin=stdin, stdout=stdout, stderr=subprocess.PIPE
+            [PROGRAM, *arguments.split()], stdin=stdin, stdout=stdout, stderr=stderr
         ) as process:
             try:
                 time.sleep(0.3)
                 assert process.poll() is None, (arguments, "ended by itself")
                 process.send_signal(sent)
                 assert process.wait(5) == -sent, (arguments, sent, process.returncode)
-                assert process.stderr.read() == b"", (arguments, sent)
+                assert process.stderr is None or process.stderr.read() == b"", (arguments, sent)
             finally:
                 process.kill()
 
@@ -53,6 +53,17 @@ for command in ["generate -s 5M", "pack digits -b 64K", "unpack orders.hans", "s
     check_stops(f"{command} -o unopened")
     check_stops(f"{command} -o stalled")
     check_stops(command, stdout=stalled)
+
+# So does the report of an archive with this many breaks.
+Path("breaks").write_bytes(subprocess.check_output([PROGRAM, "pack"], input=b"Order!\n") * 50_000)
+for command in ["salvage breaks", "salvage breaks -o kept/old", "-j 1 salvage breaks -o kept/new"]:
+    check_stops(command, stderr=stalled)
+check_stops("check --all breaks", stdout=stalled)
+
+# A reader that does read gets all of that report.
+report = subprocess.run([PROGRAM, "check", "--all", "breaks"], capture_output=True).stdout
+saving = subprocess.run([PROGRAM, "salvage", "breaks", "-o", "saved"], capture_output=True)
+assert (saving.returncode, saving.stderr) == (3, report) and report.count(b"\n") == 99_999
 
 # Waiting to read.
 silent, _writer = os.pipe()
