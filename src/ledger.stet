@@ -38,8 +38,23 @@ fn marker_size(sequel: Sequel) -> Size {
   if sequel == :end_marker { block_header_size } else { 0 }
 }
 
+spec fn ends_with_break(entries: [Entry], from: Int, to: Int) -> Bool {
+  entries.last() is some(:damaged(gap)) and gap.offset == from and gap.skipped == to - from
+}
+
 // Returns the piece and the break that end before this block, if there are any.
 pub fn Ledger.add(edit self, intact: Intact) -> List<Entry> {
+  // There's a break just when the block doesn't follow.
+  claim result.is_empty() == (intact.place.offset == old @kept_to and old @sequel == :block)
+  claim result.is_empty() or result.last() is some(:damaged(_))
+
+  // No byte is passed over in silence, or leaves the archive sound.
+  claim if intact.place.offset > old @kept_to {
+    ends_with_break(result, old @kept_to, intact.place.offset) and not @is_sound
+  }
+
+  claim if @is_sound { old @is_sound and result.is_empty() }
+
   place = intact.place
   var entries = List<Entry>()
   if not (place.offset == @kept_to and @sequel == :block) {
@@ -58,6 +73,13 @@ pub fn Ledger.add(edit self, intact: Intact) -> List<Entry> {
 
 // Returns the last piece, and the break after it, if there are any.
 pub fn Ledger.finish(edit self, file_size: Size) -> List<Entry> {
+  // Nor are the file's last bytes, or the lack of an end marker.
+  claim if file_size > old @kept_to or (file_size == old @kept_to and old @sequel != :end_marker) {
+    ends_with_break(result, old @kept_to, file_size) and not @is_sound
+  }
+
+  claim if @is_sound { old @is_sound }
+
   if file_size == @kept_to and @sequel == :end_marker { @piece() } else { @break_at(file_size) }
 }
 
