@@ -48,6 +48,8 @@ None.
   allows. Its report then has no break.
 - If the bytes lost from the end of a block or the starting header are the same as those that begin
   the next header, both are kept, though they overlap. A break of 0 bytes comes between them.
+- `salvage` passes over a damaged block whose end is known, except for a run of good blocks that
+  goes on across that end. Those can't be an inner archive's, and rule 9 keeps them.
 - A starting header is of an unknown version only if it matches its check. Otherwise `salvage` and
   `check --all` skip it as damage.
 - `salvage` exits with 2, and leaves `-o` alone, if its report can't be written. If standard error
