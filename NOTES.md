@@ -20,6 +20,9 @@ None.
 9. When I salvage an archive, damage to one block never costs me another.
 10. Apart from marks, `salvage` writes only whole blocks that passed their checks, and it reports
     every break.
+11. What I get from `unpack --day` is, byte for byte, that day's part of what I packed, wherever the
+    blocks begin and end.
+12. Getting a day is never much slower than unpacking everything.
 
 ## Other rules
 - Sizes such as 64K and 4M are in powers of 1,024.
@@ -32,6 +35,9 @@ None.
 - If the input can't be read at all, as with a folder, nothing is written.
 - `unpack` to standard output, a pipe or a device may write good blocks before it meets a bad one
   and exits with 1.
+- `unpack --day` checks the whole archive, as rule 2 asks. Damage anywhere makes it exit with 1,
+  even after the day's end, and even if no date line has the date. `-o` is then left alone, but
+  standard output, a pipe or a device may already have the day's text, or the start of it.
 - If `-o` is a named pipe, the run waits for a reader until it gets a signal.
 - `-o /dev/stderr` and `-o /dev/fd/3` work for a pipe, but exit with 2 if they lead to a file.
 - A refusal gives the offset in the archive at which the bad header or block begins.
