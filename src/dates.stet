@@ -1,10 +1,55 @@
-// Finds the first and last date lines of a text that arrives in parts.
+// Reads dates and date lines, and finds the first and last of a text that arrives in parts.
 import time
 
 const weekdays = ["Monday", "Tuesday", "Wednesday", "Thursday", "Friday", "Saturday", "Sunday"]
 
 // No date line is longer than this, once its spaces have been squeezed.
 const longest_line = "Wednesday 30 September 1901  \r".size
+
+// Nor is any shorter than this, without its LF.
+const shortest_line = "Friday 1 May 1901".size
+
+// It needn't be in the calendar. January is month 0.
+pub data Day { number: Int, month: Int, year: Int }
+
+// Reads a date such as "7 May 1926".
+pub fn Day.parse(date: [u8]) -> Day? {
+  (number, some(rest)) = date.cut(' ') else return none
+  (month, some(year)) = rest.cut(' ') else return none
+  if number.size > 2 or year.size != 4 { return none }
+
+  Day {
+    number: try number.parse_digits(10),
+    month: try time.month_names.find_where(name => name.bytes == month),
+    year: try year.parse_digits(10),
+  }
+}
+
+// Returns the day of a date line, which is given without its LF.
+pub fn day_of(line: [u8]) -> Day? { Day.parse(try after_weekday(line)) }
+
+fn after_weekday(line: [u8]) -> [u8]? {
+  (weekday, rest) = (line.strip_suffix("\r") else line).trim_chars(" ").cut(' ')
+  if weekdays.any(name => name.bytes == weekday) { rest } else { none }
+}
+
+// The line's LF is at `end`.
+pub data DateLine { start: Size, end: Size, day: Day }
+
+// Returns the first whole date line at or after `from`, which is where a line starts.
+pub fn next_date_line(text: [u8], from: Size) -> DateLine? {
+  var at = from
+  while at + shortest_line < text.size {
+    // Any line that ends before `reach` is too short, so a run of those takes just one step.
+    reach = at + shortest_line
+    end = reach + try text[reach..].find('\n')
+    start = if text[at..reach].find_last('\n') is some(size) { at + size + 1 } else { at }
+    if day_of(text[start..end]) is some(day) { return DateLine { start, end, day } }
+    at = end + 1
+  }
+
+  none
+}
 
 // Each is as it was written, without its weekday.
 pub data Dates { first: Text, last: Text }
@@ -45,16 +90,6 @@ fn DateFinder.end_line(edit self) {
 }
 
 fn date_in(line: [u8]) -> Str? {
-  (weekday, some(date)) =
-    (line.strip_suffix("\r") else line).trim_chars(" ").cut(' ') else return none
-  if not weekdays.any(name => name.bytes == weekday) { return none }
-
-  (day, some(rest)) = date.cut(' ') else return none
-  (month, some(year)) = rest.cut(' ') else return none
-  is_date = 1 <= day.size <= 2
-    and day.all(byte => byte.is_digit())
-    and time.month_names.any(name => name.bytes == month)
-    and year.size == 4
-    and year.all(byte => byte.is_digit())
-  if is_date { date.utf8() } else { none }
+  date = try after_weekday(line)
+  if Day.parse(date) is none { none } else { date.utf8() }
 }

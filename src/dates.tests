@@ -62,6 +62,7 @@ test "lines that are nearly date lines" {
     "Wednesday 30 September 1901    \rx\n",
   ] {
     expect dates_of(line) is none
+    expect next_date_line(line, 0) is none
   }
 }
 
@@ -70,4 +71,30 @@ test "a long line takes no more memory than a short one" {
   finder.add("x")
   finder.add(each(" ", "x", "x ").repeat(1000))
   expect finder.line.size <= 31
+}
+
+test "a day is its three numbers, with or without a leading zero" {
+  expect Day.parse(each("7 May 1926", "07 May 1926")) == Day { number: 7, month: 4, year: 1926 }
+  expect Day.parse("99 February 0000") == Day { number: 99, month: 1, year: 0 }
+  expect day_of("  Sunday 07 May 1926 \r") == Day.parse("7 May 1926")
+}
+
+test "texts that are nearly dates" {
+  for date in [
+    "", "7", "7 May", "May 1926", " May 1926", "007 May 1926", "+7 May 1926", "-7 May 1926",
+    "7th May 1926", "7 may 1926", "7 MAY 1926", "7 Sep 1926", "7 May 926", "7 May 01926",
+    "7 May +926", "7 May 1_26", "7  May 1926", "7 May  1926", " 7 May 1926", "7 May 1926 ",
+    "7 May 1926\n", "7 May 1926\r", "7\tMay 1926", "٧ May 1926", "Friday 7 May 1926",
+  ] {
+    expect Day.parse(date) is none
+  }
+}
+
+test "the shortest date line is found after any number of short lines, or a line of any size" {
+  count = each(0..40)
+  before = each("\n".repeat(count), "x\n".repeat(count), "x".repeat(count) + "\n")
+  text = before + "Friday 1 May 1901\n"
+  day = Day { number: 1, month: 4, year: 1901 }
+  expect next_date_line(text, 0) == DateLine { start: before.size, end: text.size - 1, day }
+  expect next_date_line(text, text.size) is none
 }
