@@ -80,7 +80,7 @@ const weekdays = "Monday Tuesday Wednesday Thursday Friday Saturday Sunday"
 const months =
   "January February March April May June July August September October November December"
 
-fn date_of(line: Str) -> Text? {
+pub fn date_of(line: Str) -> Text? {
   [weekday, day, month, year] =
     line.trim_suffix("\r").trim_chars(" ").split(' ').list() else return none
   _ = (try day.to_u64(), try year.to_u64())
