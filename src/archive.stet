@@ -91,8 +91,12 @@ fn ArchiveReader.next(edit self) -> Located? {
   Located { packed: Packed { header, payload }, offset }
 }
 
-// Writes each block only after it has passed its checks.
-pub fn unpack(take input: io.Reader, take destination: Output) -> Output {
+// Adds each block to `destination` only after it has passed its checks.
+pub fn unpack<D: Owned>(
+  take input: io.Reader,
+  take destination: D,
+  add: concurrent fn(edit D, [u8]) fails io.Error,
+) -> D {
   // An archive is only accepted once its end marker has been read, and no block was refused.
   claim if succeeds {
     Chain.read_header returned none and block.unpack never failed
@@ -108,7 +112,7 @@ pub fn unpack(take input: io.Reader, take destination: Output) -> Output {
     located => block.unpack(located.packed) catch damage {
       fail Refusal { damage, offset: located.offset }
     },
-    (edit so_far, take contents) => so_far.add(contents),
+    (edit so_far, take contents) => add(edit so_far, contents),
   )
 
   written

@@ -1,5 +1,6 @@
 // The hansard command. It exits with 1 if it refuses an archive, with 2 for a wrong command line or
-// a file that can't be read or written, and with 3 if it salvaged blocks from a damaged archive.
+// a file that can't be read or written, with 3 if it salvaged blocks from a damaged archive, and
+// with 4 if an archive doesn't have the day that was asked for.
 import cli
 import cores
 import io
@@ -9,8 +10,10 @@ import tasks
 import ./archive { Refusal }
 import ./block { Checking }
 import ./container { BlockSize }
+import ./dates { Day }
 import ./input { Input }
 import ./new_files { NewFiles }
+import ./one_day { NoSitting }
 import ./output { Output, Target }
 import ./salvage { Marking }
 import ./savings
@@ -46,6 +49,7 @@ data Packing {
 
 data Unpacking {
   out: cli.FileOrDash?,  // where to write the file
+  day: Text?,            // write just the debates of one day, such as "7 May 1926"
 }
 
 data Salvaging {
@@ -68,7 +72,7 @@ Generating is cli.Cli {
 }
 
 Packing is cli.Cli { out as "-o --out FILE", block_size as "-b --block-size SIZE" }
-Unpacking is cli.Cli { out as "-o --out FILE" }
+Unpacking is cli.Cli { out as "-o --out FILE", day as "--day DATE" }
 Salvaging is cli.Cli { out as "-o --out FILE" }
 Verifying is cli.Cli
 Reporting is cli.Cli { block_size as "-b --block-size SIZE" }
@@ -124,13 +128,18 @@ fn generate(options: Generating) {
   })
 }
 
-type Conversion = pack(BlockSize, Checking) | unpack | salvage(Marking, stderr: Target)
+type Conversion =
+  | pack(BlockSize, Checking)
+  | unpack
+  | unpack_day(Day)
+  | salvage(Marking, stderr: Target)
 
 // Salvaging a damaged archive sets `exit_code` and succeeds, so that the output is saved.
 fn Conversion.run(self, input: Input, take to: Output, edit exit_code: u8) -> Output {
   match self {
     :pack(block_size, checking) => archive.pack(input, block_size, checking, to)
-    :unpack => archive.unpack(input.reader(), to)
+    :unpack => archive.unpack(input.reader(), to, Output.add)
+    :unpack_day(day) => one_day.unpack(input.reader(), day, to)
     :salvage(marking, stderr) => {
       report_to = to.open_report(stderr)
       (written, condition) = salvage.run(input.reader(), marking, to, report_to)
@@ -167,6 +176,13 @@ fn pack(file: Path?, options: Packing) -> u8 {
   convert(file, out, :pack(block_size, checking))
 }
 
+fn unpack(file: Path?, options: Unpacking) -> u8 {
+  out = options.out?.path()
+  date = options.day else return convert(file, out, :unpack)
+  day = Day.parse(date) else fail Misuse { message: "--day has to be a date, such as 7 May 1926" }
+  convert(file, out, :unpack_day(day))
+}
+
 fn salvage_archive(file: Path?, options: Salvaging) -> u8 {
   // The report is an output too. There's no message, since that would also land in the archive.
   if overwrites_input(file, "/dev/stderr") { return 2 }
@@ -177,7 +193,7 @@ fn salvage_archive(file: Path?, options: Salvaging) -> u8 {
 
 fn check(file: Path?) {
   refuse_same_file(file, none)
-  _ = archive.unpack(io.reader_or_stdin(file), :nowhere)
+  _ = archive.unpack(io.reader_or_stdin(file), Output.nowhere, Output.add)
   io.write_stdout("ok\n")
 }
 
@@ -198,7 +214,7 @@ fn run(command: Command) -> u8 {
   match command {
     :generate(options) => generate(options)
     :pack(file, options) => return pack(file?.path(), options)
-    :unpack(file, options) => return convert(file?.path(), options.out?.path(), :unpack)
+    :unpack(file, options) => return unpack(file?.path(), options)
     :salvage(file, options) => return salvage_archive(file?.path(), options)
     :check(file, options) if options.all => return check_all(file?.path())
     :check(file, _) => check(file?.path())
@@ -217,6 +233,7 @@ fn run_and_report(command: Command) -> u8 {
     match e {
       Refusal(refusal) => report_error(1, "{refusal.damage.message} (at byte {refusal.offset})")
       NothingIntact(_) => 1  // The report has said so.
+      NoSitting(_) => report_error(4, "the archive has no sitting on that day")
       Misuse(misuse) => report_error(2, misuse.message)
       // The reader has gone, as with `| head`, so end as quietly as SIGPIPE would.
       io.Error { reason: :closed, .. } => 141

@@ -14,7 +14,9 @@ fn date_of(line: [u8]) -> Text? {
   with_two_digits(try plain_salvage.date_of((try line.strip_suffix("\n")).utf8_lossy()))
 }
 
-fn with_two_digits(date: Str) -> Text { if date[1] == ' ' { "0{date}" } else { date } }
+fn with_two_digits(date: Str) -> Text {
+  if date[1] == ' ' { "0{date}" } else { date }
+}
 
 pub const dates = ["7 May 1926", "07 May 1926", "17 May 1926", "7 May 1927", "7 September 1926"]
 

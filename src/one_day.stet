@@ -1,0 +1,28 @@
+// Writes one day's text from an archive.
+//
+// The blocks after the day are unpacked too, so that a damaged archive is still refused.
+import io
+import ./archive
+import ./dates { Day }
+import ./excerpt { Clipping, Excerpt }
+import ./output { Output }
+
+// A held line may have any number of spaces, so it's written this many bytes at a time.
+const chunk_size = 1 << 20
+
+pub type NoSitting {}
+
+type DayWriter { excerpt: Excerpt, output: Output }
+
+fn DayWriter.add(edit self, contents: [u8]) { write(@excerpt.add(contents), edit @output) }
+
+fn write(take clipping: Clipping, edit output: Output) {
+  while not clipping.held.is_empty() { output.add(clipping.held.take_bytes(chunk_size)) }
+  if not clipping.text.is_empty() { output.add(clipping.text) }
+}
+
+pub fn unpack(take input: io.Reader, day: Day, take output: Output) -> Output {
+  var writer = archive.unpack(input, DayWriter { excerpt: Excerpt.new(day), output }, DayWriter.add)
+  write(writer.excerpt.finish() else fail NoSitting {}, edit writer.output)
+  take writer.output
+}
