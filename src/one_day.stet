@@ -2,6 +2,7 @@
 //
 // The blocks after the day are unpacked too, so that a damaged archive is still refused.
 import io
+import tasks
 import ./archive
 import ./dates { Day }
 import ./excerpt { Clipping, Excerpt }
@@ -14,7 +15,12 @@ pub type NoSitting {}
 
 type DayWriter { excerpt: Excerpt, output: Output }
 
-fn DayWriter.add(edit self, contents: [u8]) { write(@excerpt.add(contents), edit @output) }
+fn DayWriter.add(edit self, contents: [u8]) {
+  // Most blocks write nothing, and one read can hold gigabytes of them, so no other wait may come
+  // along to notice a signal.
+  if not tasks.yield_now() { fail io.Error { path: "the archive", reason: :canceled } }
+  write(@excerpt.add(contents), edit @output)
+}
 
 fn write(take clipping: Clipping, edit output: Output) {
   while not clipping.held.is_empty() { output.add(clipping.held.take_bytes(chunk_size)) }

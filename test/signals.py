@@ -2,21 +2,24 @@
 # Stops each command, whatever it's working on or waiting for. It runs in an empty folder.
 import os
 import random
+import shlex
 import signal
 import subprocess
 import time
+import zlib
 from pathlib import Path
 
 from measuring import MB, PROGRAM
 
 SIGNALS = [signal.SIGINT, signal.SIGTERM, signal.SIGHUP]
+DAY = "--day '7 May 1926'"
 
 
 def check_stops(arguments, stdin=None, stdout=subprocess.DEVNULL, stderr=subprocess.PIPE):
     """Each signal has to end a run soon, quietly, and with the files as they were."""
     for sent in SIGNALS:
         with subprocess.Popen(
-            [PROGRAM, *arguments.split()], stdin=stdin, stdout=stdout, stderr=stderr
+            [PROGRAM, *shlex.split(arguments)], stdin=stdin, stdout=stdout, stderr=stderr
         ) as process:
             try:
                 time.sleep(0.3)
@@ -31,6 +34,21 @@ def check_stops(arguments, stdin=None, stdout=subprocess.DEVNULL, stderr=subproc
         assert Path("kept/old").read_text() == "old", (arguments, sent)
 
 
+def archive_of(blocks):
+    """Each block is packed just once, however often it's repeated."""
+    packed = {
+        block: subprocess.check_output([PROGRAM, "pack", "-b", "16M"], input=block)
+        for block in set(blocks)
+    }
+    archive = bytearray(packed[blocks[0]][:13])
+    check = int.from_bytes(archive[9:], "little")
+    parts = [(packed[block][13:29], packed[block][33:-20]) for block in blocks]
+    for fields, payload in [*parts, (bytes(16), b"")]:
+        check = zlib.crc32(fields, check)
+        archive += fields + check.to_bytes(4, "little") + payload
+    return archive
+
+
 # The program would inherit a signal that's ignored here, as SIGINT is in a background job.
 for number in SIGNALS:
     signal.signal(number, signal.SIG_DFL)
@@ -38,7 +56,7 @@ for number in SIGNALS:
 os.mkdir("kept")
 Path("kept/old").write_text("old")
 Path("digits").write_text(random.Random(1).randbytes(16 * MB).hex())
-Path("orders").write_text("Order!\n" * 1_000_000)
+Path("orders").write_text("Friday 7 May 1926\n" + "Order!\n" * 1_000_000)
 subprocess.run([PROGRAM, "pack", "orders", "-o", "orders.hans"], check=True)
 with open("hollow", "wb") as file:
     file.truncate(4000 * MB)
@@ -49,7 +67,10 @@ os.mkfifo("stalled")
 stalled = os.open("stalled", os.O_RDWR)
 
 # Waiting to write. Each of these writes more than the megabyte that a pipe can grow to hold.
-for command in ["generate -s 5M", "pack digits -b 64K", "unpack orders.hans", "salvage orders.hans"]:
+for command in [
+    "generate -s 5M", "pack digits -b 64K", "unpack orders.hans", f"unpack orders.hans {DAY}",
+    "salvage orders.hans",
+]:
     check_stops(f"{command} -o unopened")
     check_stops(f"{command} -o stalled")
     check_stops(command, stdout=stalled)
@@ -69,7 +90,7 @@ assert (saving.returncode, saving.stderr) == (3, report) and report.count(b"\n")
 silent, _writer = os.pipe()
 for command in [
     "pack", "pack -o kept/old", "unpack", "unpack -o kept/new", "check", "report",
-    "salvage", "salvage -o kept/old", "check --all",
+    "salvage", "salvage -o kept/old", "check --all", f"unpack {DAY}", f"unpack {DAY} -o kept/old",
 ]:
     check_stops(f"{command} unopened")
     check_stops(command, stdin=silent)
@@ -84,6 +105,11 @@ check_stops("generate -s 20G -o kept/new")
 for command in ["salvage", "salvage -o kept/old", "-j 1 salvage -o kept/new", "check --all"]:
     check_stops(f"{command} /dev/zero")
     check_stops(f"{command} hollow")
+
+# Looking for a day writes nothing. Once the noise has made the reads large, it seldom reads either.
+Path("vast").write_bytes(archive_of([random.Random(1).randbytes(MB)] + [bytes(16 * MB)] * 5000))
+for command in ["unpack -o kept/old", "-j 1 unpack -o kept/new"]:
+    check_stops(f"{command} vast {DAY}")
 
 # With no signal, a named pipe's reader can come late, and it gets everything.
 for command in [["generate"], ["pack", "orders"], ["unpack", "orders.hans"]]:
