@@ -14,14 +14,15 @@ pub data Day { number: Int, month: Int, year: Int }
 
 // Reads a date such as "7 May 1926".
 pub fn Day.parse(date: [u8]) -> Day? {
-  (number, some(rest)) = date.cut(' ') else return none
-  (month, some(year)) = rest.cut(' ') else return none
-  if number.size > 2 or year.size != 4 { return none }
+  // A text may be all date lines, and searching such short ones for their spaces would be slow.
+  (first_space, last_space) = (if date.get(1) == ' ' { 1 } else { 2 }, date.size - 5)
+  month = try date.slice(first_space + 1, last_space)
+  if date[first_space] != ' ' or date[last_space] != ' ' { return none }
 
   Day {
-    number: try number.parse_digits(10),
+    number: try date[..first_space].parse_digits(10),
     month: try time.month_names.find_where(name => name.bytes == month),
-    year: try year.parse_digits(10),
+    year: try date[last_space + 1..].parse_digits(10),
   }
 }
 
@@ -29,8 +30,11 @@ pub fn Day.parse(date: [u8]) -> Day? {
 pub fn day_of(line: [u8]) -> Day? { Day.parse(try after_weekday(line)) }
 
 fn after_weekday(line: [u8]) -> [u8]? {
-  (weekday, rest) = (line.strip_suffix("\r") else line).trim_chars(" ").cut(' ')
-  if weekdays.any(name => name.bytes == weekday) { rest } else { none }
+  if line.size < shortest_line { return none }
+
+  words = (line.strip_suffix("\r") else line).trim_chars(" ")
+  weekday = try weekdays.first_where(name => words.starts_with(name))
+  words[weekday.size..].strip_prefix(" ")
 }
 
 // The line's LF is at `end`.

@@ -49,6 +49,10 @@ test "lines that are nearly date lines" {
     "monday 1 May 1901\n",
     "Monday 1 MAY 1901\n",
     "Mon 1 May 1901\n",
+    "Mondays 1 May 1901\n",
+    "Monday,1 May 1901\n",
+    "Monday 12-May 1901\n",
+    "Monday 1 May,1901\n",
     "Monday 1\nMay 1901\n",
     "Monday 123 May 1901\n",
     "Monday +1 May 1901\n",
