@@ -51,16 +51,20 @@ def share_new_files(folder):
             raise
 
 
-text = b"The House sat in private.\n"
+text = b"Friday 7 May 1926\nThe House sat in private.\n"
 archive = subprocess.check_output([os.environ["PROGRAM"], "pack"], input=text)
 os.symlink("in", "link")
 os.symlink("not_there_yet", "dangling")
 os.mkdir("shared")
 share_new_files("shared")
 
-for (command, contents), mode in itertools.product(
-    [("pack", text), ("unpack", archive), ("salvage", archive)], PRIVATE_MODES + OPEN_MODES
-):
+commands = [
+    ("pack", text),
+    ("unpack", archive),
+    ("unpack --day '7 May 1926'", archive),
+    ("salvage", archive),
+]
+for (command, contents), mode in itertools.product(commands, PRIVATE_MODES + OPEN_MODES):
     write("in", contents, mode)
     write("in_after_a_byte", b"x" + contents, mode)
     wanted = 0o600 if mode in PRIVATE_MODES else 0o666

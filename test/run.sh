@@ -48,7 +48,7 @@ expect_exit 2 "$PROGRAM" unpack packed -o /dev/full
 cp packed own
 ln own own_too
 ln -s own own_link
-for command in pack unpack salvage check 'check --all' report; do
+for command in pack unpack 'unpack --day "7 May 1926"' salvage check 'check --all' report; do
   for input in own own_link '< own' '- <> own' '/dev/stdin < own'; do
     for output in '>> own' '1<> own_too' '-o own' '-o own_link' '-o - >> own' '-o /dev/stdout >> own'
     do
@@ -74,7 +74,7 @@ done
 mkdir folder
 ln -s folder folder_link
 for command in pack 'pack -o /dev/fd/3' unpack 'unpack -o /dev/fd/3' check report \
-  salvage 'salvage -o /dev/fd/3' 'check --all'
+  salvage 'salvage -o /dev/fd/3' 'check --all' 'unpack --day "7 May 1926"'
 do
   for input in missing folder folder_link '< folder' '0> write_only' '<&-'; do
     expect_exit 0 sh -c "{ \"\$PROGRAM\" $command $input 3>&1; echo \$? > code; } | cat"
