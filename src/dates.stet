@@ -40,10 +40,35 @@ fn after_weekday(line: [u8]) -> [u8]? {
 // The line's LF is at `end`.
 pub data DateLine { start: Size, end: Size, day: Day }
 
+spec fn is_line(text: [u8], start: Int, end: Int) -> Bool {
+  0 <= start <= end < text.size
+    and (start == 0 or text[start - 1] == '\n')
+    and text[end] == '\n'
+    and every at in start..end { text[at] != '\n' }
+}
+
 // Returns the first whole date line at or after `from`, which is where a line starts.
 pub fn next_date_line(text: [u8], from: Size) -> DateLine? {
+  require from <= text.size, from == 0 or text[from - 1] == '\n'
+
+  claim if result is some(line) {
+    from <= line.start
+      and is_line(text, line.start, line.end)
+      and day_of(text[line.start..line.end]) == line.day
+  }
+
+  // No date line is passed over.
+  claim every start in from..(result?.start else text.size), end in start..text.size {
+    if is_line(text, start, end) { day_of(text[start..end]) is none }
+  }
+
   var at = from
   while at + shortest_line < text.size {
+    invariant from <= at <= text.size and (at == 0 or text[at - 1] == '\n')
+    invariant every start in from..at, end in start..text.size {
+      if is_line(text, start, end) { day_of(text[start..end]) is none }
+    }
+
     // Any line that ends before `reach` is too short, so a run of those takes just one step.
     reach = at + shortest_line
     end = reach + try text[reach..].find('\n')

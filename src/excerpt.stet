@@ -17,15 +17,35 @@ table stage_from_date_line(stage: Stage, is_the_day: Bool) -> Stage {
 // The day's next bytes: those that were held over from earlier parts, and then some of this part.
 pub data Clipping { held: HeldLine = HeldLine.new(), text: [u8] = [] }
 
+spec fn Clipping.bytes(self) -> [u8] { @held.bytes() + @text }
+
 pub type Excerpt {
   day: Day,
   stage: Stage = :before,
   line: HeldLine? = HeldLine.new(),  // The unfinished line, or none if it can't be a date line.
 }
 
+spec fn Excerpt.held_bytes(self) -> [u8] {
+  if @line is some(line) { line.bytes() } else { [] }
+}
+
 pub fn Excerpt.new(day: Day) -> Excerpt { Excerpt { day } }
 
 pub fn Excerpt.add(edit self, part: [u8]) -> Clipping {
+  // Nothing comes out before the day has begun, or once it has ended.
+  claim if @stage == :before or old @stage == :after { result.bytes().is_empty() }
+  claim Int(@stage) >= Int(old @stage)
+
+  // In between, no byte is lost, added or moved, wherever the part begins and ends.
+  spec unread = old @held_bytes() + part
+  claim match (old @stage, @stage) {
+    (:before, :within) => unread.ends_with(result.bytes() + @held_bytes())
+    (:within, :within) => unread == result.bytes() + @held_bytes()
+    (:within, :after) => unread.starts_with(result.bytes())
+    (:before, :after) => any from in 0..=unread.size { unread[from..].starts_with(result.bytes()) }
+    else => true
+  }
+
   if @stage == :after { return Clipping {} }
 
   // The part's first line began in earlier parts, and may go on into later ones.
@@ -41,31 +61,48 @@ pub fn Excerpt.add(edit self, part: [u8]) -> Clipping {
   }
 
   if @line?.day() is some(day) { @stage = stage_from_date_line(@stage, day == @day) }
-  match @stage {
-    :before => Clipping { text: @add_lines(part[first_end + 1..], 0) }
-    :within => Clipping { held, text: @add_lines(part, first_end + 1) }
-    :after => Clipping {}
-  }
+  if @stage == :after { return Clipping {} }
+
+  has_first_line = @stage == :within
+  (from, to) = @add_lines(part, first_end + 1)
+  prove unread[unread.size - part.size + from..] == part[from..]
+  prove if has_first_line { unread[0..] == held.bytes() + part }
+  Clipping { held: if has_first_line { held } else { HeldLine.new() }, text: part[from..to] }
 }
 
-// Reads the lines from `first_start` on, and returns the day's share of `text`.
-// it.
-fn Excerpt.add_lines(edit self, text: [u8], first_start: Size) -> [u8] {
+// Reads the lines from `first_start` on, and returns the range of `part` that's in the day.
+fn Excerpt.add_lines(edit self, part: [u8], first_start: Size) -> (Size, Size) {
+  require @stage != :after, 1 <= first_start <= part.size, part[first_start - 1] == '\n'
+
+  claim result.0 <= result.1 <= part.size
+  claim if old @stage == :within { result.0 == 0 and @stage != :before }
+  claim if @stage == :before { result.0 == result.1 }
+  claim if @stage == :within { @held_bytes() == part[result.1..] }
+
   var from = 0, at = first_start
-  while dates.next_date_line(text, at) is some(line) {
+  while dates.next_date_line(part, at) is some(line) {
     if @stage == :before { from = line.start }
     @stage = stage_from_date_line(@stage, line.day == @day)
-    if @stage == :after { return text[from..line.start] }
+    if @stage == :after { return (from, line.start) }
     at = line.end + 1
   }
 
-  last_start = if text.find_last('\n') is some(end) { end + 1 } else { 0 }
-  @line = HeldLine.new().plus(text[last_start..])
-  if @stage == :before { [] } else if @line is none { text[from..] } else { text[from..last_start] }
+  last_start = if part[at..].find_last('\n') is some(size) { at + size + 1 } else { at }
+  @line = HeldLine.new().plus(part[last_start..])
+  if @stage == :before {
+    (0, 0)
+  } else {
+    (from, if @line is none { part.size } else { last_start })
+  }
 }
 
 // Returns the day's last bytes at the end of the text, or none if no date line had its date.
 pub fn Excerpt.finish(self) -> Clipping? {
+  claim (result is none) == (@stage == :before)
+  claim if result is some(last) {
+    last.bytes() == if @stage == :within { @held_bytes() } else { [] }
+  }
+
   match @stage {
     :before => none
     // A line with no LF is no date line.

@@ -1,17 +1,17 @@
 import random
 import ./plain_day
 
-fn Clipping.bytes(take self) -> List<u8> { concat([@held.take_bytes(1 << 20), @text]) }
+fn Clipping.list(take self) -> List<u8> { concat([@held.take_bytes(1 << 20), @text]) }
 
 fn cut_out(text: [u8], date: Str, part_size: Size) -> List<u8>? {
   var excerpt = Excerpt.new(Day.parse(date) else panic("{date} is no date")), kept = List<u8>()
-  for part in text.chunks(part_size) { kept.append(excerpt.add(part).bytes()) }
+  for part in text.chunks(part_size) { kept.append(excerpt.add(part).list()) }
   last = excerpt.finish() else {
     expect kept.is_empty()
     return none
   }
 
-  kept + last.bytes()
+  kept + last.list()
 }
 
 // The real code has to agree with the plain version, at every size of part.

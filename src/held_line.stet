@@ -9,13 +9,39 @@ const max_stretches = " Wednesday 30 September 1901 \r".size
 data Stretch { byte: u8, size: Size }
 
 pub type HeldLine { stretches: List<Stretch> = [] }
+  claim @stretches.size <= max_stretches
+
+spec fn copies(byte: u8, count: Int) -> [u8] {
+  claim result.size == max(count, 0) and every item in result { item == byte }
+
+  if count <= 0 { [] } else { copies(byte, count - 1) + [byte] }
+}
+
+spec fn spelled(stretches: [Stretch]) -> [u8] {
+  last = stretches.last() else return []
+  spelled(stretches[..stretches.size - 1]) + copies(last.byte, last.size)
+}
+
+proof fn spelled_from_front(stretches: [Stretch]) {
+  require not stretches.is_empty()
+
+  claim spelled(stretches) == copies(stretches[0].byte, stretches[0].size) + spelled(stretches[1..])
+
+  if stretches.size > 1 { spelled_from_front(stretches[..stretches.size - 1]) }
+}
+
+pub spec fn HeldLine.bytes(self) -> [u8] { spelled(@stretches) }
 
 pub fn HeldLine.new() -> HeldLine { HeldLine {} }
 
 // Returns the line with these bytes added, or none if that's too long to be a date line.
 pub fn HeldLine.plus(self, bytes: [u8]) -> HeldLine? {
+  claim if result is some(longer) { longer.bytes() == @bytes() + bytes }
+
   var stretches = copy @stretches, at = 0
   while at < bytes.size {
+    invariant at <= bytes.size and spelled(stretches) == @bytes() + bytes[..at]
+
     byte = bytes[at]
     end = if byte == ' ' { bytes.skip(at, " ") } else { at + 1 }
     if byte == ' ' and stretches.last()?.byte == byte {
@@ -41,14 +67,24 @@ pub fn HeldLine.day(self) -> Day? {
 
 // Removes the line's first `limit` bytes, or all that it has, and returns them.
 pub fn HeldLine.take_bytes(edit self, limit: Size) -> List<u8> {
+  claim result + @bytes() == old @bytes()
+  claim result.size == limit or (result.size < limit and @is_empty())
+
   var bytes = List<u8>()
-  for edit stretch in @stretches {
-    size = min(stretch.size, limit - bytes.size)
-    bytes.grow_by(size, stretch.byte)
-    stretch.size -= size
+  while bytes.size < limit and not @stretches.is_empty() {
+    invariant bytes + spelled(@stretches) == old @bytes()
+
+    proof spelled_from_front(@stretches)
+    size = min(@stretches[0].size, limit - bytes.size)
+    bytes.grow_by(size, @stretches[0].byte)
+    if size == @stretches[0].size {
+      _ = @stretches.remove(0)
+    } else {
+      @stretches[0].size -= size
+      proof spelled_from_front(@stretches)
+    }
   }
 
-  @stretches.retain(stretch => stretch.size > 0)
   bytes
 }
 
