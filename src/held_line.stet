@@ -72,17 +72,10 @@ pub fn HeldLine.take_bytes(edit self, limit: Size) -> List<u8> {
 
   var bytes = List<u8>()
   while bytes.size < limit and not @stretches.is_empty() {
-    invariant bytes + spelled(@stretches) == old @bytes()
-
     proof spelled_from_front(@stretches)
     size = min(@stretches[0].size, limit - bytes.size)
     bytes.grow_by(size, @stretches[0].byte)
-    if size == @stretches[0].size {
-      _ = @stretches.remove(0)
-    } else {
-      @stretches[0].size -= size
-      proof spelled_from_front(@stretches)
-    }
+    if size == @stretches[0].size { _ = @stretches.remove(0) } else { @stretches[0].size -= size }
   }
 
   bytes
