@@ -28,7 +28,7 @@ fn write(take clipping: Clipping, edit output: Output) {
 }
 
 pub fn unpack(take input: io.Reader, day: Day, take output: Output) -> Output {
-  // Neither a day nor the lack of one is reported unless the whole archive was accepted.
+  // It only succeeds, or says that there was no sitting, if the whole archive was accepted.
   claim if succeeds or fails NoSitting(_) { archive.unpack returned _ }
 
   var writer = archive.unpack(input, DayWriter { excerpt: Excerpt.new(day), output }, DayWriter.add)
