@@ -86,3 +86,74 @@ says that it won't.**
 - Sockets, named and nonblocking pipes, closed streams, partly read input, files in /proc, links, a
   file replaced while it's packed, a limit on file size, `nohup`, and the owner of a replaced file.
 - The edges of `generate`'s options, and the table from `report` against the one in README.md.
+
+## 7 January 2027, second review, at 77e15bc
+
+This looked where the review above didn't. The code hasn't changed, so its three bugs are still open.
+
+### Bugs, worst first
+
+**1. `pack` accepts a file that changes while it's read, if that's standard input and has been partly
+read.**
+
+    hansard generate -s 100M -o a.txt
+    hansard generate -s 100M --seed 2 -o b.txt
+    (sleep 0.5; dd if=b.txt of=a.txt bs=1M conv=notrunc) &
+    { read -r title; hansard pack -o a.hans; } < a.txt
+
+- Right: exit with 2 and save nothing, as plain `pack < a.txt` does when the file changes. NOTES.md
+  says that `pack` and `report` exit with 2 "if a file's size or modification time changes while they
+  read it". README.md's one exception is a change that keeps both.
+- Seen: it exits with 0, with no message. The archive unpacks without complaint, to 50 MB of the old
+  text and then the new one, which is a file that never existed.
+- With `truncate -s 60M a.txt` in place of `dd`, it exits with 0 and saves the first 60M. So does
+  `pack <> a.txt`, whose input is open for writing too, and `report <> a.txt` also exits with 0.
+  Both redirections are uncommon.
+
+**2. A second Ctrl-C leaves a large hidden file behind (minor).**
+
+    head -c 100M /dev/urandom > noise
+    hansard pack noise -o noise.hans    # After 3 s, press Ctrl-C twice, half a second apart.
+    ls -A
+
+- Right: nothing is left. README.md says that on Ctrl-C the run "removes its temporary file", and
+  names only `kill -9` as leaving one. Rule 6 says that a stopped run leaves my files as they were.
+- Seen: it ends quietly, and leaves 33 to 50 MB in `.noise.hans.<16 hex digits>.saving~`. The next
+  save to the same name removes that, and an old file at `-o` is unharmed.
+- A second press is likely, since the first seemed to do nothing for 2 s here, and for 10 s with
+  `-b 16M`. A second SIGTERM does no harm.
+
+### Gaps for the owner to decide
+
+- **`salvage` gives up at a part of the file that can't be read,** as on a failing disk. With reads
+  made to fail from byte 872,448 of the century's archive, it exited with 2 and didn't save `-o`,
+  though it had read five good blocks. The ticket allows that, but README.md doesn't warn of it, and
+  the message is just "the system reported an error".
+- **`generate` with a narrow `--width` wraps its own date lines, so `--day` misses them.** With
+  `-w 20`, 33 of the 49 sittings have no date line. `--day "1 January 1901"` says that there was no
+  sitting, and `--day "3 June 1902"` also gives the sittings of 1903 and 1905, with exit 0.
+- **The permissions of a file that `-o` replaces are those that it had when the run began.** One that
+  went from 644 to 600 during a `pack` was 644 again afterwards.
+- `-o` replaces only one name of a file with hard links. The others keep the old bytes.
+- If the disk fails to sync the folder at the very end, the run exits with 2, but `-o` has already
+  been replaced by the whole new file.
+
+### Tried, with nothing wrong
+
+- Rule 8, against builds of 87601e1, 6f5feb6 and 473e6aa, on 3,000 mixtures of debates, real files
+  and repetition, of up to a few MB. Every old archive opened. All were the same bytes as today's,
+  except that the first two builds differ on texts of over 65,536 speakers, from before that rule.
+  An archive from a94854d is refused, but the first version wasn't finished by then.
+- Sizes past 4 GB: 5 GB of debates through `pack`, `unpack`, `check --all` and `--day`, each in under
+  110 MB. Also an archive after 4.7 GB of junk, and a date line after 4.7 GB of spaces.
+- The century in blocks of 100 bytes to 64K, memory with a stalled reader or mixed block sizes, and
+  the time to search 100 MB of UTF-16, UTF-32, pixels and counters, which was under 4 s.
+- 1,600 runs stopped just as their input ended, by Ctrl-C on a pipeline or by SIGTERM. None replaced
+  `-o` with part of the input. Also Ctrl-D at a terminal, and four runs saving one file at once.
+- A full disk, failed writes, syncs and renames, a connection reset on standard input, and too few
+  file descriptors. Each failed with a message, and left the old file alone.
+- Names of 255 bytes, or with newlines or bytes that aren't UTF-8, links that dangle or loop, access
+  lists, odd umasks, and a private input that has been deleted.
+- With two kinds of damage, `unpack` names the first and writes the same bytes on any number of
+  threads. `report`'s last row is the size of the archive, and `generate`'s dates are in order, with
+  the right weekdays.
