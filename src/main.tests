@@ -402,6 +402,55 @@ test "with no intact block, salvage writes nothing, not even an inner archive's"
   })
 }
 
+const questions = [
+  "Thursday 30 May 1901\nQuestion 2649231.\n",
+  "Thursday 15 May 1902\nQuestion 2036716.\n",
+  "Friday 27 March 1903\nQuestion 3059531.\n",
+  "Monday 18 April 1904\nQuestion 9252428.\n",
+  "Tuesday 14 June 1910\nQuestion 4807114.\n",
+]
+
+// After four zeros, this makes a header that continues a check of 2.
+const continues_2: u32 = 0x6b1b_6e36
+
+test "a block between two tables of numbers is kept, though they look like headers" with scenarios {
+  with_tool(() => {
+    var parts = samples.archive_parts(questions.join(""), 39)
+    parts[2] = samples.numbers([0, 0, 7, 0, 0, 100, 0, 0, 2, 0, 0, 0, 3, 0, 0])
+    parts[4] = samples.numbers([0, 0, 0, 0, 0, 0, 0, 0, continues_2, 0, 9, 0, 0, 0, 0])
+    stderr = """
+      intact: 39 bytes, 30 May 1901 to 30 May 1901
+      damaged: 60 bytes at byte 73
+      intact: 39 bytes, 27 March 1903 to 27 March 1903
+      damaged: 60 bytes at byte 193
+      intact: 39 bytes, 14 June 1910 to 14 June 1910
+
+      """
+    expect_damage(parts.flatten(), stderr)
+    stdout = questions[0] + mark + questions[2] + mark + questions[4]
+    expect run_command("salvage --mark a.hans") == CommandResult { exit_code: 3, stdout, stderr }
+  })
+}
+
+test "a whole archive between two such tables is kept" with scenarios {
+  with_tool(() => {
+    input = concat([
+      samples.numbers([0, 333, 333, 0, 0, 2]),
+      archive_of(questions.join(""), 39),
+      samples.numbers([0, 0, 0, 0, continues_2, 0, 0]),
+    ])
+
+    stderr = """
+      damaged: 37 bytes at byte 0
+      intact: 195 bytes, 30 May 1901 to 14 June 1910
+      damaged: 28 bytes at byte 357
+
+      """
+    expect run_command("salvage", input: input)
+      == CommandResult { exit_code: 3, stdout: questions.join(""), stderr }
+  })
+}
+
 test "salvage exits with 0 for a sound archive, even an empty one" with scenarios {
   with_tool(() => {
     (text, stderr) = each(("Order!\n", "intact: 7 bytes\n"), ("", ""))

@@ -84,3 +84,6 @@ pub fn archive_parts(contents: [u8], block_size: BlockSize) -> List<List<u8>> {
 pub fn flipped(bytes: [u8], at: Size, bit: Size = 0) -> List<u8> {
   concat([bytes[..at], [bytes[at] ^ (u8(1) << bit)], bytes[at + 1..]])
 }
+
+// A table of 32-bit numbers, as programs and libraries have.
+pub fn numbers(values: [u32]) -> List<u8> { values.flat_map(value => value.le_bytes().list()) }
