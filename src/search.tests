@@ -1,6 +1,6 @@
 import random
 import system { FakeDisk }
-import ./samples { archive_parts, flipped }
+import ./samples { archive_parts, flipped, numbers }
 
 with Fs, Disk, FileInfo, FileControl = FakeDisk.new()
 
@@ -88,6 +88,64 @@ test "no loss from a block that holds part of an archive costs another block" {
     expect found.first_items(part - 1) == blocks[..part - 1]
     expect found.last_items(blocks.size - part) == blocks[part..]
   }
+}
+
+const min_junk_size = block_header_size + 1
+
+fn junk(size: Size, edit rng: random.Rng) -> List<u8> {
+  match rng.below(4) {
+    0 => rng.bytes(size)
+    1 => List.filled(size, u8(0))
+    2 => "Order! ".repeat(size).bytes[..size].list()
+    else => {
+      values: List<u32> = [0, 0, 0, 0xffff_ffff, u32(rng.below(500))]
+      numbers(List.filled_by(size, _ => values[rng.below(values.size)]))[..size].list()
+    }
+  }
+}
+
+// Makes the junk at each of `spots` look like a header that continues the one before. Some match
+// what would be their payloads too, but none of those unpacks.
+fn plant_decoys(edit file: List<u8>, spots: [Int], edit rng: random.Rng) {
+  var check = u32.wrap(rng.next())
+  for index, at in spots {
+    file[at + block_header_size] = 1
+    payload = file[at + block_header_size..spots.get(index + 1) else file.size].list()
+    payload_check = if rng.chance(0.5) { crc32(0, payload) } else { 0 }
+    fields = numbers([u32(payload.size), u32(payload.size), u32.wrap(rng.next()), payload_check])
+    check = crc32(check, fields)
+    file[at..at + block_header_size].copy_from(concat([fields, check.le_bytes()]))
+  }
+}
+
+test "no junk, whatever it looks like, costs a block that it didn't touch" (seed: u32) {
+  var rng = random.new(seed)
+  contents = rng.bytes(60 * rng.between(1, 8))
+  blocks = blocks_of(contents, 60)
+  var file = List<u8>(), untouched = List<List<u8>>(), spots = List<Int>()
+  for index, part in archive_parts(contents, 60) {
+    // Junk is put before the part, or over its end, or both.
+    overwritten = if part.size > min_junk_size and rng.chance(0.3) {
+      rng.between(min_junk_size, part.size)
+    } else {
+      0
+    }
+
+    inserted = if rng.chance(0.3) { rng.between(min_junk_size, 400) } else { 0 }
+    for (bytes, size) in [(part[..0], inserted), (part[..part.size - overwritten], overwritten)] {
+      file.extend(bytes)
+      if size > 0 and rng.chance(0.7) {
+        spots.push(file.size + rng.below(size - block_header_size))
+      }
+
+      file.extend(junk(size, edit rng))
+    }
+
+    if overwritten == 0 and blocks.get(index - 1) is some(block) { untouched.push(block) }
+  }
+
+  plant_decoys(edit file, spots, edit rng)
+  expect blocks_in(file) == untouched
 }
 
 test "another version is refused only if its header is valid" {
