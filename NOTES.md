@@ -17,7 +17,8 @@ None.
    written.
 8. An archive made by any earlier build always opens. The format doesn't change for speed alone, and
    every archive is, byte for byte, what it was before.
-9. When I salvage an archive, damage to one block never costs me another.
+9. When I salvage an archive, damage to one block never costs me another, and junk never costs me an
+   intact block.
 10. Apart from marks, `salvage` writes only whole blocks that passed their checks, and it reports
     every break.
 11. What I get from `unpack --day` is, byte for byte, that day's part of what I packed, wherever the

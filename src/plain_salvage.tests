@@ -8,10 +8,12 @@ pub data Salvaged { text: List<u8> = [], report: Text = "", piece: List<u8> = []
 
 pub fn salvage(file: [u8]) -> Salvaged {
   var out = Salvaged {}, kept_to = 0, covered_to = 0, has_ended = false, has_block = false
-  var last_check: u32? = none
+  var last_check: u32? = none, covered_check: u32? = none
   if file.starts_with(concat(["HNSD", [1]])) and file.le32(9) == crc32(0, file.first_items(9)) {
     kept_to = 13
+    covered_to = 13
     last_check = file.le32(9)
+    covered_check = last_check
   }
 
   for at in 0..file.size - 19 {
@@ -27,10 +29,14 @@ pub fn salvage(file: [u8]) -> Salvaged {
       kept_to = end
       covered_to = end
       last_check = file.le32(at + 16)
+      covered_check = last_check
       has_ended = false
       has_block = true
-    } else if at >= covered_to and continues(file, end, file.le32(at + 16)) {
+    } else if at == covered_to
+        and continues(file, at, covered_check)
+        and continues(file, end, file.le32(at + 16)) {
       covered_to = end
+      covered_check = file.le32(at + 16)
     }
   }
 

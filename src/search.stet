@@ -39,11 +39,17 @@ pub fn Candidate.unpack(take self) -> Intact? {
 // What the file's starting header says, if that's valid.
 pub data Start { block_size: BlockSize, sequel: Sequel }
 
+// A header follows if it's the sequel of the starting header, an intact block or one that was
+// passed over. Any other may be junk, which can look like a header and its sequel, with blocks in
+// between.
+type Standing = stray | follows
+
 pub type Search {
   pub readonly start: Start?,
   input: io.Reader,
   checks: RangeChecks = RangeChecks.new(),
-  covered_to: Int = 0,  // The end of the last block, intact or damaged, or of the starting header.
+  covered_to: Int = 0,          // Blocks are only looked for before this if they go across it.
+  standing: Standing = :stray,  // That of the next header to be tried.
 }
 
 pub fn Search.new(take input: io.Reader) -> Search {
@@ -57,9 +63,13 @@ pub fn Search.new(take input: io.Reader) -> Search {
   }
 
   sequel = sequel_of(chain.check, input.buffered()[archive_header_size..])
-  if sequel != :nothing { input.skip(archive_header_size) }
   start = Start { block_size: chain.block_size, sequel }
-  Search { start, input, covered_to: archive_header_size }
+  if sequel == :nothing {
+    return Search { start, input, covered_to: archive_header_size }
+  }
+
+  input.skip(archive_header_size)
+  Search { start, input, standing: :follows }
 }
 
 pub fn Search.position(self) -> Size { @input.position() }
@@ -79,28 +89,40 @@ pub fn Search.next(edit self) -> Candidate? {
 
 // Tries the present offset, and moves on by a byte or more.
 fn Search.look_for_block(edit self) -> Candidate? {
+  standing = replace(edit @standing, :stray)
   if @place_at(@position()) is some(place) {
+    can_pass_over = standing != :stray and place.sequel != :nothing
+    if can_pass_over { @standing = standing }
     if @has_good_payload(place) {
       candidate: Candidate = :packed(place, payload_of(place, @input).list())
 
       // Whether or not this one unpacks, the search goes on from the header that continues it.
-      if place.sequel != :nothing {
+      if can_pass_over {
         @skip_to(place.end())
         return candidate
       }
 
       if candidate.unpack() is some(intact) {
-        @covered_to = place.end()
-        @skip_to(place.end() - block_header_size + 1)
+        @move_past_intact(place)
         return :intact(intact)
       }
-    } else if place.sequel != :nothing {
+    } else if can_pass_over {
       @covered_to = place.end()
     }
   }
 
   @input.skip(1)
   none
+}
+
+fn Search.move_past_intact(edit self, place: Place) {
+  if place.sequel == :nothing {
+    @covered_to = place.end()
+    @skip_to(place.end() - block_header_size + 1)
+  } else {
+    @standing = :follows
+    @skip_to(place.end())
+  }
 }
 
 // Blocks inside another belong to an archive that it holds. But those stop at its end, so a run of
@@ -114,6 +136,7 @@ fn Search.look_for_overlap(edit self) {
   while @place_at(offset) is some(place) and @has_good_payload(place) {
     if place.end() > @covered_to {
       @covered_to = @position()
+      @standing = :stray
       return
     }
 

@@ -63,14 +63,14 @@ test "a lost byte that the next header begins with costs no block" {
   expect blocks_in(harmed(whole, :lose, 12)) == [contents]
 }
 
-test "an inner archive is searched only if its block's end can't be found" {
+test "an inner archive is searched only if its block's header is damaged" {
   inner = archive_parts(noise(200), 100).flatten()
   outer = archive_parts(inner, 1000).flatten()
   expect outer.contains(inner) and blocks_in(outer) == [inner]
   for at in 13..outer.size - 20 {
     expected: List<List<u8>> = match at - 13 {
-      4..=7 => blocks_of(noise(200), 100)  // The payload's size.
-      16..=19 => [inner]                   // The header's own check.
+      0..=15 => blocks_of(noise(200), 100)
+      16..=19 => [inner]  // The header's own check.
       else => []
     }
 
