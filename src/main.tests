@@ -451,6 +451,37 @@ test "a whole archive between two such tables is kept" with scenarios {
   })
 }
 
+// In blocks of 95 bytes, the inner block's last byte is left for the next outer block. It's a full
+// stop, and so is the first byte of that block's header, since the block has 46 bytes.
+fn exhibit(number: Int, end_number: Int) -> List<u8> {
+  concat([
+    "Exhibit {number}:     \n",
+    archive_of("Monday 3 May 1926\nStanding Order 48987.", 39),
+    "\nEnd of exhibit {end_number}.\n",
+  ])
+}
+
+test "a changed byte doesn't bring out an inner block that ends in the next header" with scenarios {
+  with_tool(() => {
+    contents = exhibit(26629752, 4968675)
+    stderr = "damaged: 116 bytes at byte 13\nintact: 46 bytes\n"
+    expect_damage(samples.stored_archive(contents, 95).replace("Exhibit", "E#hibit"), stderr)
+    expect run_command("salvage a.hans")
+      == CommandResult { exit_code: 3, stdout: contents[95..].utf8_lossy(), stderr }
+  })
+}
+
+test "an inner block stays hidden if the block before its own is damaged too" with scenarios {
+  with_tool(() => {
+    schedule = "Schedule 512762815".pad_end(94, '-') + "\n"
+    input = samples.stored_archive(concat([schedule, exhibit(19438430, 2303451)]), 95)
+      .replace("Schedule", "S#hedule")
+      .replace("Exhibit", "E#hibit")
+    expect run_command("check --all", input: input)
+      == CommandResult { exit_code: 1, stdout: "damaged: 232 bytes at byte 13\nintact: 46 bytes\n" }
+  })
+}
+
 test "salvage exits with 0 for a sound archive, even an empty one" with scenarios {
   with_tool(() => {
     (text, stderr) = each(("Order!\n", "intact: 7 bytes\n"), ("", ""))

@@ -1,7 +1,8 @@
 // Inputs that the tests of several modules share.
+import crc { crc32 }
 import random
 import ./block
-import ./container { BlockSize }
+import ./container { BlockHeader, BlockSize, Chain }
 import ./modelling
 import ./runs { Run }
 import ./transcript { Transcript }
@@ -79,6 +80,25 @@ pub fn archive_parts(contents: [u8], block_size: BlockSize) -> List<List<u8>> {
   }
 
   parts + [chain.write_header(container.end_marker)]
+}
+
+// Returns a block with its header, stored as it is even if it would shrink.
+pub fn stored_block(contents: [u8], edit chain: Chain) -> List<u8> {
+  payload = concat([[0], contents])
+  header = BlockHeader {
+    size: u32(contents.size),
+    payload_size: u32(payload.size),
+    contents_check: crc32(0, contents),
+    payload_check: crc32(0, payload),
+  }
+
+  chain.write_header(header) + payload
+}
+
+pub fn stored_archive(contents: [u8], block_size: BlockSize) -> List<u8> {
+  var (bytes, chain) = container.write_archive_header(block_size)
+  for chunk in contents.chunks(block_size) { bytes += stored_block(chunk, edit chain) }
+  bytes + chain.write_header(container.end_marker)
 }
 
 pub fn flipped(bytes: [u8], at: Size, bit: Size = 0) -> List<u8> {
