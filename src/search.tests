@@ -1,6 +1,6 @@
 import random
 import system { FakeDisk }
-import ./samples { archive_parts, flipped, numbers }
+import ./samples { archive_parts, flipped, numbers, stored_block }
 
 with Fs, Disk, FileInfo, FileControl = FakeDisk.new()
 
@@ -145,6 +145,36 @@ test "no junk, whatever it looks like, costs a block that it didn't touch" (seed
   }
 
   plant_decoys(edit file, spots, edit rng)
+  expect blocks_in(file) == untouched
+}
+
+// Makes the bytes from `at` up to `end` an intact block, by rewriting only the first 21.
+fn plant_block(edit file: List<u8>, at: Size, end: Size) {
+  var (_, chain) = container.write_archive_header(1000)
+  file[at..end].copy_from(stored_block(file[at + block_header_size + 1..end], edit chain))
+}
+
+test "whatever its payloads are changed to, an archive gives just its other blocks" (seed: u32) {
+  var rng = random.new(seed)
+  contents = archive_parts(rng.bytes(rng.below(500)), rng.between(20, 200)).flatten()
+  block_size = rng.between(50, 200)
+  (parts, blocks) = (archive_parts(contents, block_size), blocks_of(contents, block_size))
+  var file = parts.flatten(), untouched = List<List<u8>>()
+
+  // Going backward keeps each planted block intact, however far it reaches.
+  for index, block in reverse blocks {
+    start = parts[..index + 1].sum(part => part.size) + block_header_size
+    end = start + parts[index + 1].size - block_header_size
+    if rng.chance(0.4) {
+      untouched.insert(0, block)
+    } else if end - start > block_header_size and rng.chance(0.7) {
+      at = rng.between(start, end - block_header_size - 1)
+      plant_block(edit file, at, rng.between(at + block_header_size + 2, file.size))
+    } else {
+      file = flipped(file, rng.between(start, end - 1), rng.below(8))
+    }
+  }
+
   expect blocks_in(file) == untouched
 }
 
