@@ -20,7 +20,7 @@ None.
 9. When I salvage an archive, damage to one block never costs me another, and junk never costs me an
    intact block.
 10. Apart from marks, `salvage` writes only whole blocks that passed their checks, and it reports
-    every break.
+    every break. If only payloads have changed, in place, it writes nothing that I didn't pack.
 11. What I get from `unpack --day` is, byte for byte, that day's part of what I packed, wherever the
     blocks begin and end.
 12. Getting a day is never much slower than unpacking everything.
@@ -55,8 +55,6 @@ None.
   allows. Its report then has no break.
 - If the bytes lost from the end of a block or the starting header are the same as those that begin
   the next header, both are kept, though they overlap. A break of 0 bytes comes between them.
-- `salvage` passes over a damaged block whose end is known, except for a run of good blocks that
-  goes on across that end. Those can't be an inner archive's, and rule 9 keeps them.
 - A starting header is of an unknown version only if it matches its check. Otherwise `salvage` and
   `check --all` skip it as damage.
 - `salvage` exits with 2, and leaves `-o` alone, if its report can't be written. If standard error

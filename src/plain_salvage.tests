@@ -16,7 +16,10 @@ pub fn salvage(file: [u8]) -> Salvaged {
     covered_check = last_check
   }
 
+  in_place = headers_in_place(file, 13, last_check)
   for at in 0..file.size - 19 {
+    if in_place.any(later => at < later) and not in_place.has(at) { continue }
+
     end = at + 20 + Int(file.load_le32(at + 4))
     follows = at == kept_to and continues(file, at, last_check)
     if follows and file[at..at + 16].all(byte => byte == 0) {
@@ -44,6 +47,12 @@ pub fn salvage(file: [u8]) -> Salvaged {
   out.end_piece()
   if not has_block { out.text.clear() }
   out
+}
+
+// Where the headers are, from the one at `at` on, for as long as each is unchanged and in place.
+fn headers_in_place(file: [u8], at: Int, check: u32?) -> List<Int> {
+  if not continues(file, at, check) { return [] }
+  [at] + headers_in_place(file, at + 20 + Int(file.load_le32(at + 4)), file.le32(at + 16))
 }
 
 fn continues(file: [u8], at: Int, check: u32?) -> Bool {

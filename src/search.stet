@@ -39,10 +39,15 @@ pub fn Candidate.unpack(take self) -> Intact? {
 // What the file's starting header says, if that's valid.
 pub data Start { block_size: BlockSize, sequel: Sequel }
 
-// A header follows if it's the sequel of the starting header, an intact block or one that was
-// passed over. Any other may be junk, which can look like a header and its sequel, with blocks in
-// between.
-type Standing = stray | follows
+// How far a header can be trusted to say where its block ends.
+type Standing =
+  // It may be junk, which can look like a header and its sequel, with intact blocks in between.
+  | stray
+  // It's the sequel of an intact block, or of one that was passed over. Those may be an inner
+  // archive's, though.
+  | follows
+  // Every header from the file's start up to this one is the sequel of the one before.
+  | anchored
 
 pub type Search {
   pub readonly start: Start?,
@@ -69,7 +74,7 @@ pub fn Search.new(take input: io.Reader) -> Search {
   }
 
   input.skip(archive_header_size)
-  Search { start, input, standing: :follows }
+  Search { start, input, standing: :anchored }
 }
 
 pub fn Search.position(self) -> Size { @input.position() }
@@ -106,6 +111,9 @@ fn Search.look_for_block(edit self) -> Candidate? {
         @move_past_intact(place)
         return :intact(intact)
       }
+    } else if can_pass_over and standing == :anchored {
+      @skip_to(place.end())
+      return none
     } else if can_pass_over {
       @covered_to = place.end()
     }
@@ -125,12 +133,15 @@ fn Search.move_past_intact(edit self, place: Place) {
   }
 }
 
-// Blocks inside another belong to an archive that it holds. But those stop at its end, so a run of
-// good blocks that goes across its end is the owner's. Lost bytes can cause that in two ways:
+// Blocks inside another belong to an archive that it holds. But a run of good blocks that goes
+// across its end may be the owner's, so it's kept. Lost bytes can cause that in two ways:
 //
 // - A block loses its last bytes, and the next header begins with the same ones.
 // - A damaged block holds the start of an inner one, and loses as many bytes as the outer headers
 //   add to that. The inner block's header then seems to cover the outer blocks that follow.
+//
+// An inner block can go across too, if it ends with the bytes that the next outer header begins
+// with. Only anchored headers can tell it from the owner's.
 fn Search.look_for_overlap(edit self) {
   var offset = @position()
   while @place_at(offset) is some(place) and @has_good_payload(place) {

@@ -178,6 +178,30 @@ test "whatever its payloads are changed to, an archive gives just its other bloc
   expect blocks_in(file) == untouched
 }
 
+test "a block that goes across a damaged one's end is kept, unless that one is anchored" {
+  contents = noise(500)
+  (parts, blocks) = (archive_parts(contents, 100), blocks_of(contents, 100))
+  var file = parts.flatten()
+
+  // The third block holds one that ends in the fourth's header.
+  (start, end) = (parts[..3].sum(part => part.size), parts[..4].sum(part => part.size))
+  plant_block(edit file, start + 50, end + 1)
+  planted = file[start + 50 + block_header_size + 1..end + 1].list()
+  expect blocks_in(file) == blocks[..2] + blocks[3..]
+  expect blocks_in(file[..end + block_header_size]) == blocks[..2]
+  expect blocks_in(flipped(file, 0)) == blocks[..2] + [planted] + blocks[3..]
+}
+
+test "after a damaged header, blocks that follow are passed over, one after another" {
+  inner = archive_parts(noise(30), 100).flatten()
+  var file = flipped(samples.stored_archive(concat([inner, inner, inner, inner]), inner.size), 0)
+  for count in [2, 3] {
+    file = flipped(file, archive_header_size + count * (block_header_size + 1 + inner.size) - 1)
+  }
+
+  expect blocks_in(file) == [inner, inner]
+}
+
 test "another version is refused only if its header is valid" {
   later = flipped(archive_parts("Order!", 100).flatten(), 4, 1)
   expect blocks_in(later) == blocks_of("Order!", 100)
