@@ -114,6 +114,14 @@ for operand in changing -; do
   test "$(cat code)" = 2
 done
 
+# So is one whose first line the shell has read.
+{ echo Title; head -c 4000000 /dev/urandom; } > changing
+touch -t 200101010000 changing
+{ read -r title; code=0; "$PROGRAM" -j 1 pack -b 64K || code=$?; echo "$code" > code; } < changing |
+  { head -c 200000; head -c 4000000 /dev/zero 1<> changing; cat; } > mixed
+expect_exit 1 "$PROGRAM" check mixed
+test "$(cat code)" = 2
+
 # A reader that leaves early ends the program quietly.
 { code=0; "$PROGRAM" unpack packed 2> err || code=$?; echo "$code" > code; } | head -c 1 > out
 test "$(cat code)" = 141
