@@ -24,6 +24,7 @@ None.
 11. What I get from `unpack --day` is, byte for byte, that day's part of what I packed, wherever the
     blocks begin and end.
 12. Getting a day is never much slower than unpacking everything.
+13. `pack` never succeeds on a file whose size or time changed while it read it.
 
 ## Other rules
 - Sizes such as 64K and 4M are in powers of 1,024.
@@ -32,7 +33,9 @@ None.
 - A command exits with 2 if its output is the file that it reads, even by a link or a redirection.
   That can't save the file from `pack x > x`, since the shell empties it first.
 - `pack` and `report` exit with 2 if a file's size or modification time changes while they read it,
-  even if it was only added to. To pack a log that's still growing, pipe it in with `cat`.
+  even if it was only added to, or is standard input. To pack a log that's still growing, pipe it in
+  with `cat`.
+- Standard input that's partly read is packed from where it had got to.
 - If the input can't be read at all, as with a folder, nothing is written.
 - `unpack` to standard output, a pipe or a device may write good blocks before it meets a bad one
   and exits with 1.

@@ -7,6 +7,7 @@ import io
 import settings
 import system { Disk, Fs }
 import tasks
+import unix { FileInfo }
 import ./archive { Refusal }
 import ./block { Checking }
 import ./container { BlockSize }
@@ -156,7 +157,7 @@ fn convert(file: Path?, out: Path?, conversion: Conversion) -> u8 {
   var exit_code: u8 = 0
   if target is :file(_) {
     input = Input.open(file)
-    with Disk, Fs = NewFiles { are_private: input.is_private() } {
+    with Disk, Fs, FileInfo = NewFiles { are_private: input.is_private() } {
       target.write((take to) => conversion.run(input, to, edit exit_code))
     }
   } else {

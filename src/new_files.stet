@@ -2,6 +2,7 @@
 // this gives one to the disk, as the file is created. A chmod would come too late to keep out
 // someone who had already opened the file, and a folder's access list can override the umask.
 import system { Disk, Fs, OpenFile, Overwrite }
+import unix { FileInfo }
 
 // If `are_private`, a save's temporary file has mode 600 less the umask, and so has the new file
 // that it becomes. One that replaces a file still takes that file's permissions.
@@ -22,4 +23,11 @@ pub NewFiles is Disk {
 pub NewFiles is Fs {
   forward begin, read, write, list, list_with_stat, stat_path, prefetch, mkdir, mkdir_above
   forward rename, remove
+}
+
+// Looking for a change to standard input uses this one, and the compiler asks for it likewise.
+pub NewFiles is FileInfo {
+  forward stat, stat_of, id_of, open_parent, read_folder, read_names, read_link_in, disk_space
+  forward get_attribute, read_attributes, check_access, has_writer_in, real_path_of, take_cause
+  forward forget_causes, are_new_files_private
 }
