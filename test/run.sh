@@ -67,6 +67,16 @@ for report in '2>> own' '2<> own_too' '2> /dev/full'; do
   test ! -e unreported
 done
 
+# Nor does a message.
+for line in 'unpack own >> own 2>&1' 'check own >> own 2>&1' 'pack own >> own 2>&1' \
+  'report own >> own 2>&1'
+do
+  expect_exit 2 sh -c "\"\$PROGRAM\" $line"
+  cmp own packed
+done
+expect_exit 4 sh -c '"$PROGRAM" unpack own --day "1 May 1800" 2>> own'
+cmp own packed
+
 # A device, such as a terminal, can be both.
 "$PROGRAM" pack < /dev/null > /dev/null
 
