@@ -225,23 +225,39 @@ fn run(command: Command) -> u8 {
   0
 }
 
-fn report_error(exit_code: u8, message: Str) -> u8 {
-  io.report(exit_code, "hansard: {system.unquoted_line(message)}")
+fn reads_standard_error(command: Command) -> Bool {
+  match command {
+    :generate(_) => false
+    :pack(file, _) | :unpack(file, _) | :salvage(file, _) | :check(file, _) | :report(file, _) => {
+      // An input that can't be looked at can't be read either, and the run will say so.
+      overwrites_input(file?.path(), "/dev/stderr") catch _ { false }
+    }
+  }
 }
 
 fn run_and_report(command: Command) -> u8 {
+  // No message goes to a standard error that was found to be the input, which it would spoil.
+  claim before io.report(_, _) { reads_standard_error returned false }
+
+  // The only other way there is for the report of `salvage`, which looks for itself.
+  claim never uses Log except [io.report, Output.add]
+
+  is_silent = reads_standard_error(command)
   run(command) catch e {
-    match e {
-      Refusal(refusal) => report_error(1, "{refusal.damage.message} (at byte {refusal.offset})")
-      NothingIntact(_) => 1  // The report has said so.
-      NoSitting(_) => report_error(4, "the archive has no sitting on that day")
-      Misuse(misuse) => report_error(2, misuse.message)
+    (exit_code, message): (u8, Text) = match e {
+      Refusal(refusal) => (1, "{refusal.damage.message} (at byte {refusal.offset})")
+      NothingIntact(_) => return 1  // The report has said so.
+      NoSitting(_) => (4, "the archive has no sitting on that day")
+      Misuse(misuse) => (2, misuse.message)
       // The reader has gone, as with `| head`, so end as quietly as SIGPIPE would.
-      io.Error { reason: :closed, .. } => 141
+      io.Error { reason: :closed, .. } => return 141
       // A signal stopped the work, and the program will end by that signal.
-      Interrupted(_) | io.Error { reason: :canceled, .. } => 2
-      io.Error(error) => report_error(2, "{error}")
+      Interrupted(_) | io.Error { reason: :canceled, .. } => return 2
+      io.Error(error) => (2, "{error}")
     }
+
+    if is_silent { return exit_code }
+    io.report(exit_code, "hansard: {system.unquoted_line(message)}")
   }
 }
 
