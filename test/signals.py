@@ -111,6 +111,13 @@ Path("vast").write_bytes(archive_of([random.Random(1).randbytes(MB)] + [bytes(16
 for command in ["unpack -o kept/old", "-j 1 unpack -o kept/new"]:
     check_stops(f"{command} vast {DAY}")
 
+# A second Ctrl-C comes while the blocks in hand are being finished.
+with subprocess.Popen([PROGRAM, "pack", "digits", "-b", "16M", "-o", "kept/old"]) as process:
+    for _ in range(2):
+        time.sleep(0.4)
+        process.send_signal(signal.SIGINT)
+assert process.returncode == -signal.SIGINT and os.listdir("kept") == ["old"], os.listdir("kept")
+
 # With no signal, a named pipe's reader can come late, and it gets everything.
 for command in [["generate"], ["pack", "orders"], ["unpack", "orders.hans"]]:
     with subprocess.Popen([PROGRAM, *command, "-o", "unopened"]) as process:
