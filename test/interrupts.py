@@ -1,0 +1,60 @@
+#!/usr/bin/env python3
+# Presses Ctrl-C again and again at each command that saves a file. It runs in an empty folder.
+import os
+import random
+import shlex
+import signal
+import subprocess
+import time
+from pathlib import Path
+
+from measuring import MB, PROGRAM
+
+SIGNALS = [signal.SIGINT, signal.SIGTERM, signal.SIGHUP]
+
+
+def start(arguments, **options):
+    """Returns a run that has made its temporary file."""
+    command = [PROGRAM, *shlex.split(arguments), "-o", "kept/old"]
+    process = subprocess.Popen(command, stderr=subprocess.PIPE, **options)
+    while len(os.listdir("kept")) == 1:
+        assert process.poll() is None, (arguments, "ended by itself")
+        time.sleep(0.001)
+    return process
+
+
+def check_stopped(process, signals):
+    """The run has to end quietly, by one of these signals, and with the files as they were."""
+    case = (process.args[1:], signals)
+    assert process.stderr.read() == b"" and -process.wait() in signals, (case, process.returncode)
+    assert os.listdir("kept") == ["old"], (case, os.listdir("kept"))
+    assert Path("kept/old").read_text() == "old", case
+
+
+# The program would inherit a signal that's ignored here, as SIGINT is in a background job.
+for number in SIGNALS:
+    signal.signal(number, signal.SIG_DFL)
+
+os.mkdir("kept")
+Path("kept/old").write_text("old")
+
+# Each block of these takes long enough for many presses.
+Path("digits").write_text("Friday 7 May 1926\n" + random.Random(1).randbytes(16 * MB).hex())
+subprocess.run([PROGRAM, "pack", "digits", "-b", "12M", "--no-check", "-o", "packed"], check=True)
+
+rng = random.Random(1)
+for arguments in [
+    "pack digits -b 4M", "-j 1 pack digits -b 4M", "unpack packed", "salvage packed",
+    "-j 1 unpack packed --day '7 May 1926'", "generate -s 20G",
+]:
+    for first in SIGNALS:
+        with start(arguments) as process:
+            time.sleep(0.1)
+            process.send_signal(first)
+            for _ in range(400):
+                time.sleep(rng.uniform(0, 0.1))
+                if process.poll() is not None:
+                    break
+                process.send_signal(signal.SIGINT)
+            process.kill()
+            check_stopped(process, [first, signal.SIGINT])
