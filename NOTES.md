@@ -42,6 +42,8 @@ None.
 - `unpack --day` checks the whole archive, as rule 2 asks. Damage anywhere makes it exit with 1,
   even after the day's end, and even if no date line has the date. `-o` is then left alone, but
   standard output, a pipe or a device may already have the day's text, or the start of it.
+- After Ctrl-C, a save always goes on until it has removed its temporary file. SIGTERM and SIGHUP
+  give it 30 s. A run that starts with one of these ignored, as in a background job, keeps ignoring it.
 - If `-o` is a named pipe, the run waits for a reader until it gets a signal.
 - `-o /dev/stderr` and `-o /dev/fd/3` work for a pipe, but exit with 2 if they lead to a file.
 - A refusal gives the offset in the archive at which the bad header or block begins.

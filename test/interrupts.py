@@ -58,3 +58,20 @@ for arguments in [
                 process.send_signal(signal.SIGINT)
             process.kill()
             check_stopped(process, [first, signal.SIGINT])
+
+# Ctrl-C also stops whatever was writing the input, and what came before that isn't saved.
+for arguments in ["pack", "-j 1 pack", "unpack", "salvage"] * 20:
+    with start(arguments, stdin=subprocess.PIPE) as process:
+        process.stdin.write(b"HNSD")
+        process.stdin.flush()
+        process.send_signal(signal.SIGINT)
+        process.stdin.close()
+        check_stopped(process, [signal.SIGINT])
+
+# A background job, which starts with Ctrl-C ignored, goes on ignoring it.
+signal.signal(signal.SIGINT, signal.SIG_IGN)
+with start("pack", stdin=subprocess.PIPE) as process:
+    process.send_signal(signal.SIGINT)
+    time.sleep(0.3)
+    assert process.communicate(b"Order!\n")[1] == b"" and process.returncode == 0
+assert subprocess.check_output([PROGRAM, "unpack", "kept/old"]) == b"Order!\n"
