@@ -35,7 +35,6 @@ None.
 - `pack` and `report` exit with 2 if a file's size or modification time changes while they read it,
   even if it was only added to, or is standard input. To pack a log that's still growing, pipe it in
   with `cat`.
-- Standard input that's partly read is packed from where it had got to.
 - If the input can't be read at all, as with a folder, nothing is written.
 - `unpack` to standard output, a pipe or a device may write good blocks before it meets a bad one
   and exits with 1.
@@ -43,7 +42,7 @@ None.
   even after the day's end, and even if no date line has the date. `-o` is then left alone, but
   standard output, a pipe or a device may already have the day's text, or the start of it.
 - After Ctrl-C, a save always goes on until it has removed its temporary file. SIGTERM and SIGHUP
-  give it 30 s. A run that starts with one of these ignored, as in a background job, keeps ignoring it.
+  give it 30 s. A signal that's ignored when a run starts, as in a background job, stays ignored.
 - If `-o` is a named pipe, the run waits for a reader until it gets a signal.
 - `-o /dev/stderr` and `-o /dev/fd/3` work for a pipe, but exit with 2 if they lead to a file.
 - A refusal gives the offset in the archive at which the bad header or block begins.

@@ -70,7 +70,8 @@ for route, contents in ROUTES.items():
             code, message = run(route, command, change)
             assert code == 2 and message.startswith(b"hansard: "), (case, code, message)
             assert os.listdir("kept") == ["old"] and Path("kept/old").read_text() == "old", case
-            assert subprocess.run([PROGRAM, "check", "printed"], capture_output=True).returncode == 1
+            checking = subprocess.run([PROGRAM, "check", "printed"], capture_output=True)
+            assert checking.returncode == 1, case
             assert command == "pack" or os.path.getsize("printed") == 0, case
 
     assert run(route, "report") == (0, b""), route
