@@ -9,19 +9,18 @@ import server/scenarios {
 }
 import sim
 import ./modelling
-import ./plain_day
 import ./plain_salvage
-import ./samples
+import ./samples { archive_of, four_sittings, sittings }
 
-const speech = "Mr. OTTER (Fenby): I beg to move, That the\nBill be now read.\n\n".repeat(8)
+pub const speech = "Mr. OTTER (Fenby): I beg to move, That the\nBill be now read.\n\n".repeat(8)
 
-fn with_tool(scene: fn()) {
+pub fn with_tool(scene: fn()) {
   scenarios.run(main, autostart: false, files: [("in", speech), ("other", "Order!\n")], scene)
 }
 
 fn contents_of(path: Str) -> List<u8> { read_file_bytes(path) else panic("{path} is missing") }
 
-fn failure(exit_code: Int, message: Str) -> CommandResult {
+pub fn failure(exit_code: Int, message: Str) -> CommandResult {
   CommandResult { exit_code, stderr: "hansard: {message}\n" }
 }
 
@@ -299,19 +298,6 @@ test "packing a folder writes nothing" with scenarios {
   })
 }
 
-// Each of these fills a block of 39 bytes, which takes 60 in the archive.
-const sittings = [
-  "Thursday 30 May 1901\nAyes 44, Noes 37.\n",
-  "Thursday 15 May 1902\nAyes 60, Noes 25.\n",
-  "Friday 27 March 1903\nAyes 73, Noes 38.\n",
-  "Monday 18 April 1904\nAyes 28, Noes 33.\n",
-]
-
-fn archive_of(contents: [u8], block_size: BlockSize) -> List<u8> {
-  samples.archive_parts(contents, block_size).flatten()
-}
-
-fn four_sittings() -> List<u8> { archive_of(sittings.join(""), 39) }
 fn second_damaged() -> List<u8> { four_sittings().replace("Thursday 15", "Thursd#y 15") }
 
 const second_damaged_report = """
@@ -574,123 +560,9 @@ test "after any mishaps, salvage and check --all agree with the plain version" (
   })
 }
 
-const heading = "   PARLIAMENT OF MARROWLAND\n\n"
-const third_of_may = "  Monday 03 May 1926 \r\nPrayers.\r\n\r\n" + heading
-
-const seventh_of_may = "     Friday 7 May 1926\n\nMr. OTTER (Fenby): We meet again on\n"
-  + "Monday 10 May 1926, if spared.\n\n{heading}"
-  + "    Friday 07 May 1926\n\nThe House sat again.\n\n{heading}"
-
-const seventeenth_of_may =
-  "Monday 17 May 1926\nAyes 44, Noes 37.\nTuesday  18 May 1926\nWednesday 19 May 1926"
-
-const may_1926 = heading
-  + third_of_may
-  + seventh_of_may
-  + "Tuesday 4 May 1926\nLate papers.\nFriday 7 May 1926\nErrata.\n"
-  + seventeenth_of_may
-
-fn with_may(scene: fn()) {
-  with_tool(() => {
-    expect run_command("pack -b 16 -o may.hans", input: may_1926) == CommandResult {}
-    scene()
-  })
-}
-
-test "unpack --day writes just that day" with scenarios {
-  with_may(() => {
-    for (date, stdout) in [
-      ("7 May 1926", seventh_of_may[..]),
-      ("3 May 1926", third_of_may[..]),
-      ("17 May 1926", seventeenth_of_may[..]),
-    ] {
-      expect run_command("unpack may.hans --day '{date}'") == CommandResult { stdout }
-      expect run_command("unpack may.hans --day '{date}' -o other") == CommandResult {}
-      expect read_file("other") == stdout
-    }
-  })
-}
-
-test "a day whose date line spans blocks, from standard input" with scenarios {
-  with_tool(() => {
-    seventh = "Friday 7 May 1926\nNo. 873262.\nBill 997169, Monday 10 May 1926\n"
-    input = archive_of("Ayes 76, Noes 31.\nNo. 295.\n  Monday 3 May 1926 \n" + seventh, 39)
-    expect run_command("unpack --day '3 May 1926'", input: input)
-      == CommandResult { stdout: "  Monday 3 May 1926 \n" }
-    expect run_command("unpack --day '07 May 1926'", input: input)
-      == CommandResult { stdout: seventh }
-  })
-}
-
-const no_sitting = "the archive has no sitting on that day"
-
-test "with no sitting on that day, nothing is written" with scenarios {
-  with_may(() => {
-    for date in ["10 May 1926", "18 May 1926", "19 May 1926", "99 February 0000"] {
-      for out in ["", " -o in", " -o new"] {
-        expect run_command("unpack may.hans --day '{date}'{out}") == failure(4, no_sitting)
-      }
-    }
-
-    expect read_file("in") == speech and read_file("new") is none
-    expect run_command("unpack --day '7 May 1926'", input: archive_of("", 39))
-      == failure(4, no_sitting)
-  })
-}
-
-test "--day takes only a date, and only unpack takes it" with scenarios {
-  with_may(() => {
-    for date in ["Friday 7 May 1926", "7 may 1926", " 7 May 1926", "-7 May 1926", ""] {
-      expect run_command("unpack may.hans --day '{date}' -o in")
-        == failure(2, "--day has to be a date, such as 7 May 1926")
-    }
-
-    for command in ["generate", "pack in", "salvage may.hans", "check may.hans", "report in"] {
-      run = run_command("{command} --day '7 May 1926'")
-      expect run.exit_code == 2 and run.stdout == "" and run.stderr.contains("--day")
-    }
-
-    expect read_file("in") == speech
-  })
-}
-
-test "damage before, in or after the day is refused, as plain unpack refuses it" with scenarios {
-  with_tool(() => {
-    good = four_sittings()
-    at = each(0, 50, 110, 170, 230, good.size - 1)
-    write_file("a.hans", each(samples.flipped(good, at), good[..at].list(), concat([good, "x"])))
-    refusal = run_command("unpack a.hans -o in")
-    expect refusal.exit_code == 1
-    for date in ["15 May 1902", "7 May 1926"] {
-      expect run_command("unpack a.hans --day '{date}' -o in") == refusal
-    }
-
-    expect read_file("in") == speech
-    printing = run_command("unpack a.hans --day '15 May 1902'")
-    expect printing.exit_code == 1 and sittings[1].starts_with(printing.stdout)
-  })
-}
-
 test "whatever fails, getting a day leaves the old file or the whole day" with scenarios {
   with_tool(() => {
     write_file("a.hans", four_sittings())
     check_all_or_nothing("unpack a.hans --day '15 May 1902' -o other")
-  })
-}
-
-test "at any block size, a day is what the plain version gives" (seed: u32) with scenarios {
-  set_time_limit(120s)
-  with_tool(() => {
-    var rng = random.new(seed)
-    text = plain_day.ragged_text(edit rng)
-    write_file("a.hans", archive_of(text, rng.between(5, 150)))
-    for date in plain_day.dates {
-      expected = match plain_day.day_in(text, date) {
-        some(day) => CommandResult { stdout: day.utf8_lossy() }
-        none => failure(4, no_sitting)
-      }
-
-      expect run_command("-j {rng.between(1, 3)} unpack a.hans --day '{date}'") == expected
-    }
   })
 }

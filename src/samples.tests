@@ -82,6 +82,20 @@ pub fn archive_parts(contents: [u8], block_size: BlockSize) -> List<List<u8>> {
   parts + [chain.write_header(container.end_marker)]
 }
 
+pub fn archive_of(contents: [u8], block_size: BlockSize) -> List<u8> {
+  archive_parts(contents, block_size).flatten()
+}
+
+// Each of these fills a block of 39 bytes, which takes 60 in the archive.
+pub const sittings = [
+  "Thursday 30 May 1901\nAyes 44, Noes 37.\n",
+  "Thursday 15 May 1902\nAyes 60, Noes 25.\n",
+  "Friday 27 March 1903\nAyes 73, Noes 38.\n",
+  "Monday 18 April 1904\nAyes 28, Noes 33.\n",
+]
+
+pub fn four_sittings() -> List<u8> { archive_of(sittings.join(""), 39) }
+
 // Returns a block with its header, stored as it is even if it would shrink.
 pub fn stored_block(contents: [u8], edit chain: Chain) -> List<u8> {
   payload = concat([[0], contents])
