@@ -86,6 +86,8 @@ pub fn archive_of(contents: [u8], block_size: BlockSize) -> List<u8> {
   archive_parts(contents, block_size).flatten()
 }
 
+pub const closed_sitting = "Mr. OTTER (Fenby): I beg to move, That the\nHouse do sit in private.\n"
+
 // Each of these fills a block of 39 bytes, which takes 60 in the archive.
 pub const sittings = [
   "Thursday 30 May 1901\nAyes 44, Noes 37.\n",
