@@ -4,7 +4,7 @@ import ./block_sort
 import ./burrows_wheeler { Sorted, lane_count }
 import ./modelling { all_models }
 import ./run_model
-import ./samples { made_up, repetitive, sitting, runs_of }
+import ./samples { header_for, made_up, repetitive, sitting, runs_of }
 
 const speech = "Mr. OTTER (Fenby): I beg to move, That the\nBill be now read.\n\n".repeat(6)
 
@@ -60,13 +60,7 @@ test "a block that unpacks to other bytes is refused" {
 
 // Someone who means harm can mend the payload's check, and so reach the decoders.
 fn check_forgery(contents: [u8], payload: [u8]) {
-  header = BlockHeader {
-    size: u32(contents.size),
-    payload_size: u32(payload.size),
-    contents_check: crc32(0, contents),
-    payload_check: crc32(0, payload),
-  }
-
+  header = header_for(contents, payload)
   unpacked = unpack(Packed { header, payload }) catch _ { return }
   expect unpacked == contents
 }

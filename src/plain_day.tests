@@ -1,6 +1,6 @@
 // What `unpack --day` should write, worked out slowly from the rules, with the whole text in hand.
 import random
-import ./plain_salvage
+import ./plain_dates
 
 pub fn day_in(text: [u8], date: Str) -> List<u8>? {
   lines = text.split_inclusive('\n')
@@ -11,7 +11,7 @@ pub fn day_in(text: [u8], date: Str) -> List<u8>? {
 }
 
 fn date_of(line: [u8]) -> Text? {
-  with_two_digits(try plain_salvage.date_of((try line.strip_suffix("\n")).utf8_lossy()))
+  with_two_digits(try plain_dates.date_of((try line.strip_suffix("\n")).utf8_lossy()))
 }
 
 fn with_two_digits(date: Str) -> Text {

@@ -3,6 +3,7 @@
 import crc { crc32 }
 import ./block { Packed }
 import ./container { BlockHeader }
+import ./plain_dates { date_of }
 
 pub data Salvaged { text: List<u8> = [], report: Text = "", piece: List<u8> = [] }
 
@@ -88,21 +89,4 @@ fn Salvaged.end_piece(edit self) {
   span = if dates.is_empty() { "" } else { ", {dates[0]} to {dates[dates.size - 1]}" }
   @report.add("intact: {@piece.size} bytes{span}\n")
   @text.append(replace(edit @piece, []))
-}
-
-const weekdays = "Monday Tuesday Wednesday Thursday Friday Saturday Sunday"
-
-const months =
-  "January February March April May June July August September October November December"
-
-pub fn date_of(line: Str) -> Text? {
-  [weekday, day, month, year] =
-    line.trim_suffix("\r").trim_chars(" ").split(' ').list() else return none
-  _ = (try day.to_u64(), try year.to_u64())
-  if day.size > 2 or year.size != 4 { return none }
-  if weekdays.words().has(weekday) and months.words().has(month) {
-    "{day} {month} {year}"
-  } else {
-    none
-  }
 }

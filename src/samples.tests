@@ -98,17 +98,20 @@ pub const sittings = [
 
 pub fn four_sittings() -> List<u8> { archive_of(sittings.join(""), 39) }
 
-// Returns a block with its header, stored as it is even if it would shrink.
-pub fn stored_block(contents: [u8], edit chain: Chain) -> List<u8> {
-  payload = concat([[0], contents])
-  header = BlockHeader {
+// Returns the header that matches these, whether or not the payload unpacks to the contents.
+pub fn header_for(contents: [u8], payload: [u8]) -> BlockHeader {
+  BlockHeader {
     size: u32(contents.size),
     payload_size: u32(payload.size),
     contents_check: crc32(0, contents),
     payload_check: crc32(0, payload),
   }
+}
 
-  chain.write_header(header) + payload
+// Returns a block with its header, stored as it is even if it would shrink.
+pub fn stored_block(contents: [u8], edit chain: Chain) -> List<u8> {
+  payload = concat([[0], contents])
+  chain.write_header(header_for(contents, payload)) + payload
 }
 
 pub fn stored_archive(contents: [u8], block_size: BlockSize) -> List<u8> {

@@ -1,5 +1,6 @@
 import random
 import system { FakeDisk }
+import ./harms { Harm, harmed }
 import ./samples { archive_parts, flipped, numbers, stored_block }
 
 with Fs, Disk, FileInfo, FileControl = FakeDisk.new()
@@ -24,30 +25,22 @@ fn blocks_of(contents: [u8], size: Size) -> List<List<u8>> {
   contents.chunks(size).map(chunk => chunk.list())
 }
 
-type Harm = change | lose | insert
-
-fn harmed(bytes: [u8], harm: Harm, at: Size) -> List<u8> {
-  match harm {
-    :change => flipped(bytes, at, at % 8)
-    :lose => concat([bytes[..at], bytes[at + 1..]])
-    :insert => concat([bytes[..at], "?", bytes[at..]])
-  }
-}
-
 test "a byte that's changed, lost or inserted anywhere costs no other block" {
   contents = concat(["Order! ".repeat(20), noise(100), "Hear, hear! ".repeat(9)])
   (parts, blocks) = (archive_parts(contents, 100), blocks_of(contents, 100))
-  (harm, part) = (each(Harm.all), each(0..parts.size))
+  part = each(0..parts.size)
   others = blocks.filter(block => block != blocks.get(part - 1))
   for at in 0..parts[part].size {
-    found = blocks_in(concat([
-      parts[..part].flatten(),
-      harmed(parts[part], harm, at),
-      parts[part + 1..].flatten(),
-    ]))
-    expect found == others or found == blocks
-    if harm == :change {
-      expect found == if 16 <= at < 20 { blocks } else { others }
+    for harm in [Harm.flip(at, at % 8), :lose(at, at + 1), :insert(at, ['?'])] {
+      found = blocks_in(concat([
+        parts[..part].flatten(),
+        harmed(parts[part], harm),
+        parts[part + 1..].flatten(),
+      ]))
+      expect found == others or found == blocks
+      if harm is :flip(_, _) {
+        expect found == if 16 <= at < 20 { blocks } else { others }
+      }
     }
   }
 }
@@ -60,7 +53,7 @@ test "a lost byte that the next header begins with costs no block" {
 
   contents = noise(Int(archive_parts("", 1000)[0][12]))
   whole = archive_parts(contents, 1000).flatten()
-  expect blocks_in(harmed(whole, :lose, 12)) == [contents]
+  expect blocks_in(harmed(whole, :lose(12, 13))) == [contents]
 }
 
 test "an inner archive is searched only if its block's header is damaged" {

@@ -4,6 +4,7 @@ import random
 import server/scenarios { CommandResult, read_file, run_command, write_file }
 import ../block
 import ../container
+import ../harms { harmed, random_harm }
 import ../main { contents_of, failure, speech, with_tool }
 import ../modelling
 import ../plain_salvage
@@ -214,29 +215,6 @@ test "blocks that are larger than a forged header allows are intact, but not sou
   })
 }
 
-type Mishap = flip | zero | lose | insert | repeat | cut
-
-// Half of the mishaps begin or end at one of the `seams`, where the archive's headers were.
-fn suffer(bytes: [u8], mishap: Mishap, seams: [Int], edit rng: random.Rng) -> List<u8> {
-  spots = List.filled_by(3, _ => {
-    if rng.chance(0.5) {
-      min(seams[rng.below(seams.size)], bytes.size)
-    } else {
-      rng.below(bytes.size + 1)
-    }
-  })
-
-  (from, to, at) = (min(spots[0], spots[1]), max(spots[0], spots[1]), spots[2])
-  match mishap {
-    :flip => if at < bytes.size { samples.flipped(bytes, at, rng.below(8)) } else { bytes.list() }
-    :zero => concat([bytes[..from], List.filled(to - from, u8(0)), bytes[to..]])
-    :lose => concat([bytes[..from], bytes[to..]])
-    :insert => concat([bytes[..at], rng.bytes(rng.between(1, 30)), bytes[at..]])
-    :repeat => concat([bytes[..at], bytes[from..to], bytes[at..]])
-    :cut => bytes[..at].list()
-  }
-}
-
 test "after any mishaps, salvage and check --all agree with the plain version" (seed: u32)
     with scenarios {
   set_time_limit(120s)
@@ -259,7 +237,7 @@ test "after any mishaps, salvage and check --all agree with the plain version" (
       expect run_command("-j {rng.between(1, 3)} salvage --mark a.hans -o out")
         == CommandResult { exit_code, stderr: plain.report }
       expect contents_of("out") == if exit_code == 1 { "old".bytes.list() } else { plain.text }
-      bytes = suffer(bytes, Mishap.all[rng.below(Mishap.all.size)], seams, edit rng)
+      bytes = harmed(bytes, random_harm(bytes.size, seams, edit rng))
     }
   })
 }
