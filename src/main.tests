@@ -20,8 +20,11 @@ test "mistakes on the command line" with scenarios {
     expect read_file("y") is none
     expect run_command("pack in -o ./in") == failure(2, "the output would overwrite the input")
     for size in ["0", "17M", "big"] {
-      expect run_command("pack in -b {size}")
-        == failure(2, "--block-size has to be a size from 1 to 16M")
+      // A bad option is named first, if the output is wrong too.
+      for out in ["", " -o in"] {
+        expect run_command("pack in -b {size}{out}")
+          == failure(2, "--block-size has to be a size from 1 to 16M")
+      }
     }
 
     expect run_command("-j 0 pack in").exit_code == 2

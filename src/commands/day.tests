@@ -55,6 +55,23 @@ test "a day whose date line spans blocks, from standard input" with scenarios {
   })
 }
 
+test "--day and check --all see the same date lines, among spaces that fill many blocks"
+    with scenarios {
+  with_tool(() => {
+    gap = " ".repeat(40)
+    seventh = "{gap}Wednesday 07 September 1927{gap}\r\nPrayers.\r\n"
+      + "Friday  9 September 1927\r\n{gap}\r\n"
+    later = "{gap}Monday 12 September 1927 \nAyes 44, Noes 37.\n"
+      + "Tuesday 13 September 1927{gap}x\nWednesday 14 September 1927"
+    write_file("sept.txt", "Order!\n" + seventh + later)
+    expect run_command("pack sept.txt -b 5 -o sept.hans") == CommandResult {}
+    expect run_command("check --all sept.hans")
+      == CommandResult { stdout: "intact: 372 bytes, 07 September 1927 to 12 September 1927\nok\n" }
+    expect run_command("unpack sept.hans --day '7 September 1927'")
+      == CommandResult { stdout: seventh }
+  })
+}
+
 test "with no sitting on that day, nothing is written" with scenarios {
   with_may(() => {
     for date in ["10 May 1926", "18 May 1926", "19 May 1926", "99 February 0000"] {
@@ -99,6 +116,16 @@ test "damage before, in or after the day is refused, as plain unpack refuses it"
     expect read_file("in") == speech
     printing = run_command("unpack a.hans --day '15 May 1902'")
     expect printing.exit_code == 1 and sittings[1].starts_with(printing.stdout)
+  })
+}
+
+test "a whole day isn't saved if the archive's last block is damaged" with scenarios {
+  with_tool(() => {
+    write_file("a.hans", four_sittings().replace("Monday", "M#nday"))
+    write_file("day.txt", "old\n")
+    expect run_command("unpack a.hans --day '30 May 1901' -o day.txt")
+      == failure(1, "a block is damaged (at byte 193)")
+    expect read_file("day.txt") == "old\n"
   })
 }
 

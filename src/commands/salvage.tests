@@ -108,6 +108,32 @@ test "salvage marks the breaks at both ends" with scenarios {
   })
 }
 
+test "blocks that overlap by a lost byte have a break of 0 bytes between them" with scenarios {
+  with_tool(() => {
+    // The first block ends with a newline, whose code is the second block's size.
+    (first, second) = ("Thursday 30 May 1901\nQuestion 1002252.\n", "No. 77776\n")
+    stderr = """
+      intact: 39 bytes, 30 May 1901 to 30 May 1901
+      damaged: 0 bytes at byte 72
+      intact: 10 bytes
+
+      """
+    expect run_command(
+      "salvage --mark",
+      input: harmed(archive_of(first + second, 39), :lose(72, 73)),
+    ) == CommandResult { exit_code: 3, stdout: first + mark + second, stderr }
+  })
+}
+
+test "salvage won't save over its own archive" with scenarios {
+  with_tool(() => {
+    write_file("a.hans", four_sittings())
+    expect run_command("salvage a.hans -o ./a.hans")
+      == failure(2, "the output would overwrite the input")
+    expect contents_of("a.hans") == four_sittings()
+  })
+}
+
 test "with no intact block, salvage writes nothing, not even an inner archive's" with scenarios {
   with_tool(() => {
     exhibit = concat(["Exhibit 412909817:\n", archive_of("Order 790339.\n", 39)])
@@ -191,7 +217,7 @@ test "salvage exits with 0 for a sound archive, even an empty one" with scenario
 
 test "a valid header of an unknown version is refused, whatever comes after it" with scenarios {
   with_tool(() => {
-    header = concat(["HNSD", [2, 39, 0, 0, 0]])
+    header = concat(["HNSD", [2, each(u8(39), u8(68)), 0, 0, 0]])
     write_file("a.hans", concat([header, crc32(0, header).le_bytes(), four_sittings()[13..]]))
     for command in ["salvage", "salvage -o in", "check --all", "check"] {
       expect run_command("{command} a.hans")
