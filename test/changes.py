@@ -7,7 +7,7 @@ import subprocess
 import time
 from pathlib import Path
 
-from measuring import MB, PROGRAM
+from program import MB, PROGRAM
 
 TITLE = b"Title\n"
 TEXT = TITLE + random.Random(1).randbytes(MB // 2)

@@ -4,7 +4,8 @@ import filecmp
 import random
 import subprocess
 
-from measuring import MB, run
+from measuring import run
+from program import MB
 
 SEVENTH = b"Friday 7 May 1926\n"
 

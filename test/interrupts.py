@@ -8,9 +8,8 @@ import subprocess
 import time
 from pathlib import Path
 
-from measuring import MB, PROGRAM
-
-SIGNALS = [signal.SIGINT, signal.SIGTERM, signal.SIGHUP]
+from program import MB, PROGRAM
+from stopping import SIGNALS, check_stopped, set_up
 
 
 def start(arguments, **options):
@@ -23,20 +22,7 @@ def start(arguments, **options):
     return process
 
 
-def check_stopped(process, signals):
-    """The run has to end quietly, by one of these signals, and with the files as they were."""
-    case = (process.args[1:], signals)
-    assert process.stderr.read() == b"" and -process.wait() in signals, (case, process.returncode)
-    assert os.listdir("kept") == ["old"], (case, os.listdir("kept"))
-    assert Path("kept/old").read_text() == "old", case
-
-
-# The program would inherit a signal that's ignored here, as SIGINT is in a background job.
-for number in SIGNALS:
-    signal.signal(number, signal.SIG_DFL)
-
-os.mkdir("kept")
-Path("kept/old").write_text("old")
+set_up()
 
 # Each block of these takes long enough for many presses.
 Path("digits").write_text("Friday 7 May 1926\n" + random.Random(1).randbytes(16 * MB).hex())
@@ -58,6 +44,13 @@ for arguments in [
                 process.send_signal(signal.SIGINT)
             process.kill()
             check_stopped(process, [first, signal.SIGINT])
+
+# Just two presses, while blocks of the largest size are being finished.
+with start("pack digits -b 16M") as process:
+    for _ in range(2):
+        time.sleep(0.4)
+        process.send_signal(signal.SIGINT)
+    check_stopped(process, [signal.SIGINT])
 
 # Ctrl-C also stops whatever was writing the input, and what came before that isn't saved.
 for arguments in ["pack", "-j 1 pack", "unpack", "salvage"] * 20:

@@ -3,8 +3,7 @@ import filecmp
 import os
 import subprocess
 
-PROGRAM = os.environ["PROGRAM"]
-MB = 1 << 20
+from program import MB, PROGRAM
 
 
 def run(*arguments):

@@ -4,7 +4,8 @@
 import os
 import random
 
-from measuring import MB, round_trip
+from measuring import round_trip
+from program import MB
 
 
 def check(name, megabytes, make_megabyte, stored_blocks=0):

@@ -8,7 +8,7 @@ import socket
 import subprocess
 from pathlib import Path
 
-from measuring import PROGRAM
+from program import PROGRAM
 
 ARCHIVE = subprocess.check_output([PROGRAM, "pack"], input=b"Friday 7 May 1926\nOrder!\n")
 CONTENTS = [ARCHIVE, ARCHIVE[:-1], b"Order!\n"]

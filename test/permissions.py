@@ -7,6 +7,8 @@ import os
 import struct
 import subprocess
 
+from program import PROGRAM
+
 PRIVATE_MODES = [0o600, 0o640, 0o400, 0o660, 0o700, 0o602, 0o771]
 OPEN_MODES = [0o644, 0o604, 0o444, 0o755]
 UMASKS = [0o022, 0o000, 0o027, 0o077, 0o222]
@@ -52,7 +54,7 @@ def share_new_files(folder):
 
 
 text = b"Friday 7 May 1926\nThe House sat in private.\n"
-archive = subprocess.check_output([os.environ["PROGRAM"], "pack"], input=text)
+archive = subprocess.check_output([PROGRAM, "pack"], input=text)
 os.symlink("in", "link")
 os.symlink("not_there_yet", "dangling")
 os.mkdir("shared")

@@ -139,21 +139,3 @@ test ! -s err
 { code=0; "$PROGRAM" salvage packed 2> err || code=$?; echo "$code" > code; } | head -c 1 > out
 test "$(cat code)" = 141
 test ! -s err
-
-# A run that's stopped leaves the old file as it was, and no other.
-mkdir stopped
-echo old > stopped/file
-expect_exit 143 timeout --preserve-status 0.5 "$PROGRAM" generate -s 20G -o stopped/file
-yes | expect_exit 143 timeout --preserve-status 0.5 "$PROGRAM" pack -o stopped/file
-test "$(ls -A stopped)" = file
-test "$(cat stopped/file)" = old
-
-# A named pipe that nobody reads doesn't hold up a signal.
-mkfifo unread
-expect_exit 143 timeout --preserve-status -k 5 0.5 "$PROGRAM" pack numbers -o unread
-test ! -s err
-
-# Nor does the work that `report` has in hand.
-head -c 50000000 /dev/urandom | base64 > slow
-expect_exit 143 timeout --preserve-status -k 5 1 "$PROGRAM" report slow -b 16M
-test ! -s err

@@ -6,7 +6,8 @@ import random
 import subprocess
 from pathlib import Path
 
-from measuring import MB, PROGRAM, run
+from measuring import run
+from program import MB, PROGRAM
 
 
 def salvage(parts, threads=2):

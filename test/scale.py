@@ -5,7 +5,8 @@ import hashlib
 import os
 import random
 
-from measuring import MB, round_trip, run
+from measuring import round_trip, run
+from program import MB
 
 
 def write_repeated(name, piece, size):

@@ -3,15 +3,14 @@
 import os
 import random
 import shlex
-import signal
 import subprocess
 import time
 import zlib
 from pathlib import Path
 
-from measuring import MB, PROGRAM
+from program import MB, PROGRAM
+from stopping import SIGNALS, check_stopped, set_up
 
-SIGNALS = [signal.SIGINT, signal.SIGTERM, signal.SIGHUP]
 DAY = "--day '7 May 1926'"
 
 
@@ -25,13 +24,10 @@ def check_stops(arguments, stdin=None, stdout=subprocess.DEVNULL, stderr=subproc
                 time.sleep(0.3)
                 assert process.poll() is None, (arguments, "ended by itself")
                 process.send_signal(sent)
-                assert process.wait(5) == -sent, (arguments, sent, process.returncode)
-                assert process.stderr is None or process.stderr.read() == b"", (arguments, sent)
+                process.wait(5)
+                check_stopped(process, [sent])
             finally:
                 process.kill()
-
-        assert os.listdir("kept") == ["old"], (arguments, sent)
-        assert Path("kept/old").read_text() == "old", (arguments, sent)
 
 
 def archive_of(blocks):
@@ -49,12 +45,7 @@ def archive_of(blocks):
     return archive
 
 
-# The program would inherit a signal that's ignored here, as SIGINT is in a background job.
-for number in SIGNALS:
-    signal.signal(number, signal.SIG_DFL)
-
-os.mkdir("kept")
-Path("kept/old").write_text("old")
+set_up()
 Path("digits").write_text(random.Random(1).randbytes(16 * MB).hex())
 Path("orders").write_text("Friday 7 May 1926\n" + "Order!\n" * 1_000_000)
 subprocess.run([PROGRAM, "pack", "orders", "-o", "orders.hans"], check=True)
@@ -101,7 +92,10 @@ for output in ["", "-o /dev/null"]:
     check_stops(f"pack digits -b 16M {output}")
     check_stops(f"generate -s 20G {output}")
 check_stops("pack /dev/urandom -b 256K -o kept/new")
-check_stops("generate -s 20G -o kept/new")
+for output in ["kept/old", "kept/new"]:
+    check_stops(f"generate -s 20G -o {output}")
+with subprocess.Popen(["yes"], stdout=subprocess.PIPE) as endless:
+    check_stops("pack -o kept/old", stdin=endless.stdout)
 for command in ["salvage", "salvage -o kept/old", "-j 1 salvage -o kept/new", "check --all"]:
     check_stops(f"{command} /dev/zero")
     check_stops(f"{command} hollow")
@@ -110,13 +104,6 @@ for command in ["salvage", "salvage -o kept/old", "-j 1 salvage -o kept/new", "c
 Path("vast").write_bytes(archive_of([random.Random(1).randbytes(MB)] + [bytes(16 * MB)] * 5000))
 for command in ["unpack -o kept/old", "-j 1 unpack -o kept/new"]:
     check_stops(f"{command} vast {DAY}")
-
-# A second Ctrl-C comes while the blocks in hand are being finished.
-with subprocess.Popen([PROGRAM, "pack", "digits", "-b", "16M", "-o", "kept/old"]) as process:
-    for _ in range(2):
-        time.sleep(0.4)
-        process.send_signal(signal.SIGINT)
-assert process.returncode == -signal.SIGINT and os.listdir("kept") == ["old"], os.listdir("kept")
 
 # With no signal, a named pipe's reader can come late, and it gets everything.
 for command in [["generate"], ["pack", "orders"], ["unpack", "orders.hans"]]:
