@@ -17,6 +17,7 @@ ROUTES = {
     "{} in": TEXT,
     "{} link": TEXT,
     "{} < in": TEXT,
+    "{} - < in": TEXT,
     "{} /dev/stdin < in": TEXT,
     "{} <> in": TEXT,
     "{} - <> link": TEXT,
@@ -61,6 +62,23 @@ def run(route, command, change=None):
     return process.returncode, message
 
 
+def rewrite_between_blocks(route):
+    """Rewrites a file of many blocks just once, while a full pipe holds packing up."""
+    Path("in").write_bytes(TEXT * 8)
+    line = route.format('"$PROGRAM" -j 1 pack -b 64K')
+    with open("in", "r+b") as file:
+        touch(file.fileno(), 0)
+        with subprocess.Popen(line, shell=True, stdout=subprocess.PIPE) as process:
+            start = process.stdout.read(200_000)
+            os.pwrite(file.fileno(), bytes(8 * len(TEXT)), 0)
+            Path("printed").write_bytes(start + process.stdout.read())
+    return process.returncode
+
+
+def printed_is_refused():
+    return subprocess.run([PROGRAM, "check", "printed"], capture_output=True).returncode == 1
+
+
 os.mkdir("kept")
 os.symlink("in", "link")
 for route, contents in ROUTES.items():
@@ -70,10 +88,10 @@ for route, contents in ROUTES.items():
             code, message = run(route, command, change)
             assert code == 2 and message.startswith(b"hansard: "), (case, code, message)
             assert os.listdir("kept") == ["old"] and Path("kept/old").read_text() == "old", case
-            checking = subprocess.run([PROGRAM, "check", "printed"], capture_output=True)
-            assert checking.returncode == 1, case
+            assert printed_is_refused(), case
             assert command == "pack" or os.path.getsize("printed") == 0, case
 
+    assert rewrite_between_blocks(route) == 2 and printed_is_refused(), route
     assert run(route, "report") == (0, b""), route
     assert run(route, "pack -o kept/old") == (0, b""), route
     assert subprocess.check_output([PROGRAM, "unpack", "kept/old"]) == contents, route

@@ -44,41 +44,9 @@ test -L link
 cmp target numbers
 expect_exit 2 "$PROGRAM" unpack packed -o /dev/full
 
-# No command writes to the file that it reads, however each of them is named.
-cp packed own
-ln own own_too
-ln -s own own_link
-for command in pack unpack 'unpack --day "7 May 1926"' salvage check 'check --all' report; do
-  for input in own own_link '< own' '- <> own' '/dev/stdin < own'; do
-    for output in '>> own' '1<> own_too' '-o own' '-o own_link' '-o - >> own' '-o /dev/stdout >> own'
-    do
-      case "$command $output" in "check -o"* | "check --all -o"* | "report -o"*) continue ;; esac
-      expect_exit 2 sh -c "\"\$PROGRAM\" $command $input $output"
-      cmp own packed
-      test "$(cat err)" = "hansard: the output would overwrite the input"
-    done
-  done
-done
-
-# Nor does the report of `salvage`. If that can't be written, the text isn't saved.
-for report in '2>> own' '2<> own_too' '2> /dev/full'; do
-  expect_exit 2 sh -c "\"\$PROGRAM\" salvage own -o unreported $report"
-  cmp own packed
-  test ! -e unreported
-done
-
-# Nor does a message.
-for line in 'unpack own >> own 2>&1' 'check own >> own 2>&1' 'pack own >> own 2>&1' \
-  'report own >> own 2>&1'
-do
-  expect_exit 2 sh -c "\"\$PROGRAM\" $line"
-  cmp own packed
-done
-expect_exit 4 sh -c '"$PROGRAM" unpack own --day "1 May 1800" 2>> own'
-cmp own packed
-
-# A device, such as a terminal, can be both.
-"$PROGRAM" pack < /dev/null > /dev/null
+# If the report of `salvage` can't be written, the text isn't saved.
+expect_exit 2 sh -c '"$PROGRAM" salvage packed -o unreported 2> /dev/full'
+test ! -e unreported
 
 # An input that can't be read at all gives no output, whether it fails to open or only to be read.
 mkdir folder
@@ -112,25 +80,6 @@ for threads in 1 2 3 8; do
   cmp err expected_report
 done
 expect_exit 2 "$PROGRAM" salvage spliced -o /dev/full
-
-# A file that's rewritten while it's packed is refused, and what was printed is no whole archive.
-# The pipe holds packing up, long before the end of the file, until the file has been rewritten.
-for operand in changing -; do
-  head -c 4000000 /dev/urandom > changing
-  touch -t 200101010000 changing
-  { code=0; "$PROGRAM" -j 1 pack "$operand" -b 64K < changing || code=$?; echo "$code" > code; } |
-    { head -c 200000; head -c 4000000 /dev/zero 1<> changing; cat; } > mixed
-  expect_exit 1 "$PROGRAM" check mixed
-  test "$(cat code)" = 2
-done
-
-# So is one whose first line the shell has read.
-{ echo Title; head -c 4000000 /dev/urandom; } > changing
-touch -t 200101010000 changing
-{ read -r title; code=0; "$PROGRAM" -j 1 pack -b 64K || code=$?; echo "$code" > code; } < changing |
-  { head -c 200000; head -c 4000000 /dev/zero 1<> changing; cat; } > mixed
-expect_exit 1 "$PROGRAM" check mixed
-test "$(cat code)" = 2
 
 # A reader that leaves early ends the program quietly.
 { code=0; "$PROGRAM" unpack packed 2> err || code=$?; echo "$code" > code; } | head -c 1 > out

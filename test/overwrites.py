@@ -1,6 +1,6 @@
 #!/usr/bin/env python3
-# Sends standard error to the file that's being read, in each way that a run can end. It runs in an
-# empty folder.
+# Sends each output, report and message to the file that's being read, which may never change. It
+# runs in an empty folder.
 import itertools
 import os
 import pty
@@ -21,6 +21,8 @@ COMMANDS = [
 ]
 
 ROUTES = ["{} in", "{} link", "{} < in", "{} - <> link", "{} /dev/stdin < in", "{} /dev/fd/3 3< in"]
+REDIRECTIONS = [">> in", "1<> twin"]
+OUT_OPTIONS = ["-o in", "-o link", "-o - >> in", "-o /dev/stdout >> in"]
 ERRORS = ["2>> in", "2<> twin"]
 
 
@@ -37,7 +39,24 @@ Path("in").touch()
 os.link("in", "twin")
 os.symlink("in", "link")
 
-# But for its message, each run is as it would be with standard error elsewhere.
+# An output is refused, however it and the input are named.
+SAVERS = ["pack", "unpack", "unpack --day '7 May 1926'", "salvage"]
+for command, route in itertools.product([*SAVERS, "check", "check --all", "report"], ROUTES):
+    for output in REDIRECTIONS + (OUT_OPTIONS if command in SAVERS else []):
+        line = f"{route.format(command)} {output}"
+        assert run(f"{line} 2> log", ARCHIVE) == (2, b"", b"old"), line
+        assert Path("log").read_text() == "hansard: the output would overwrite the input\n", line
+        assert run(f"{line} 2>&1", ARCHIVE)[0] == 2, line
+
+# So is the report of `salvage`, and then no text is saved.
+for errors in ERRORS:
+    assert run(f"salvage in -o new {errors}", ARCHIVE)[0] == 2 and not Path("new").exists(), errors
+
+# A device, such as a terminal, can be both.
+assert run("pack < /dev/null > /dev/null", b"")[0] == 0
+
+# A message is left out. But for that, each run is as it would be with standard error elsewhere.
+assert run("unpack in --day '1 May 1800' 2>> in", ARCHIVE)[0] == 4
 for contents, command, route in itertools.product(CONTENTS, COMMANDS, ROUTES):
     line = route.format(command)
     expected = (2, b"", b"old") if command.startswith("salvage") else run(line, contents)
