@@ -7,8 +7,8 @@
 // repeats its words, each step covers a whole one (see word_links.stet).
 import ./buckets { rows_below, rows_with }
 import ./links { Links }
-import ./run_sort { count_of, value_of }
-import ./runs { Run, are_in_order, max_size, size_of, start_of }
+import ./run_sort { SuffixRun, count_of, value_of }
+import ./runs { ByteRun, are_in_order, max_size, size_of, start_of }
 import ./word_links { WordLinks, copy_size }
 
 pub const lane_count = 16
@@ -18,7 +18,7 @@ const lane_unit = 64
 
 pub data Sorted {
   // The byte before each suffix. The whole text's row has the text's last byte.
-  runs: List<Run>,
+  runs: List<ByteRun>,
   first_row: u32,                // The whole text's row.
   lane_rows: [u32; lane_count],  // The row of the suffix that follows each lane.
 }
@@ -33,8 +33,13 @@ pub fn transform(take text: List<u8>) -> Sorted {
   stride = lane_size(text.size)
   marks = List.filled_by(if stride == 0 { 1 } else { 1 + lane_count }, lane => lane * stride)
   marked_bytes = marks.map(mark => text[(mark - 1).floor_mod(text.size)])
-  pieces = run_sort.sort(text, 256, marks)
-  var joined = List.filled(pieces.size, Run.new(0, 0)), rows = [u32(0); 1 + lane_count]
+  join_by_byte(run_sort.sort(text, 256, marks), marked_bytes)
+}
+
+// Turns the sort's runs, which hold counts, into whole runs of one byte, which hold rows. A marked
+// suffix gets its own byte back, and its row is recorded.
+fn join_by_byte(pieces: [SuffixRun], marked_bytes: [u8]) -> Sorted {
+  var joined = List.filled(pieces.size, ByteRun.new(0, 0)), rows = [u32(0); 1 + lane_count]
   var count = 0, end = 0, last_byte = -1
   for piece in pieces {
     byte = u8.of(value_of(piece)) else {
@@ -45,7 +50,7 @@ pub fn transform(take text: List<u8>) -> Sorted {
 
     end += count_of(piece)
     count += Int(byte != last_byte)
-    joined[count - 1] = Run.new(byte, end - 1)
+    joined[count - 1] = ByteRun.new(byte, end - 1)
     last_byte = byte
   }
 
@@ -224,7 +229,7 @@ fn invert_by_bytes(take sorted: Sorted) -> List<u8> {
 fn lane_size(text_size: Size) -> Size { max(text_size - 1, 0) / lane_count / lane_unit * lane_unit }
 
 // Each link has the next row in its high 24 bits, and this row's byte in its low 8.
-fn link_rows(take sorted: List<Run>, first_row: Int) -> List<u32> {
+fn link_rows(take sorted: List<ByteRun>, first_row: Int) -> List<u32> {
   proved require are_in_order(sorted) and 0 <= first_row < size_of(sorted)
   claim never panics
   claim terminates

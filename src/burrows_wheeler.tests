@@ -90,7 +90,7 @@ test "a forged transform gives the same text by words as by bytes" (seed: u32) {
   match rng.below(3) {
     0 => sorted.first_row = row
     1 => sorted.lane_rows[rng.below(lane_count)] = row
-    else => sorted.runs[at] = Run.new(sorted.runs[0].byte(), sorted.runs[at].last_row())
+    else => sorted.runs[at] = ByteRun.new(sorted.runs[0].byte(), sorted.runs[at].last_row())
   }
 
   expect invert(sorted) == invert_by_bytes(sorted)

@@ -2,10 +2,10 @@
 // of a run lead to neighboring rows, so this keeps a number for each run, and not for each row.
 import ./buckets { Bounds, are_bounds, are_sizes, rank, rows_with }
 import ./ranges { Ranges }
-import ./runs { Run, are_in_order, is_in_run, size_of, start_of }
+import ./runs { ByteRun, are_in_order, is_in_run, size_of, start_of }
 
 pub type Links {
-  pub readonly runs: [Run],
+  pub readonly runs: [ByteRun],
   pub readonly first_row: Int,  // The whole text's row, which links to its last byte by itself.
   last_byte: u8,
   ranges: Ranges,
@@ -21,7 +21,7 @@ pub type Links {
   claim @counts.size == @runs.size
   claim every number, run in @runs { @counts[number] == rows_with(@runs, number + 1, run.byte()) }
 
-pub simd fn Links.of(sorted: [Run], first_row: u32) -> Links {
+pub simd fn Links.of(sorted: [ByteRun], first_row: u32) -> Links {
   proved require are_in_order(sorted) and first_row < size_of(sorted)
   claim never panics
   claim result.runs == sorted and result.first_row == first_row
@@ -56,7 +56,7 @@ pub simd fn Links.of(sorted: [Run], first_row: u32) -> Links {
   }
 }
 
-proof fn ranges_are_runs(found: Ranges, sorted: [Run], row: Int) {
+proof fn ranges_are_runs(found: Ranges, sorted: [ByteRun], row: Int) {
   require are_in_order(sorted), 0 <= row < size_of(sorted)
   require every at in 0..size_of(sorted) {
     found.ends_at(at) == any run in sorted { run.last_row() == at }

@@ -6,7 +6,7 @@ import ./damage { Damage }
 import ./estimates { Estimate, Width, max_width, node_of, tree_size, width_of }
 import ./move_to_front { Recency }
 import ./range_coder { Decoder, Encoder }
-import ./runs { Run }
+import ./runs { ByteRun }
 
 // A Number can't be 0. That rank occurs at most once, so it gets the longest code.
 const rank_zero_code = 256
@@ -173,7 +173,7 @@ simd fn code_steps(steps: [Step], edit table: [Estimate], take encoder: Encoder)
 }
 
 // Neighboring runs have different bytes.
-pub simd fn encode(sorted: [Run]) -> List<u8> {
+pub simd fn encode(sorted: [ByteRun]) -> List<u8> {
   var encoder = Encoder.new(), table = new_table(layers_for(runs.size_of(sorted)))
   var recency = Recency.new(), history = History {}, byte_trends = [Trend(0); 256]
   var steps = [Step(0); most_steps], start = 0
@@ -253,7 +253,7 @@ inline fn read_by_both(edit decoder: Decoder, edit table: [Estimate], a: Int, b:
   }
 }
 
-pub simd fn decode(input: [u8], total_size: Size) -> List<Run> {
+pub simd fn decode(input: [u8], total_size: Size) -> List<ByteRun> {
   require total_size <= runs.max_size
 
   claim never panics
@@ -265,7 +265,7 @@ pub simd fn decode(input: [u8], total_size: Size) -> List<Run> {
   layers = layers_for(total_size)
   var decoder = Decoder.new(input), table = new_table(layers)
   var recency = Recency.new(), history = History {}, byte_trends = [Trend(0); 256]
-  var found = List<Run>(), filled = 0
+  var found = List<ByteRun>(), filled = 0
   found.reserve(min(total_size, 3 * input.size))
   while filled < total_size {
     invariant runs.are_in_order(found) and runs.size_of(found) == filled <= total_size
@@ -283,7 +283,7 @@ pub simd fn decode(input: [u8], total_size: Size) -> List<Run> {
     if size > total_size - filled { fail Damage.invalid_contents }
     history.add_size(byte, edit byte_trends[byte], width)
     filled += size
-    found.push(Run.new(byte, filled - 1))
+    found.push(ByteRun.new(byte, filled - 1))
   }
 
   decoder.finish()

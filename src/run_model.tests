@@ -33,7 +33,7 @@ fn plain_code(
 fn plain_level(trend: Int) -> Int { min(trend / 96, 15) }
 fn plain_follow(edit trend: Int, width: Int) { trend = (7 * trend + 256 * width) / 8 }
 
-fn plain_encode(sorted: [Run]) -> List<u8> {
+fn plain_encode(sorted: [ByteRun]) -> List<u8> {
   var encoder = plain_coding.Encoder.new(), order = List.filled_by(256, i => u8(i))
   var ranks = Tables {}, sizes = Tables {}
   var history = 0, rank_trend = 0, size_trend = 0, byte_trends = [0; 256]
@@ -59,7 +59,7 @@ fn plain_encode(sorted: [Run]) -> List<u8> {
   encoder.finish()
 }
 
-fn check_runs(sorted: [Run]) {
+fn check_runs(sorted: [ByteRun]) {
   encoded = encode(sorted)
   expect encoded == plain_encode(sorted)
   expect decode(encoded, runs.size_of(sorted)) == sorted
@@ -79,12 +79,12 @@ test "sizes of every width come back, even a whole batch of long ones" {
   least = 1 << each(0..=24)
   for size in [least, least + least / 3, 2 * least - 1] {
     count = min(runs.max_size / size, batch_size + 1)
-    check_runs(List.filled_by(count, i => Run.new(u8(i), (i + 1) * size - 1)))
+    check_runs(List.filled_by(count, i => ByteRun.new(u8(i), (i + 1) * size - 1)))
   }
 }
 
 test "a long run takes a few bytes" {
-  sorted = [Run.new(each(u8(0), u8(255)), 99_999)]
+  sorted = [ByteRun.new(each(u8(0), u8(255)), 99_999)]
   expect encode(sorted).size <= 16
   check_runs(sorted)
 }
@@ -94,5 +94,5 @@ test "runs that don't add up to the size are refused" {
 }
 
 test "a size that's too wide for a short text's table is refused" {
-  expect decode(encode([Run.new(0, each(511, 512, 99_999))]), 300) fails :invalid_contents
+  expect decode(encode([ByteRun.new(0, each(511, 512, 99_999))]), 300) fails :invalid_contents
 }

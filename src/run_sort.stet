@@ -13,24 +13,24 @@ import ./suffix_array { Queues }
 
 // Some neighboring suffixes. The low 8 bits count them, and the rest say what they have in common:
 // the symbol before them, or during the scans, their place in the dictionary.
-pub type Run = i32
+pub type SuffixRun = i32
 
 const max_count = 255
 
-// The largest place that a Run has room for.
+// The largest place that a SuffixRun has room for.
 const max_place = (1 << 23) - 1
 
 // In the dictionary, this stands for whichever symbol comes before a substring.
 const boundary: i32 = -1
 
-inline fn new_run(value: Int, count: Int) -> Run { i32((value << 8) | count) }
-pub inline fn value_of(run: Run) -> Int { Int(run) >> 8 }
-pub inline fn count_of(run: Run) -> Int { Int(run) & max_count }
+inline fn new_run(value: Int, count: Int) -> SuffixRun { i32((value << 8) | count) }
+pub inline fn value_of(run: SuffixRun) -> Int { Int(run) >> 8 }
+pub inline fn count_of(run: SuffixRun) -> Int { Int(run) & max_count }
 
 // Returns the symbol before each suffix, from the smallest suffix to the largest. `marks` are
 // distinct positions, the first of which is 0. In place of the symbol before the suffix at
 // marks[i], there's alphabet_size + i, which tells the caller that suffix's row.
-pub fn sort<T: Symbol>(take text: List<T>, alphabet_size: Int, marks: [Int]) -> List<Run> {
+pub fn sort<T: Symbol>(take text: List<T>, alphabet_size: Int, marks: [Int]) -> List<SuffixRun> {
   require text.size > 0, marks.first() == 0
 
   some((dictionary, names)) =
@@ -53,11 +53,11 @@ fn shorten<T: Symbol>(text: [T], alphabet_size: Int, marks: [Int]) -> (Dictionar
   (dictionary, take names.text)
 }
 
-fn sort_singly<T: Symbol>(text: [T], alphabet_size: Int, marks: [Int]) -> List<Run> {
+fn sort_singly<T: Symbol>(text: [T], alphabet_size: Int, marks: [Int]) -> List<SuffixRun> {
   var may_be_marked = [false; 4096]
   for mark in marks { may_be_marked[mark % 4096] = true }
 
-  var queues = Queues.seeded(text, alphabet_size), entries = List.filled(text.size, Run(0))
+  var queues = Queues.seeded(text, alphabet_size), entries = List.filled(text.size, SuffixRun(0))
   queues.induce(text, (row, start, before) => {
     entries[row] = new_run(before.number(), 1)
     if may_be_marked[start & 4095] {
@@ -73,10 +73,10 @@ fn sort_singly<T: Symbol>(text: [T], alphabet_size: Int, marks: [Int]) -> List<R
 }
 
 // The end of a list of runs that's being filled, in either direction.
-data Filling { last_at: i32 = -1, last: Run = -1 }
+data Filling { last_at: i32 = -1, last: SuffixRun = -1 }
 
 // Adds a run, or joins it to the last. Which of those it is can't be predicted, so it's no branch.
-inline fn Filling.push(edit self, edit runs: [Run], run: Run, direction: Int) {
+inline fn Filling.push(edit self, edit runs: [SuffixRun], run: SuffixRun, direction: Int) {
   // This is the last run's count if their values are equal, and otherwise too large for a count.
   difference = u32.wrap(@last) -% u32.wrap(run & ~max_count)
   joins = -i32(difference <= u32(max_count - count_of(run)))
@@ -161,9 +161,9 @@ data Bucket {
 }
 
 // `seeds` has the copy before each LMS suffix, in their order.
-fn induce(take dictionary: Dictionary, take seeds: List<Run>) -> List<Run> {
+fn induce(take dictionary: Dictionary, take seeds: List<SuffixRun>) -> List<SuffixRun> {
   var buckets = lay_out(dictionary, edit seeds)
-  var runs = List.filled(buckets[dictionary.alphabet_size].end, Run(0))
+  var runs = List.filled(buckets[dictionary.alphabet_size].end, SuffixRun(0))
   heads = induce_l_type(dictionary, seeds, edit buckets, edit runs)
   tails = induce_s_type(dictionary.symbols, buckets, edit runs)
   for mark, place in dictionary.marked_places {
@@ -178,7 +178,7 @@ fn induce(take dictionary: Dictionary, take seeds: List<Run>) -> List<Run> {
 // Makes room for the most runs that the seeds can lead to, and for the seeds themselves, which
 // `read_out` needs. It also points each seed at the end of its copy.
 // One more bucket follows, for the turns: the first S-type run that each seed leads to.
-fn lay_out(dictionary: Dictionary, edit seeds: [Run]) -> List<Bucket> {
+fn lay_out(dictionary: Dictionary, edit seeds: [SuffixRun]) -> List<Bucket> {
   var uses = List.filled(dictionary.ends.size, i32(0))
   for edit seed in seeds {
     uses[value_of(seed)] += 1
@@ -209,14 +209,14 @@ fn lay_out(dictionary: Dictionary, edit seeds: [Run]) -> List<Bucket> {
 }
 
 // The run for the suffixes that are one symbol longer.
-inline fn step_back(run: Run) -> Run { run - new_run(1, 0) }
+inline fn step_back(run: SuffixRun) -> SuffixRun { run - new_run(1, 0) }
 
 // Scans up, and returns where each bucket's L-type runs end.
 fn induce_l_type(
   dictionary: Dictionary,
-  seeds: [Run],
+  seeds: [SuffixRun],
   edit buckets: [Bucket],
-  edit runs: [Run],
+  edit runs: [SuffixRun],
 ) -> List<Filling> {
   symbols = dictionary.symbols[..]
   turns = dictionary.alphabet_size
@@ -246,7 +246,7 @@ fn induce_l_type(
 }
 
 // Scans down, and returns where each bucket's S-type runs begin.
-fn induce_s_type(symbols: [i32], buckets: [Bucket], edit runs: [Run]) -> List<Filling> {
+fn induce_s_type(symbols: [i32], buckets: [Bucket], edit runs: [SuffixRun]) -> List<Filling> {
   turns = buckets.size - 1
   var tails = buckets.map(bucket => Filling { last_at: bucket.end })
   for symbol in reverse 0..turns {
@@ -266,7 +266,12 @@ fn induce_s_type(symbols: [i32], buckets: [Bucket], edit runs: [Run]) -> List<Fi
 }
 
 // A run that has passed the start of its copy has no bucket, and goes no further.
-inline fn push_s_type(symbols: [i32], run: Run, edit tails: [Filling], edit runs: [Run]) {
+inline fn push_s_type(
+  symbols: [i32],
+  run: SuffixRun,
+  edit tails: [Filling],
+  edit runs: [SuffixRun],
+) {
   if edit tails.get(symbols[value_of(run)]) is some(tail) { tail.push(edit runs, run, -1) }
 }
 
@@ -274,11 +279,11 @@ inline fn push_s_type(symbols: [i32], run: Run, edit tails: [Filling], edit runs
 // The symbols before the LMS suffixes come from the seeds.
 fn read_out(
   symbols: [i32],
-  seeds: [Run],
+  seeds: [SuffixRun],
   buckets: [Bucket],
   heads: [Filling],
   tails: [Filling],
-  edit runs: [Run],
+  edit runs: [SuffixRun],
 ) -> Int {
   var filled = Filling {}, next_seed = 0, used = 0
   for symbol, bucket in buckets[..buckets.size - 1] {
@@ -310,4 +315,4 @@ fn read_out(
   filled.last_at + 1
 }
 
-inline fn symbol_before(symbols: [i32], run: Run) -> Int { symbols[value_of(run) - 1] }
+inline fn symbol_before(symbols: [i32], run: SuffixRun) -> Int { symbols[value_of(run) - 1] }

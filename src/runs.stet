@@ -4,38 +4,38 @@
 pub const max_size = 1 << 24
 
 // The rows after the run before this one, up to `last_row`, all have one byte.
-pub type Run { bits: u32 }
+pub type ByteRun { bits: u32 }
 
-pub inline fn Run.new(byte: u8, last_row: Int) -> Run {
+pub inline fn ByteRun.new(byte: u8, last_row: Int) -> ByteRun {
   require 0 <= last_row < max_size
 
   claim result.byte() == byte and result.last_row() == last_row
 
-  Run { bits: (u32(last_row) << 8) | u32(byte) }
+  ByteRun { bits: (u32(last_row) << 8) | u32(byte) }
 }
 
-pub inline fn Run.byte(self) -> u8 { u8.wrap(@bits) }
-pub inline fn Run.last_row(self) -> Int { Int(@bits >> 8) }
-pub inline fn Run.end(self) -> Int { @last_row() + 1 }
+pub inline fn ByteRun.byte(self) -> u8 { u8.wrap(@bits) }
+pub inline fn ByteRun.last_row(self) -> Int { Int(@bits >> 8) }
+pub inline fn ByteRun.end(self) -> Int { @last_row() + 1 }
 
-pub fn size_of(runs: [Run]) -> Int { runs.last()?.end() else 0 }
+pub fn size_of(runs: [ByteRun]) -> Int { runs.last()?.end() else 0 }
 
 // No run is empty.
-pub spec fn are_in_order(runs: [Run]) -> Bool {
+pub spec fn are_in_order(runs: [ByteRun]) -> Bool {
   every j in 0..runs.size {
     every i in 0..j { runs[i].end() < runs[j].end() }
   }
 }
 
-pub spec fn start_of(runs: [Run], number: Int) -> Int {
+pub spec fn start_of(runs: [ByteRun], number: Int) -> Int {
   if 0 < number <= runs.size { runs[number - 1].end() } else { 0 }
 }
 
-pub spec fn is_in_run(runs: [Run], number: Int, row: Int) -> Bool {
+pub spec fn is_in_run(runs: [ByteRun], number: Int, row: Int) -> Bool {
   0 <= number < runs.size and start_of(runs, number) <= row < runs[number].end()
 }
 
-pub proof fn are_few(runs: [Run]) {
+pub proof fn are_few(runs: [ByteRun]) {
   require are_in_order(runs)
 
   claim runs.size <= max_size

@@ -6,7 +6,7 @@ import cores
 import io
 import ./ledger { Condition, Entry, Ledger }
 import ./output { Output }
-import ./search { Intact, Search }
+import ./search { Intact, BlockSearch }
 
 const mark = "\n[text may be missing here]\n"
 
@@ -34,11 +34,11 @@ pub fn run(
   take text: Output,
   take report: Output,
 ) -> (Output, Condition) {
-  searching = Search.new(input)
+  searching = BlockSearch.new(input)
   accounts = Ledger.new(searching.start)
   var (scribe, searched) = cores.fold_stream(
     searching,
-    Search.next,
+    BlockSearch.next,
     :in_order,
     Scribe { ledger: accounts, marking, text, report },
     (take candidate) => candidate.unpack(),

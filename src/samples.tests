@@ -4,7 +4,7 @@ import random
 import ./block
 import ./container { BlockHeader, BlockSize, Chain }
 import ./modelling
-import ./runs { Run }
+import ./runs { ByteRun }
 import ./transcript { Transcript }
 
 pub fn made_up(size: Size, seed: Int, fixed_width: Int? = none) -> Text {
@@ -61,10 +61,10 @@ pub fn repetitive(seed: Int) -> List<u8> {
   concat([rng.bytes(rng.below(3)), text.first_items(3000), rng.bytes(1 + rng.below(3))])
 }
 
-pub fn runs_of(bytes: [u8]) -> List<Run> {
-  var found = List<Run>()
+pub fn runs_of(bytes: [u8]) -> List<ByteRun> {
+  var found = List<ByteRun>()
   for row, byte in bytes {
-    if bytes.get(row + 1) != byte { found.push(Run.new(byte, row)) }
+    if bytes.get(row + 1) != byte { found.push(ByteRun.new(byte, row)) }
   }
 
   found

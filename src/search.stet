@@ -49,7 +49,7 @@ type Standing =
   // Every header from the file's start up to this one is the sequel of the one before.
   | anchored
 
-pub type Search {
+pub type BlockSearch {
   pub readonly start: Start?,
   input: io.Reader,
   checks: RangeChecks = RangeChecks.new(),
@@ -57,30 +57,30 @@ pub type Search {
   standing: Standing = :stray,  // That of the next header to be tried.
 }
 
-pub fn Search.new(take input: io.Reader) -> Search {
+pub fn BlockSearch.new(take input: io.Reader) -> BlockSearch {
   _ = input.fill(archive_header_size + block_header_size)
   if container.is_of_another_version(input.buffered()) {
     fail Refusal { damage: :unknown_version, offset: 0 }
   }
 
   chain = container.read_archive_header(input.buffered()) catch _ {
-    return Search { start: none, input }
+    return BlockSearch { start: none, input }
   }
 
   sequel = sequel_of(chain.check, input.buffered()[archive_header_size..])
   start = Start { block_size: chain.block_size, sequel }
   if sequel == :nothing {
-    return Search { start, input, covered_to: archive_header_size }
+    return BlockSearch { start, input, covered_to: archive_header_size }
   }
 
   input.skip(archive_header_size)
-  Search { start, input, standing: :anchored }
+  BlockSearch { start, input, standing: :anchored }
 }
 
-pub fn Search.position(self) -> Size { @input.position() }
+pub fn BlockSearch.position(self) -> Size { @input.position() }
 
 // Returns none once it has come to the end of the file.
-pub fn Search.next(edit self) -> Candidate? {
+pub fn BlockSearch.next(edit self) -> Candidate? {
   while @input.fill(1) > 0 {
     if @position() < @covered_to {
       @look_for_overlap()
@@ -93,7 +93,7 @@ pub fn Search.next(edit self) -> Candidate? {
 }
 
 // Tries the present offset, and moves on by a byte or more.
-fn Search.look_for_block(edit self) -> Candidate? {
+fn BlockSearch.look_for_block(edit self) -> Candidate? {
   standing = replace(edit @standing, :stray)
   if @place_at(@position()) is some(place) {
     can_pass_over = standing != :stray and place.sequel != :nothing
@@ -123,7 +123,7 @@ fn Search.look_for_block(edit self) -> Candidate? {
   none
 }
 
-fn Search.move_past_intact(edit self, place: Place) {
+fn BlockSearch.move_past_intact(edit self, place: Place) {
   if place.sequel == :nothing {
     @covered_to = place.end()
     @skip_to(place.end() - block_header_size + 1)
@@ -142,7 +142,7 @@ fn Search.move_past_intact(edit self, place: Place) {
 //
 // An inner block can go across too, if it ends with the bytes that the next outer header begins
 // with. Only anchored headers can tell it from the owner's.
-fn Search.look_for_overlap(edit self) {
+fn BlockSearch.look_for_overlap(edit self) {
   var offset = @position()
   while @place_at(offset) is some(place) and @has_good_payload(place) {
     if place.end() > @covered_to {
@@ -160,7 +160,7 @@ fn Search.look_for_overlap(edit self) {
 
 // Buffers what would be the block at `offset`, and the header after it. Returns none if no payload
 // can have its size, or the file ends too soon.
-inline fn Search.place_at(edit self, offset: Size) -> Place? {
+inline fn BlockSearch.place_at(edit self, offset: Size) -> Place? {
   start = offset - @position()
   @buffer(start + block_header_size)
   header = try RawHeader.of(@input.buffered()[start..])
@@ -173,7 +173,7 @@ inline fn Search.place_at(edit self, offset: Size) -> Place? {
 }
 
 // A reader moves its whole buffer whenever it's filled, so this asks for more than it needs.
-inline fn Search.buffer(edit self, size: Int) {
+inline fn BlockSearch.buffer(edit self, size: Int) {
   if @input.buffered().size < size { _ = @input.fill(size + size / 16) }
 }
 
@@ -183,7 +183,7 @@ fn sequel_of(check: u32, after: [u8]) -> Sequel {
   if next.fields() == container.end_marker { :end_marker } else { :block }
 }
 
-fn Search.has_good_payload(edit self, place: Place) -> Bool {
+fn BlockSearch.has_good_payload(edit self, place: Place) -> Bool {
   header = place.header.fields()
   payload = payload_of(place, @input)
   header.fits(runs.max_size)
@@ -196,4 +196,4 @@ fn payload_of(place: Place, input: io.Reader) -> [u8] {
   from_header[block_header_size..place.header.size_with_payload()]
 }
 
-fn Search.skip_to(edit self, offset: Int) { @input.skip(offset - @position()) }
+fn BlockSearch.skip_to(edit self, offset: Int) { @input.skip(offset - @position()) }

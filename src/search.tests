@@ -7,7 +7,7 @@ with Fs, Disk, FileInfo, FileControl = FakeDisk.new()
 
 fn blocks_in(bytes: [u8]) -> List<List<u8>> {
   Fs.files["archive"] = bytes.list()
-  var search = Search.new(io.reader("archive")), found = List<List<u8>>()
+  var search = BlockSearch.new(io.reader("archive")), found = List<List<u8>>()
   while search.next() is some(candidate) {
     if candidate.unpack() is some(intact) { found.push(intact.contents) }
   }

@@ -10,7 +10,7 @@ part proofs/word_links
 import ./buckets { rank }
 import ./links { Links }
 import ./ranges { Ranges }
-import ./runs { Run, are_in_order, is_in_run, max_size, size_of, start_of }
+import ./runs { ByteRun, are_in_order, is_in_run, max_size, size_of, start_of }
 
 // A word is copied this many bytes at a time, so the spellings end with that many spare ones.
 pub const copy_size = 32
@@ -72,7 +72,7 @@ data Word { last_row: u32, spelling: Spelling }
 // Origins are moved this many at a time.
 const lanes = 16
 
-type Search {
+type WordSearch {
   separator: u8,
   first_row: u32,  // The separator's.
 
@@ -104,7 +104,7 @@ pub simd fn WordLinks.of(links: Links, separator: u8, most_endings: Size) -> Wor
   size = links.buckets[Int(separator) + 1] - first_row
   if size == 0 { return none }
 
-  var search = Search {
+  var search = WordSearch {
     separator,
     first_row,
     origins: List.filled_by(2 * Int(size) + lanes, row => u32(row)),
@@ -147,7 +147,7 @@ simd fn link_words(take next: List<u32>, take bytes: List<u8>, found: [Word]) ->
 }
 
 // Extends each ending by each byte that comes before it.
-simd fn Search.extend(edit self, edit endings: [Ending], links: Links, edit parts: Parts) {
+simd fn WordSearch.extend(edit self, edit endings: [Ending], links: Links, edit parts: Parts) {
   proved require @is_valid(links) and @found.is_empty() and parts.is_clear()
   proved require 0 < endings.size and every ending in endings { @can_hold(ending, links) }
   proved require @depth < max_size and @saved.size + endings.size <= max_size
@@ -198,7 +198,7 @@ inline fn Ending.has(self, row: Int) -> Bool {
 }
 
 // An ending that has reached a separator is a word, once its origins are in place.
-inline fn Search.add(edit self, ending: Ending, links: Links) {
+inline fn WordSearch.add(edit self, ending: Ending, links: Links) {
   proved require @is_valid(links) and @depth > 0 and @can_hold(ending, links)
   proved require links.buckets[ending.byte()] <= ending.row
   proved require ending.row + ending.size <= links.buckets[ending.byte() + 1]
@@ -209,7 +209,7 @@ inline fn Search.add(edit self, ending: Ending, links: Links) {
   if ending.byte() == @separator { @add_word(ending) } else { @found.push(ending) }
 }
 
-inline fn Search.add_word(edit self, word: Ending) {
+inline fn WordSearch.add_word(edit self, word: Ending) {
   proved require @first_row <= word.row
     and 0 < word.size
     and word.row + word.size <= @first_row + @next.size
@@ -243,7 +243,7 @@ inline fn Search.add_word(edit self, word: Ending) {
 }
 
 // The whole text's row doesn't lead to the same place as its neighbors, so it's split off first.
-inline fn Search.split_around(edit self, ending: Ending, links: Links, edit parts: Parts) {
+inline fn WordSearch.split_around(edit self, ending: Ending, links: Links, edit parts: Parts) {
   proved require @is_valid(links) and @depth > 0 and @can_hold(ending, links) and parts.is_clear()
   claim never panics
   claim terminates
@@ -269,7 +269,7 @@ type Parts {
 }
 
 // Finds each part's size and first run, and returns how many parts there are.
-inline fn Parts.measure(edit self, runs: [Run], ending: Ending, first: Int, last: Int) -> Int {
+inline fn Parts.measure(edit self, runs: [ByteRun], ending: Ending, first: Int, last: Int) -> Int {
   proved require @is_clear() and ending.is_in(runs, first, last) and runs.size <= max_size
   claim never panics
   claim @cover(result, runs, ending, ending.row + ending.size)
@@ -294,7 +294,7 @@ inline fn Parts.measure(edit self, runs: [Run], ending: Ending, first: Int, last
 }
 
 // Puts the parts' origins one after another.
-inline fn Parts.lay_out(edit self, count: Int, runs: [Run], ending: Ending, start: u32) {
+inline fn Parts.lay_out(edit self, count: Int, runs: [ByteRun], ending: Ending, start: u32) {
   proved require @cover(count, runs, ending, ending.row + ending.size)
     and start + ending.size <= 2 * max_size
   claim never panics
@@ -328,7 +328,7 @@ inline fn Parts.lay_out(edit self, count: Int, runs: [Run], ending: Ending, star
 inline fn Parts.deal(
   edit self,
   edit origins: [u32],
-  runs: [Run],
+  runs: [ByteRun],
   ending: Ending,
   first: Int,
   last: Int,
@@ -366,7 +366,7 @@ inline fn Parts.deal(
 }
 
 // Adds an ending for each byte that comes before this one, and deals its origins out among them.
-simd fn Search.split(edit self, ending: Ending, links: Links, edit parts: Parts) {
+simd fn WordSearch.split(edit self, ending: Ending, links: Links, edit parts: Parts) {
   proved require @is_valid(links) and @depth > 0 and @can_hold(ending, links) and parts.is_clear()
   proved require links.are_alike(ending.row, ending.row + ending.size)
   claim never panics

@@ -9,11 +9,11 @@ spec fn Ending.fits(self, links: Links, half: Int, saved_count: Int) -> Bool {
     and @letters.rest < max(saved_count, 1)
 }
 
-spec fn Search.can_hold(self, ending: Ending, links: Links) -> Bool {
+spec fn WordSearch.can_hold(self, ending: Ending, links: Links) -> Bool {
   ending.fits(links, @next.size, @saved.size)
 }
 
-spec fn Search.is_valid(self, links: Links) -> Bool {
+spec fn WordSearch.is_valid(self, links: Links) -> Bool {
   @first_row == links.buckets[@separator]
     and @first_row + @next.size == links.buckets[@separator + 1]
     and 0 < @next.size <= max_size
@@ -30,7 +30,7 @@ spec fn Parts.is_clear(self) -> Bool {
 }
 
 // The ending's rows are in the runs first..=last.
-spec fn Ending.is_in(self, runs: [Run], first: Int, last: Int) -> Bool {
+spec fn Ending.is_in(self, runs: [ByteRun], first: Int, last: Int) -> Bool {
   are_in_order(runs)
     and first <= last
     and is_in_run(runs, first, @row)
@@ -39,12 +39,12 @@ spec fn Ending.is_in(self, runs: [Run], first: Int, last: Int) -> Bool {
 }
 
 // Where the ending's rows in run `number` start, or where they all end.
-spec fn Ending.row_in(self, runs: [Run], number: Int) -> Int {
+spec fn Ending.row_in(self, runs: [ByteRun], number: Int) -> Int {
   min(max(start_of(runs, number), @row), @row + @size)
 }
 
 // The parts are those of the ending's rows up to `end`. Each has one byte, and starts in one run.
-spec fn Parts.cover(self, count: Int, runs: [Run], ending: Ending, end: Int) -> Bool {
+spec fn Parts.cover(self, count: Int, runs: [ByteRun], ending: Ending, end: Int) -> Bool {
   0 <= count <= 256
     and @sizes.sum() == end - ending.row
     and (every byte in 0..256 {
@@ -61,7 +61,7 @@ spec fn Parts.cover(self, count: Int, runs: [Run], ending: Ending, end: Int) -> 
     }
 }
 
-spec fn Parts.byte_of(self, runs: [Run], part: Int) -> u8 {
+spec fn Parts.byte_of(self, runs: [ByteRun], part: Int) -> u8 {
   if 0 <= part <= 256 and @first_runs[part] < runs.size {
     runs[@first_runs[part]].byte()
   } else {
@@ -70,7 +70,7 @@ spec fn Parts.byte_of(self, runs: [Run], part: Int) -> u8 {
 }
 
 // This is the first of the ending's runs that has its byte.
-spec fn Ending.starts_part(self, runs: [Run], number: Int) -> Bool {
+spec fn Ending.starts_part(self, runs: [ByteRun], number: Int) -> Bool {
   row = @row_in(runs, number)
   is_in_run(runs, number, row)
     and row < @row + @size
@@ -78,7 +78,7 @@ spec fn Ending.starts_part(self, runs: [Run], number: Int) -> Bool {
 }
 
 // Passing a run adds its rows to the rank of its own byte.
-proof fn rank_after_run(ending: Ending, runs: [Run], first: Int, last: Int, number: Int) {
+proof fn rank_after_run(ending: Ending, runs: [ByteRun], first: Int, last: Int, number: Int) {
   require ending.is_in(runs, first, last), first <= number <= last
 
   spec row = ending.row_in(runs, number)
