@@ -10,7 +10,6 @@ import ./damage { Damage }
 import ./input { Input }
 import ./modelling
 import ./output { Output }
-import ./runs
 
 // Says why an archive was refused, and where in it the bad header or block begins.
 pub data Refusal { damage: Damage, offset: Int }
@@ -69,7 +68,7 @@ pub fn pack(
 type ArchiveReader { input: io.Reader, chain: Chain }
 
 type Located { packed: Packed, offset: Int }
-  claim @packed.header.size <= runs.max_size
+  claim @packed.header.size <= container.max_block_size
 
 // Returns none only once it has read the end marker, and found nothing after it.
 fn ArchiveReader.next(edit self) -> Located? {

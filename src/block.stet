@@ -3,8 +3,7 @@
 //   0   stored   the block's own bytes follow, since they didn't shrink or failed their check
 //   1   sorted   the block follows, as modelling.stet codes it
 import crc { crc32 }
-import ./runs
-import ./container { BlockHeader }
+import ./container { BlockHeader, max_block_size }
 import ./damage { Damage }
 import ./modelling { Models }
 
@@ -46,7 +45,7 @@ fn choose_payload(take encoded: List<u8>, contents: [u8], checking: Checking) ->
 pub type Checking = checked | unchecked
 
 pub fn pack(contents: [u8], models: Models, checking: Checking = :checked) -> Packed uses nothing {
-  require 1 <= contents.size <= runs.max_size
+  require 1 <= contents.size <= max_block_size
 
   // A checked block unpacks to the bytes that were packed.
   claim if checking == :checked { unpack(result) == contents }
@@ -78,8 +77,8 @@ pub fn has_known_method(payload: [u8], size: Int) -> Bool {
 }
 
 pub fn unpack(packed: Packed) -> List<u8> fails Damage {
-  require packed.header.size <= runs.max_size
-  proved require packed.header.size <= runs.max_size
+  require packed.header.size <= max_block_size
+  proved require packed.header.size <= max_block_size
 
   // No payload can crash or hang it, even a forged one.
   claim never panics

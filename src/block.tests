@@ -3,6 +3,7 @@ import random
 import ./block_sort
 import ./burrows_wheeler { Sorted, lane_count }
 import ./modelling { all_models }
+import ./runs
 import ./run_model
 import ./samples { header_for, made_up, repetitive, sitting, runs_of }
 

@@ -24,7 +24,7 @@ pub fn encode(take text: List<u8>) -> List<u8> {
 
 // Refuses a text of more than max_size bytes, before it takes any memory for it.
 pub fn decode(input: [u8], max_size: Size) -> List<u8> fails Damage {
-  require max_size <= runs.max_size
+  require max_size <= runs.max_rows
 
   claim never panics
   claim terminates

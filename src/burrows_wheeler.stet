@@ -8,7 +8,7 @@
 import ./buckets { rows_below, rows_with }
 import ./links { Links }
 import ./run_sort { SuffixRun, count_of, value_of }
-import ./runs { ByteRun, are_in_order, max_size, size_of, start_of }
+import ./runs { ByteRun, are_in_order, max_rows, size_of, start_of }
 import ./word_links { WordLinks, copy_size }
 
 pub const lane_count = 16
@@ -28,7 +28,7 @@ pub fn Sorted.has_rows_in_range(self) -> Bool {
 }
 
 pub fn transform(take text: List<u8>) -> Sorted {
-  require 0 < text.size <= max_size
+  require 0 < text.size <= max_rows
 
   stride = lane_size(text.size)
   marks = List.filled_by(if stride == 0 { 1 } else { 1 + lane_count }, lane => lane * stride)
@@ -130,7 +130,7 @@ fn find_words(sorted: Sorted) -> Words? {
 
 // Returns none if a lane doesn't lead to the next one's row, as it does in any real transform.
 simd fn invert_by_words(words: Words, size: Size) -> List<u8>? {
-  proved require words.fit(size) and size <= max_size
+  proved require words.fit(size) and size <= max_rows
   claim never panics
   claim terminates
   claim if result is some(text) { text.size == size }
@@ -172,15 +172,15 @@ simd fn invert_by_words(words: Words, size: Size) -> List<u8>? {
 }
 
 spec fn are_walking(lanes: [Stop], trail: [u32], links: WordLinks) -> Bool {
-  (every stop in lanes { 0 <= stop.at <= max_size and stop.row < links.next.size })
+  (every stop in lanes { 0 <= stop.at <= max_rows and stop.row < links.next.size })
     and every row in trail { row < links.next.size }
 }
 
-spec fn distance_left(lanes: [Stop]) -> Int { lanes.sum(stop => max_size - stop.at) }
+spec fn distance_left(lanes: [Stop]) -> Int { lanes.sum(stop => max_rows - stop.at) }
 
 // Writes a batch of one lane's words at `start`, or as many as fit. Returns their count and end.
 simd fn spell(links: WordLinks, trail: [u32], edit text: [u8], start: Int) -> (Int, Int) {
-  require trail.size > batch_size * walk_count, 0 <= start <= max_size
+  require trail.size > batch_size * walk_count, 0 <= start <= max_rows
 
   proved require every row in trail { row < links.next.size }
   claim never panics
@@ -274,7 +274,7 @@ fn link_rows(take sorted: List<ByteRun>, first_row: Int) -> List<u32> {
 }
 
 inline fn new_link(byte: u8, edit next_rows: [u32; 256]) -> u32 {
-  proved require next_rows[byte] < max_size
+  proved require next_rows[byte] < max_rows
   claim never panics
   claim result >> 8 == (old next_rows)[byte]
   claim every other in 0..256 {

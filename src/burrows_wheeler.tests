@@ -61,7 +61,7 @@ test "a transcript is inverted by words, wherever it starts and ends" {
 
 test "so is the sitting that block.tests forges" {
   streams = modelling.split(samples.sitting(), modelling.all_models)
-  expect check_round_trip(block_sort.decode(streams.text, max_size))
+  expect check_round_trip(block_sort.decode(streams.text, max_rows))
 }
 
 test "so are words that are longer than one copy" {

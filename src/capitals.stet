@@ -6,10 +6,10 @@
 //
 // Words are found and hashed a batch at a time, in vectors, so that little is left for the loop
 // that has to code them one by one.
+import ./container { max_block_size }
 import ./estimates { Estimate }
 import ./positions { list_bits, mask_at, rises_within }
 import ./range_coder { Coder, Decoder, Encoder }
-import ./runs { max_size }
 
 // Returns the stream that `restore` needs.
 pub fn extract(edit text: [u8]) -> List<u8> {
@@ -19,7 +19,7 @@ pub fn extract(edit text: [u8]) -> List<u8> {
 }
 
 pub fn restore(edit text: [u8], stream: [u8]) {
-  require text.size <= max_size
+  require text.size <= max_block_size
 
   claim never panics
   claim terminates
@@ -115,7 +115,7 @@ spec fn Batch.is_in(self, text_size: Int) -> Bool {
 
 // Finds the next words, and returns how many of them to code.
 simd fn Batch.find_words(edit self, text: [u8]) -> Int {
-  proved require @is_in(text.size) and text.size <= max_size
+  proved require @is_in(text.size) and text.size <= max_block_size
   claim never panics
   claim terminates
   claim @is_in(text.size) and 0 <= result <= batch_size and 2 * result + 2 <= @edge_count
@@ -234,7 +234,7 @@ fn Batch.advance(edit self, count: Int) {
   proved require 0 < count <= batch_size and 2 * count + 2 <= @edge_count <= @edges.size
   claim never panics
   claim @edge_count == old @edge_count - 2 * count
-  claim every size in 0..=max_size {
+  claim every size in 0..=max_block_size {
     if (old self).is_in(size) { @is_in(size) }
   }
 
@@ -361,7 +361,7 @@ inline fn code_letters(edit coder: any Coder, edit estimates: [Estimate; 6], edi
 }
 
 simd fn code_words(edit coder: any Coder, edit text: [u8], is_extracting: Bool) {
-  require text.size <= max_size
+  require text.size <= max_block_size
 
   var model = Model.new(text.size), batch = Batch {}
   loop {

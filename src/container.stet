@@ -8,7 +8,6 @@
 // A header's own check continues the check of the header before it. So a block that's missing,
 // repeated, moved or taken from another archive is caught, as well as one that's damaged.
 import crc { crc32 }
-import ./runs
 import ./damage { Damage }
 
 const magic = "HNSD"
@@ -17,7 +16,10 @@ const version = 1
 pub const archive_header_size = 13
 pub const block_header_size = 20
 
-pub type BlockSize = Int where 1 <= it <= runs.max_size
+// The sort takes a row for each byte, so this can't be more than `runs.max_rows`.
+pub const max_block_size = 16 << 20
+
+pub type BlockSize = Int where 1 <= it <= max_block_size
 
 pub data BlockHeader {
   size: u32 = 0,

@@ -5,9 +5,9 @@
 import cursor
 import ./block_sort
 import ./capitals
+import ./container { max_block_size }
 import ./damage { Damage }
 import ./line_ends
-import ./runs
 import ./speakers
 import ./wraps
 
@@ -59,7 +59,7 @@ pub fn Streams.write(self, edit payload: List<u8>) {
 
 // Reads what `Streams.write` wrote, and undoes `split`.
 pub fn join(payload: [u8], max_size: Size) -> List<u8> fails Damage {
-  require max_size <= runs.max_size
+  require max_size <= max_block_size
 
   claim never panics
   claim terminates

@@ -254,7 +254,7 @@ inline fn read_by_both(edit decoder: Decoder, edit table: [Estimate], a: Int, b:
 }
 
 pub simd fn decode(input: [u8], total_size: Size) -> List<ByteRun> {
-  require total_size <= runs.max_size
+  require total_size <= runs.max_rows
 
   claim never panics
   claim terminates

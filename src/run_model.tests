@@ -78,7 +78,7 @@ test "a transcript's runs come back" {
 test "sizes of every width come back, even a whole batch of long ones" {
   least = 1 << each(0..=24)
   for size in [least, least + least / 3, 2 * least - 1] {
-    count = min(runs.max_size / size, batch_size + 1)
+    count = min(runs.max_rows / size, batch_size + 1)
     check_runs(List.filled_by(count, i => ByteRun.new(u8(i), (i + 1) * size - 1)))
   }
 }

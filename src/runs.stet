@@ -1,13 +1,13 @@
 // Block-sorted bytes come in long runs, so they're passed from step to step as a list of those.
 
 // A row has 24 bits.
-pub const max_size = 1 << 24
+pub const max_rows = 1 << 24
 
 // The rows after the run before this one, up to `last_row`, all have one byte.
 pub type ByteRun { bits: u32 }
 
 pub inline fn ByteRun.new(byte: u8, last_row: Int) -> ByteRun {
-  require 0 <= last_row < max_size
+  require 0 <= last_row < max_rows
 
   claim result.byte() == byte and result.last_row() == last_row
 
@@ -38,7 +38,7 @@ pub spec fn is_in_run(runs: [ByteRun], number: Int, row: Int) -> Bool {
 pub proof fn are_few(runs: [ByteRun]) {
   require are_in_order(runs)
 
-  claim runs.size <= max_size
+  claim runs.size <= max_rows
 
   prove every count in 0..=runs.size { count <= start_of(runs, count) }
 }

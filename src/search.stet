@@ -6,9 +6,8 @@ import crc { crc32 }
 import io
 import ./archive { Refusal }
 import ./block { Packed }
-import ./container { BlockSize, RawHeader, archive_header_size, block_header_size }
+import ./container { BlockSize, RawHeader, archive_header_size, block_header_size, max_block_size }
 import ./range_checks { RangeChecks }
-import ./runs
 
 // What comes directly after a block or the starting header, and continues the check recorded there.
 pub type Sequel = block | end_marker | nothing
@@ -30,7 +29,7 @@ pub fn Candidate.unpack(take self) -> Intact? {
     :intact(intact) => intact
     :packed(place, payload) => {
       header = place.header.fields()
-      if not header.fits(runs.max_size) { return none }
+      if not header.fits(max_block_size) { return none }
       Intact { place, contents: block.unpack(Packed { header, payload }) catch _ { return none } }
     }
   }
@@ -164,7 +163,7 @@ inline fn BlockSearch.place_at(edit self, offset: Size) -> Place? {
   start = offset - @position()
   @buffer(start + block_header_size)
   header = try RawHeader.of(@input.buffered()[start..])
-  if not (1 <= header.fields().payload_size <= runs.max_size + 1) { return none }
+  if not (1 <= header.fields().payload_size <= max_block_size + 1) { return none }
 
   end = start + header.size_with_payload()
   @buffer(end + block_header_size)
@@ -186,7 +185,7 @@ fn sequel_of(check: u32, after: [u8]) -> Sequel {
 fn BlockSearch.has_good_payload(edit self, place: Place) -> Bool {
   header = place.header.fields()
   payload = payload_of(place, @input)
-  header.fits(runs.max_size)
+  header.fits(max_block_size)
     and block.has_known_method(payload, header.size)
     and @checks.of(payload, place.offset + block_header_size) == header.payload_check
 }

@@ -10,7 +10,7 @@ part proofs/word_links
 import ./buckets { rank }
 import ./links { Links }
 import ./ranges { Ranges }
-import ./runs { ByteRun, are_in_order, is_in_run, max_size, size_of, start_of }
+import ./runs { ByteRun, are_in_order, is_in_run, max_rows, size_of, start_of }
 
 // A word is copied this many bytes at a time, so the spellings end with that many spare ones.
 pub const copy_size = 32
@@ -29,7 +29,7 @@ pub type WordLinks {
   claim every spelling in @spellings { spelling.is_in(@bytes.size) }
 
 pub fn Spelling.is_in(self, byte_count: Int) -> Bool {
-  (0 < @size) & (@size <= max_size) & (Int(@start) + @size + copy_size <= byte_count)
+  (0 < @size) & (@size <= max_rows) & (Int(@start) + @size + copy_size <= byte_count)
 }
 
 pub inline fn WordLinks.word_at(self, row: u32) -> Spelling {
@@ -93,7 +93,7 @@ type WordSearch {
 // Returns none if that would take more than `most_endings`, or too many of one size.
 pub simd fn WordLinks.of(links: Links, separator: u8, most_endings: Size) -> WordLinks? {
   proved require links.buckets[separator] <= links.buckets[separator + 1] <= size_of(links.runs)
-  proved require most_endings <= max_size
+  proved require most_endings <= max_rows
   claim never panics
   claim terminates
   claim if result is some(found) {
@@ -132,7 +132,7 @@ pub simd fn WordLinks.of(links: Links, separator: u8, most_endings: Size) -> Wor
 // The search gives every row one word and a row to go to. Testing that takes far less time than
 // the search does, and far fewer lines than a proof would.
 simd fn link_words(take next: List<u32>, take bytes: List<u8>, found: [Word]) -> WordLinks? {
-  proved require 0 < next.size <= max_size and every word in found { word.last_row < next.size }
+  proved require 0 < next.size <= max_rows and every word in found { word.last_row < next.size }
   claim never panics
   claim if result is some(links) { links.next.size == next.size }
 
@@ -150,7 +150,7 @@ simd fn link_words(take next: List<u32>, take bytes: List<u8>, found: [Word]) ->
 simd fn WordSearch.extend(edit self, edit endings: [Ending], links: Links, edit parts: Parts) {
   proved require @is_valid(links) and @found.is_empty() and parts.is_clear()
   proved require 0 < endings.size and every ending in endings { @can_hold(ending, links) }
-  proved require @depth < max_size and @saved.size + endings.size <= max_size
+  proved require @depth < max_rows and @saved.size + endings.size <= max_rows
   claim never panics
   claim terminates
   claim @is_valid(links) and parts.is_clear() and @next.size == old @next.size
@@ -192,7 +192,7 @@ simd fn WordSearch.extend(edit self, edit endings: [Ending], links: Links, edit 
 inline fn Ending.byte(self) -> u8 { u8.wrap(@letters.first) }
 
 inline fn Ending.has(self, row: Int) -> Bool {
-  claim if @row + @size <= max_size { result == (@row <= row < @row + @size) }
+  claim if @row + @size <= max_rows { result == (@row <= row < @row + @size) }
 
   u32(row) -% @row < @size
 }
@@ -213,8 +213,8 @@ inline fn WordSearch.add_word(edit self, word: Ending) {
   proved require @first_row <= word.row
     and 0 < word.size
     and word.row + word.size <= @first_row + @next.size
-  proved require @next.size <= max_size
-  proved require word.origins_at + word.size <= @origins.size and 0 < @depth <= max_size
+  proved require @next.size <= max_rows
+  proved require word.origins_at + word.size <= @origins.size and 0 < @depth <= max_rows
   proved require (@depth <= 8 or word.letters.rest < @saved.size)
     and every letters in @saved { letters.rest < @saved.size }
   claim never panics
@@ -270,7 +270,7 @@ type Parts {
 
 // Finds each part's size and first run, and returns how many parts there are.
 inline fn Parts.measure(edit self, runs: [ByteRun], ending: Ending, first: Int, last: Int) -> Int {
-  proved require @is_clear() and ending.is_in(runs, first, last) and runs.size <= max_size
+  proved require @is_clear() and ending.is_in(runs, first, last) and runs.size <= max_rows
   claim never panics
   claim @cover(result, runs, ending, ending.row + ending.size)
 
@@ -296,7 +296,7 @@ inline fn Parts.measure(edit self, runs: [ByteRun], ending: Ending, first: Int, 
 // Puts the parts' origins one after another.
 inline fn Parts.lay_out(edit self, count: Int, runs: [ByteRun], ending: Ending, start: u32) {
   proved require @cover(count, runs, ending, ending.row + ending.size)
-    and start + ending.size <= 2 * max_size
+    and start + ending.size <= 2 * max_rows
   claim never panics
   claim @lie_within(start, start + ending.size)
   claim every byte in 0..256 {

@@ -4,10 +4,10 @@
 // and then a bit for each gap, which says whether it was a break. That bit is predicted from
 // whether the next word would have fitted, so a tidy wrap costs almost nothing, and a ragged line
 // only costs more bits.
+import ./container { max_block_size }
 import ./estimates { Estimate, NumberModel }
 import ./positions { each_bit, list_bits, mask_at, rises_within }
 import ./range_coder { Coder, Decoder, Encoder }
-import ./runs { max_size }
 
 // The width can change after this many bytes.
 const stretch_size = 1 << 14
@@ -25,7 +25,7 @@ pub fn extract(edit text: [u8]) -> List<u8> {
 }
 
 pub fn restore(edit text: [u8], stream: [u8]) {
-  require text.size <= max_size
+  require text.size <= max_block_size
 
   claim never panics
   claim terminates
@@ -149,7 +149,7 @@ type Batch {
 simd fn Batch.find_gaps(edit self, text: [u8], start: Size, end: Size) {
   require start < end <= min(start + batch_size, text.size)
 
-  proved require @columns[0] <= text.size <= max_size
+  proved require @columns[0] <= text.size <= max_block_size
   claim never panics
   claim @columns[0] <= text.size
   claim end <= @gaps[@count] <= text.size and every i in 0..@count { @gaps[i] < text.size }
@@ -196,7 +196,7 @@ type Model {
 
 // Codes every gap, and writes `break_byte` at those that are breaks.
 simd fn code_gaps(edit coder: any Coder, edit text: [u8], widths: [Int], break_byte: u8) {
-  require text.size <= max_size, widths.size == text.size.ceil_div(stretch_size)
+  require text.size <= max_block_size, widths.size == text.size.ceil_div(stretch_size)
   require widths.all(width => 0 < width < 1 << 25)
 
   var at = next_gap(text, 0), batch = Batch {}, model = Model { column: columns_in(text, 0, at) }

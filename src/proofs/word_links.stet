@@ -16,9 +16,9 @@ spec fn WordSearch.can_hold(self, ending: Ending, links: Links) -> Bool {
 spec fn WordSearch.is_valid(self, links: Links) -> Bool {
   @first_row == links.buckets[@separator]
     and @first_row + @next.size == links.buckets[@separator + 1]
-    and 0 < @next.size <= max_size
+    and 0 < @next.size <= max_rows
     and @origins.size == 2 * @next.size + lanes
-    and 0 <= @depth <= max_size
+    and 0 <= @depth <= max_rows
     and (@depth <= 8 or @saved.size > 0)
     and (every letters in @saved { letters.rest < @saved.size })
     and (every ending in @found { ending.fits(links, @next.size, @saved.size) })
