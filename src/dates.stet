@@ -10,24 +10,24 @@ const longest_line = "Wednesday 30 September 1901  \r".size
 const shortest_line = "Friday 1 May 1901".size
 
 // It needn't be in the calendar. January is month 0.
-pub data Day { number: Int, month: Int, year: Int }
+pub data Date { day: Int, month: Int, year: Int }
 
 // Reads a date such as "7 May 1926".
-pub fn Day.parse(date: [u8]) -> Day? {
+pub fn Date.parse(text: [u8]) -> Date? {
   // A text may be all date lines, and searching such short ones for their spaces would be slow.
-  (first_space, last_space) = (if date.get(1) == ' ' { 1 } else { 2 }, date.size - 5)
-  month = try date.slice(first_space + 1, last_space)
-  if date[first_space] != ' ' or date[last_space] != ' ' { return none }
+  (first_space, last_space) = (if text.get(1) == ' ' { 1 } else { 2 }, text.size - 5)
+  month = try text.slice(first_space + 1, last_space)
+  if text[first_space] != ' ' or text[last_space] != ' ' { return none }
 
-  Day {
-    number: try date[..first_space].parse_digits(10),
+  Date {
+    day: try text[..first_space].parse_digits(10),
     month: try time.month_names.find_where(name => name.bytes == month),
-    year: try date[last_space + 1..].parse_digits(10),
+    year: try text[last_space + 1..].parse_digits(10),
   }
 }
 
-// Returns the day of a date line, which is given without its LF.
-pub fn day_of(line: [u8]) -> Day? { Day.parse(try after_weekday(line)) }
+// Returns the date of a date line, which is given without its LF.
+pub fn date_of(line: [u8]) -> Date? { Date.parse(try after_weekday(line)) }
 
 fn after_weekday(line: [u8]) -> [u8]? {
   if line.size < shortest_line { return none }
@@ -38,7 +38,7 @@ fn after_weekday(line: [u8]) -> [u8]? {
 }
 
 // The line's LF is at `end`.
-pub data DateLine { start: Size, end: Size, day: Day }
+pub data DateLine { start: Size, end: Size, date: Date }
 
 spec fn is_line(text: [u8], start: Int, end: Int) -> Bool {
   0 <= start <= end < text.size
@@ -54,37 +54,37 @@ pub fn next_date_line(text: [u8], from: Size) -> DateLine? {
   claim if result is some(line) {
     from <= line.start
       and is_line(text, line.start, line.end)
-      and day_of(text[line.start..line.end]) == line.day
+      and date_of(text[line.start..line.end]) == line.date
   }
 
   // No date line is passed over.
   claim every start in from..(result?.start else text.size), end in start..text.size {
-    if is_line(text, start, end) { day_of(text[start..end]) is none }
+    if is_line(text, start, end) { date_of(text[start..end]) is none }
   }
 
   var at = from
   while at + shortest_line < text.size {
     invariant from <= at <= text.size and (at == 0 or text[at - 1] == '\n')
     invariant every start in from..at, end in start..text.size {
-      if is_line(text, start, end) { day_of(text[start..end]) is none }
+      if is_line(text, start, end) { date_of(text[start..end]) is none }
     }
 
     // Any line that ends before `reach` is too short, so a run of those takes just one step.
     reach = at + shortest_line
     end = reach + try text[reach..].find('\n')
     start = if text[at..reach].find_last('\n') is some(size) { at + size + 1 } else { at }
-    if day_of(text[start..end]) is some(day) { return DateLine { start, end, day } }
+    if date_of(text[start..end]) is some(date) { return DateLine { start, end, date } }
     at = end + 1
   }
 
   none
 }
 
-// Each is as it was written, without its weekday.
-pub data Dates { first: Text, last: Text }
+// The dates of a text's first and last date lines, as they were written, without their weekdays.
+pub data WrittenSpan { first: Text, last: Text }
 
 pub type DateFinder {
-  pub readonly dates: Dates? = none,
+  pub readonly span: WrittenSpan? = none,
   line: List<u8> = [],  // The start of the unfinished line, with its spaces squeezed.
 }
 
@@ -111,14 +111,14 @@ fn DateFinder.extend_line(edit self, bytes: [u8]) {
 }
 
 fn DateFinder.end_line(edit self) {
-  if date_in(@line) is some(date) {
-    @dates = Dates { first: @dates?.first else date, last: date }
+  if written_date(@line) is some(date) {
+    @span = WrittenSpan { first: @span?.first else date, last: date }
   }
 
   @line.clear()
 }
 
-fn date_in(line: [u8]) -> Str? {
+fn written_date(line: [u8]) -> Str? {
   date = try after_weekday(line)
-  if Day.parse(date) is none { none } else { date.utf8() }
+  if Date.parse(date) is none { none } else { date.utf8() }
 }

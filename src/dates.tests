@@ -1,35 +1,35 @@
 // However the text is cut into parts, the answer has to be the same.
-fn dates_of(text: Str) -> Dates? {
+fn span_of(text: Str) -> WrittenSpan? {
   var whole = DateFinder.new()
   whole.add(text)
   for size in [1, 2, 7, 31] {
     var finder = DateFinder.new()
     for part in text.bytes.chunks(size) { finder.add(part) }
-    expect finder.dates == whole.dates
+    expect finder.span == whole.span
   }
 
-  whole.dates
+  whole.span
 }
 
-fn only(date: Str) -> Dates { Dates { first: date, last: date } }
+fn only(date: Str) -> WrittenSpan { WrittenSpan { first: date, last: date } }
 
 test "the first and last date lines are found, whatever the calendar says" {
   text = "Order!\nSunday 99 May 2000\nMonday 2 June 1950\n\nSaturday 00 February 0000\nOrder!\n"
-  expect dates_of(text) == Dates { first: "99 May 2000", last: "00 February 0000" }
-  expect dates_of(each("", "\n", "Order!\n")) is none
+  expect span_of(text) == WrittenSpan { first: "99 May 2000", last: "00 February 0000" }
+  expect span_of(each("", "\n", "Order!\n")) is none
 }
 
 test "any weekday goes with any month" {
   weekday = each("Monday", "Tuesday", "Wednesday", "Thursday", "Friday", "Saturday", "Sunday")
   for month in time.month_names {
-    expect dates_of("{weekday} 1 {month} 1901\n") == only("1 {month} 1901")
+    expect span_of("{weekday} 1 {month} 1901\n") == only("1 {month} 1901")
   }
 }
 
 test "any number of spaces may surround a date, before LF or CRLF" {
   (before, after) = (" ".repeat(each(0, 1, 100)), " ".repeat(each(0, 1, 2, 3, 100)))
   line = "{before}Wednesday 30 September 1901{after}{each("\n", "\r\n")}"
-  expect dates_of(line) == only("30 September 1901")
+  expect span_of(line) == only("30 September 1901")
 }
 
 test "lines that are nearly date lines" {
@@ -65,7 +65,7 @@ test "lines that are nearly date lines" {
     "Wednesday 30 September 1901    \r\r\n",
     "Wednesday 30 September 1901    \rx\n",
   ] {
-    expect dates_of(line) is none
+    expect span_of(line) is none
     expect next_date_line(line, 0) is none
   }
 }
@@ -77,10 +77,10 @@ test "a long line takes no more memory than a short one" {
   expect finder.line.size <= 31
 }
 
-test "a day is its three numbers, with or without a leading zero" {
-  expect Day.parse(each("7 May 1926", "07 May 1926")) == Day { number: 7, month: 4, year: 1926 }
-  expect Day.parse("99 February 0000") == Day { number: 99, month: 1, year: 0 }
-  expect day_of("  Sunday 07 May 1926 \r") == Day.parse("7 May 1926")
+test "a date is its three numbers, with or without a leading zero" {
+  expect Date.parse(each("7 May 1926", "07 May 1926")) == Date { day: 7, month: 4, year: 1926 }
+  expect Date.parse("99 February 0000") == Date { day: 99, month: 1, year: 0 }
+  expect date_of("  Sunday 07 May 1926 \r") == Date.parse("7 May 1926")
 }
 
 test "texts that are nearly dates" {
@@ -90,7 +90,7 @@ test "texts that are nearly dates" {
     "7 May +926", "7 May 1_26", "7  May 1926", "7 May  1926", " 7 May 1926", "7 May 1926 ",
     "7 May 1926\n", "7 May 1926\r", "7\tMay 1926", "٧ May 1926", "Friday 7 May 1926",
   ] {
-    expect Day.parse(date) is none
+    expect Date.parse(date) is none
   }
 }
 
@@ -98,7 +98,7 @@ test "the shortest date line is found after any number of short lines, or a line
   count = each(0..40)
   before = each("\n".repeat(count), "x\n".repeat(count), "x".repeat(count) + "\n")
   text = before + "Friday 1 May 1901\n"
-  day = Day { number: 1, month: 4, year: 1901 }
-  expect next_date_line(text, 0) == DateLine { start: before.size, end: text.size - 1, day }
+  date = Date { day: 1, month: 4, year: 1901 }
+  expect next_date_line(text, 0) == DateLine { start: before.size, end: text.size - 1, date }
   expect next_date_line(text, text.size) is none
 }

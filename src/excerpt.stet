@@ -1,6 +1,6 @@
 // Cuts one day out of a text that arrives in parts. The day begins with the first date line that
 // has its date, and ends just before the next one that has another.
-import ./dates { Day }
+import ./dates { Date }
 import ./held_line { HeldLine }
 
 // Where the text has got to, with respect to the day.
@@ -20,7 +20,7 @@ pub data Clipping { held: HeldLine = HeldLine.new(), text: [u8] = [] }
 spec fn Clipping.bytes(self) -> [u8] { @held.bytes() + @text }
 
 pub type Excerpt {
-  day: Day,
+  date: Date,
   stage: Stage = :before,
   line: HeldLine? = HeldLine.new(),  // The unfinished line, or none if it can't be a date line.
 }
@@ -29,7 +29,7 @@ spec fn Excerpt.held_bytes(self) -> [u8] {
   if @line is some(line) { line.bytes() } else { [] }
 }
 
-pub fn Excerpt.new(day: Day) -> Excerpt { Excerpt { day } }
+pub fn Excerpt.new(date: Date) -> Excerpt { Excerpt { date } }
 
 pub fn Excerpt.add(edit self, part: [u8]) -> Clipping {
   // Nothing comes out before the day has begun, or once it has ended.
@@ -60,7 +60,7 @@ pub fn Excerpt.add(edit self, part: [u8]) -> Clipping {
     }
   }
 
-  if @line?.day() is some(day) { @stage = stage_from_date_line(@stage, day == @day) }
+  if @line?.date() is some(date) { @stage = stage_from_date_line(@stage, date == @date) }
   if @stage == :after { return Clipping {} }
 
   has_first_line = @stage == :within
@@ -82,7 +82,7 @@ fn Excerpt.add_lines(edit self, part: [u8], first_start: Size) -> (Size, Size) {
   var from = 0, at = first_start
   while dates.next_date_line(part, at) is some(line) {
     if @stage == :before { from = line.start }
-    @stage = stage_from_date_line(@stage, line.day == @day)
+    @stage = stage_from_date_line(@stage, line.date == @date)
     if @stage == :after { return (from, line.start) }
     at = line.end + 1
   }

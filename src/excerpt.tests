@@ -4,7 +4,7 @@ import ./plain_day
 fn Clipping.list(take self) -> List<u8> { concat([@held.take_bytes(1 << 20), @text]) }
 
 fn cut_out(text: [u8], date: Str, part_size: Size) -> List<u8>? {
-  var excerpt = Excerpt.new(Day.parse(date) else panic("{date} is no date")), kept = List<u8>()
+  var excerpt = Excerpt.new(Date.parse(date) else panic("{date} is no date")), kept = List<u8>()
   for part in text.chunks(part_size) { kept.append(excerpt.add(part).list()) }
   last = excerpt.finish() else {
     expect kept.is_empty()

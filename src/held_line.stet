@@ -1,6 +1,6 @@
 // Holds the start of a line until its end shows whether it's a date line. Any number of spaces may
 // surround a date, so they're counted and not kept.
-import ./dates { Day }
+import ./dates { Date }
 
 // No date line has more stretches than this.
 const max_stretches = " Wednesday 30 September 1901 \r".size
@@ -57,12 +57,12 @@ pub fn HeldLine.plus(self, bytes: [u8]) -> HeldLine? {
   HeldLine { stretches }
 }
 
-// Returns the day that the line has, if it's a date line once an LF is added.
-pub fn HeldLine.day(self) -> Day? {
+// Returns the date that the line has, if it's a date line once an LF is added.
+pub fn HeldLine.date(self) -> Date? {
   // Two spaces are enough to show that words aren't singly spaced.
   var squeezed = List<u8>()
   for stretch in @stretches { squeezed.grow_by(min(stretch.size, 2), stretch.byte) }
-  dates.day_of(squeezed)
+  dates.date_of(squeezed)
 }
 
 // Removes the line's first `limit` bytes, or all that it has, and returns them.

@@ -8,7 +8,7 @@ test "a date line is held and given back whole, however it's cut up" {
   (before, after) = (" ".repeat(each(0, 1, 100)), " ".repeat(each(0, 1, 2, 100)))
   line = "{before}Wednesday 30 September 1900{after}{each("", "\r")}"
   var whole = held(line, each(1, 7, 1000)) else panic("it wasn't held")
-  expect whole.day() == Day { number: 30, month: 8, year: 1900 }
+  expect whole.date() == Date { day: 30, month: 8, year: 1900 }
 
   limit = each(1, 16, 1000)
   for chunk in line.bytes.chunks(limit) { expect whole.take_bytes(limit) == chunk }
@@ -17,7 +17,7 @@ test "a date line is held and given back whole, however it's cut up" {
 
 test "counting spaces doesn't make a date line of one that isn't" {
   line = each("", "   ", "Friday  7 May 1926", "Friday 7   May 1926", "Friday 7 May 1926\r ")
-  expect held(line, each(1, 1000)) is some(whole) and whole.day() is none
+  expect held(line, each(1, 1000)) is some(whole) and whole.date() is none
 }
 
 test "a line is let go once it's too long, and spaces take no room" {

@@ -1,13 +1,13 @@
 // Accounts for a damaged archive, given its intact blocks in order: what's skipped, where the
 // breaks are, and what each piece between them holds.
 import ./container { BlockSize, archive_header_size, block_header_size }
-import ./dates { DateFinder, Dates }
+import ./dates { DateFinder, WrittenSpan }
 import ./search { Intact, Sequel, Start }
 
 pub data Break { offset: Int, skipped: Int }
 
 // A line of the report.
-pub type Entry = intact(size: Int, dates: Dates?) | damaged(Break)
+pub type Entry = intact(size: Int, span: WrittenSpan?) | damaged(Break)
 
 pub fn Entry.line(self) -> Text {
   match self {
@@ -96,5 +96,5 @@ fn Ledger.break_at(edit self, offset: Size) -> List<Entry> {
 }
 
 fn Ledger.piece(self) -> List<Entry> {
-  if @piece_size == 0 { [] } else { [:intact(@piece_size, @finder.dates)] }
+  if @piece_size == 0 { [] } else { [:intact(@piece_size, @finder.span)] }
 }

@@ -11,7 +11,7 @@ import unix { FileInfo }
 import ./archive { Refusal }
 import ./block { Checking }
 import ./container { BlockSize }
-import ./dates { Day }
+import ./dates { Date }
 import ./input { Input }
 import ./new_files { NewFiles }
 import ./one_day { NoSitting }
@@ -132,7 +132,7 @@ fn generate(options: Generating) {
 type Conversion =
   | pack(BlockSize, Checking)
   | unpack
-  | unpack_day(Day)
+  | unpack_day(Date)
   | salvage(Marking, stderr: Target)
 
 // Salvaging a damaged archive sets `exit_code` and succeeds, so that the output is saved.
@@ -140,7 +140,7 @@ fn Conversion.run(self, input: Input, take to: Output, edit exit_code: u8) -> Ou
   match self {
     :pack(block_size, checking) => archive.pack(input, block_size, checking, to)
     :unpack => archive.unpack(input.reader(), to, Output.add)
-    :unpack_day(day) => one_day.unpack(input.reader(), day, to)
+    :unpack_day(date) => one_day.unpack(input.reader(), date, to)
     :salvage(marking, stderr) => {
       report_to = to.open_report(stderr)
       (written, condition) = salvage.run(input.reader(), marking, to, report_to)
@@ -179,9 +179,9 @@ fn pack(file: Path?, options: Packing) -> u8 {
 
 fn unpack(file: Path?, options: Unpacking) -> u8 {
   out = options.out?.path()
-  date = options.day else return convert(file, out, :unpack)
-  day = Day.parse(date) else fail Misuse { message: "--day has to be a date, such as 7 May 1926" }
-  convert(file, out, :unpack_day(day))
+  text = options.day else return convert(file, out, :unpack)
+  date = Date.parse(text) else fail Misuse { message: "--day has to be a date, such as 7 May 1926" }
+  convert(file, out, :unpack_day(date))
 }
 
 fn salvage_archive(file: Path?, options: Salvaging) -> u8 {

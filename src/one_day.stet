@@ -4,7 +4,7 @@
 import io
 import tasks
 import ./archive
-import ./dates { Day }
+import ./dates { Date }
 import ./excerpt { Clipping, Excerpt }
 import ./output { Output }
 
@@ -27,11 +27,12 @@ fn write(take clipping: Clipping, edit output: Output) {
   if not clipping.text.is_empty() { output.add(clipping.text) }
 }
 
-pub fn unpack(take input: io.Reader, day: Day, take output: Output) -> Output {
+pub fn unpack(take input: io.Reader, date: Date, take output: Output) -> Output {
   // It only succeeds, or says that there was no sitting, if the whole archive was accepted.
   claim if succeeds or fails NoSitting(_) { archive.unpack returned _ }
 
-  var writer = archive.unpack(input, DayWriter { excerpt: Excerpt.new(day), output }, DayWriter.add)
+  var writer =
+    archive.unpack(input, DayWriter { excerpt: Excerpt.new(date), output }, DayWriter.add)
   write(writer.excerpt.finish() else fail NoSitting {}, edit writer.output)
   take writer.output
 }
