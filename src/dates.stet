@@ -1,12 +1,9 @@
-// Reads dates and date lines, and finds the first and last of a text that arrives in parts.
+// Reads dates and date lines.
 import time
 
 const weekdays = ["Monday", "Tuesday", "Wednesday", "Thursday", "Friday", "Saturday", "Sunday"]
 
-// No date line is longer than this, once its spaces have been squeezed.
-const longest_line = "Wednesday 30 September 1901  \r".size
-
-// Nor is any shorter than this, without its LF.
+// No date line is shorter than this, without its LF.
 const shortest_line = "Friday 1 May 1901".size
 
 // It needn't be in the calendar. January is month 0.
@@ -28,6 +25,12 @@ pub fn Date.parse(text: [u8]) -> Date? {
 
 // Returns the date of a date line, which is given without its LF.
 pub fn date_of(line: [u8]) -> Date? { Date.parse(try after_weekday(line)) }
+
+// Returns that date as it's written, without its weekday.
+pub fn written_date(line: [u8]) -> Str? {
+  text = try after_weekday(line)
+  if Date.parse(text) is none { none } else { text.utf8() }
+}
 
 fn after_weekday(line: [u8]) -> [u8]? {
   if line.size < shortest_line { return none }
@@ -78,47 +81,4 @@ pub fn next_date_line(text: [u8], from: Size) -> DateLine? {
   }
 
   none
-}
-
-// The dates of a text's first and last date lines, as they were written, without their weekdays.
-pub data WrittenSpan { first: Text, last: Text }
-
-pub type DateFinder {
-  pub readonly span: WrittenSpan? = none,
-  line: List<u8> = [],  // The start of the unfinished line, with its spaces squeezed.
-}
-
-pub fn DateFinder.new() -> DateFinder { DateFinder {} }
-
-pub fn DateFinder.add(edit self, part: [u8]) {
-  var start = 0
-  while part[start..].find('\n') is some(size) {
-    @extend_line(part[start..start + size])
-    @end_line()
-    start += size + 1
-  }
-
-  @extend_line(part[start..])
-}
-
-// Any number of spaces may surround a date. So this drops those that begin the line, and keeps only
-// two of any other run, which still shows that words aren't singly spaced.
-fn DateFinder.extend_line(edit self, bytes: [u8]) {
-  for byte in bytes {
-    if @line.size > longest_line { return }
-    if byte != ' ' or not (@line.is_empty() or @line.ends_with("  ")) { @line.push(byte) }
-  }
-}
-
-fn DateFinder.end_line(edit self) {
-  if written_date(@line) is some(date) {
-    @span = WrittenSpan { first: @span?.first else date, last: date }
-  }
-
-  @line.clear()
-}
-
-fn written_date(line: [u8]) -> Str? {
-  date = try after_weekday(line)
-  if Date.parse(date) is none { none } else { date.utf8() }
 }

@@ -57,13 +57,16 @@ pub fn HeldLine.plus(self, bytes: [u8]) -> HeldLine? {
   HeldLine { stretches }
 }
 
-// Returns the date that the line has, if it's a date line once an LF is added.
-pub fn HeldLine.date(self) -> Date? {
-  // Two spaces are enough to show that words aren't singly spaced.
-  var squeezed = List<u8>()
-  for stretch in @stretches { squeezed.grow_by(min(stretch.size, 2), stretch.byte) }
-  dates.date_of(squeezed)
+// Returns a short line that's a date line just if this one is, and has the same date. It keeps two
+// spaces of any run, which is enough to show that words aren't singly spaced.
+pub fn HeldLine.squeezed(self) -> List<u8> {
+  var bytes = List<u8>()
+  for stretch in @stretches { bytes.grow_by(min(stretch.size, 2), stretch.byte) }
+  bytes
 }
+
+// Returns the date that the line has, if it's a date line once an LF is added.
+pub fn HeldLine.date(self) -> Date? { dates.date_of(@squeezed()) }
 
 // Removes the line's first `limit` bytes, or all that it has, and returns them.
 pub fn HeldLine.take_bytes(edit self, limit: Size) -> List<u8> {

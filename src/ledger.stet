@@ -1,7 +1,7 @@
 // Accounts for a damaged archive, given its intact blocks in order: what's skipped, where the
 // breaks are, and what each piece between them holds.
 import ./container { BlockSize, archive_header_size, block_header_size }
-import ./dates { DateFinder, WrittenSpan }
+import ./date_finder { DateFinder, WrittenSpan }
 import ./search { Intact, Sequel, Start }
 
 pub data Break { offset: Int, skipped: Int }
