@@ -48,12 +48,58 @@ type Standing =
   // Every header from the file's start up to this one is the sequel of the one before.
   | anchored
 
+// README.md's rule for passing over a block, whatever its payload holds.
+fn can_pass_over(place: Place, standing: Standing) -> Bool {
+  next_header_continues_it = place.sequel != :nothing
+  own_header_continues_the_last = standing != :stray
+  next_header_continues_it and own_header_continues_the_last
+}
+
+// Where the next header is due, and the standing of one that's there. The bytes before it are
+// accounted for, so blocks are only looked for in them if they go across it.
+data Boundary { offset: Int, standing: Standing }
+
+fn Boundary.standing_at(self, offset: Size) -> Standing {
+  if offset == @offset { @standing } else { :stray }
+}
+
+// The offset that the search tries next, and its boundary from then on.
+data Step { to: Int, boundary: Boundary }
+
+// The next header has the same standing, since it continues this one.
+fn step_over(place: Place, standing: Standing, has_good_payload: Bool) -> Step {
+  // Unless it's anchored, a damaged block may only seem to cover the owner's later blocks.
+  may_hide_blocks = not has_good_payload and standing != :anchored
+  to = if may_hide_blocks { place.offset + 1 } else { place.end() }
+  Step { to, boundary: Boundary { offset: place.end(), standing } }
+}
+
+fn step_past_intact(place: Place) -> Step {
+  end = place.end()
+  if place.sequel == :nothing {
+    Step { to: first_header_across(end), boundary: Boundary { offset: end, standing: :stray } }
+  } else {
+    Step { to: end, boundary: Boundary { offset: end, standing: :follows } }
+  }
+}
+
+// A block that has lost its last bytes still looks good if the next header begins with the same
+// ones. That header then lies across the block's `end`, so the search steps back to the first
+// offset where one could. A header that's wholly inside a good block is taken for part of its
+// contents.
+fn first_header_across(end: Int) -> Int { end - block_header_size + 1 }
+
+// What the search makes of the bytes at one offset.
+type Verdict =
+  | junk
+  | passed_over(Place, Standing, Candidate?)  // It has a candidate unless its payload is damaged.
+  | intact(Intact)
+
 pub type BlockSearch {
   pub readonly start: Start?,
   input: io.Reader,
   checks: RangeChecks = RangeChecks.new(),
-  covered_to: Int = 0,          // Blocks are only looked for before this if they go across it.
-  standing: Standing = :stray,  // That of the next header to be tried.
+  boundary: Boundary,
 }
 
 pub fn BlockSearch.new(take input: io.Reader) -> BlockSearch {
@@ -63,17 +109,16 @@ pub fn BlockSearch.new(take input: io.Reader) -> BlockSearch {
   }
 
   chain = container.read_archive_header(input.buffered()) catch _ {
-    return BlockSearch { start: none, input }
+    return BlockSearch { start: none, input, boundary: Boundary { offset: 0, standing: :stray } }
   }
 
   sequel = sequel_of(chain.check, input.buffered()[archive_header_size..])
   start = Start { block_size: chain.block_size, sequel }
-  if sequel == :nothing {
-    return BlockSearch { start, input, covered_to: archive_header_size }
-  }
 
-  input.skip(archive_header_size)
-  BlockSearch { start, input, standing: :anchored }
+  // With no sequel, the starting header may have lost its last bytes, so the search begins in it.
+  standing: Standing = if sequel == :nothing { :stray } else { :anchored }
+  if standing == :anchored { input.skip(archive_header_size) }
+  BlockSearch { start, input, boundary: Boundary { offset: archive_header_size, standing } }
 }
 
 pub fn BlockSearch.position(self) -> Size { @input.position() }
@@ -81,8 +126,8 @@ pub fn BlockSearch.position(self) -> Size { @input.position() }
 // Returns none once it has come to the end of the file.
 pub fn BlockSearch.next(edit self) -> Candidate? {
   while @input.fill(1) > 0 {
-    if @position() < @covered_to {
-      @look_for_overlap()
+    if @position() < @boundary.offset {
+      @move(@look_for_overlap())
     } else if @look_for_block() is some(candidate) {
       return candidate
     }
@@ -93,43 +138,41 @@ pub fn BlockSearch.next(edit self) -> Candidate? {
 
 // Tries the present offset, and moves on by a byte or more.
 fn BlockSearch.look_for_block(edit self) -> Candidate? {
-  standing = replace(edit @standing, :stray)
-  if @place_at(@position()) is some(place) {
-    can_pass_over = standing != :stray and place.sequel != :nothing
-    if can_pass_over { @standing = standing }
-    if @has_good_payload(place) {
-      candidate: Candidate = :packed(place, payload_of(place, @input).list())
-
-      // Whether or not this one unpacks, the search goes on from the header that continues it.
-      if can_pass_over {
-        @skip_to(place.end())
-        return candidate
-      }
-
-      if candidate.unpack() is some(intact) {
-        @move_past_intact(place)
-        return :intact(intact)
-      }
-    } else if can_pass_over and standing == :anchored {
-      @skip_to(place.end())
-      return none
-    } else if can_pass_over {
-      @covered_to = place.end()
+  match take @judge() {
+    :junk => {
+      @input.skip(1)
+      none
+    }
+    :passed_over(place, standing, candidate) => {
+      @move(step_over(place, standing, has_good_payload: candidate is not none))
+      candidate
+    }
+    :intact(intact) => {
+      @move(step_past_intact(intact.place))
+      :intact(intact)
     }
   }
-
-  @input.skip(1)
-  none
 }
 
-fn BlockSearch.move_past_intact(edit self, place: Place) {
-  if place.sequel == :nothing {
-    @covered_to = place.end()
-    @skip_to(place.end() - block_header_size + 1)
-  } else {
-    @standing = :follows
-    @skip_to(place.end())
-  }
+inline fn BlockSearch.judge(edit self) -> Verdict {
+  place = @place_at(@position()) else return :junk
+  standing = @boundary.standing_at(place.offset)
+  candidate = @candidate_at(place)
+
+  // The search goes on in the same way whether or not this unpacks, so it needn't wait to see.
+  if can_pass_over(place, standing) { return :passed_over(place, standing, candidate) }
+
+  // Any other has to be unpacked now, since nothing else tells it from junk.
+  if candidate?.unpack() is some(intact) { :intact(intact) } else { :junk }
+}
+
+inline fn BlockSearch.candidate_at(edit self, place: Place) -> Candidate? {
+  if @has_good_payload(place) { :packed(place, payload_of(place, @input).list()) } else { none }
+}
+
+fn BlockSearch.move(edit self, step: Step) {
+  @input.skip(step.to - @position())
+  @boundary = step.boundary
 }
 
 // Blocks inside another belong to an archive that it holds. But a run of good blocks that goes
@@ -141,20 +184,20 @@ fn BlockSearch.move_past_intact(edit self, place: Place) {
 //
 // An inner block can go across too, if it ends with the bytes that the next outer header begins
 // with. Only anchored headers can tell it from the owner's.
-fn BlockSearch.look_for_overlap(edit self) {
-  var offset = @position()
-  while @place_at(offset) is some(place) and @has_good_payload(place) {
-    if place.end() > @covered_to {
-      @covered_to = @position()
-      @standing = :stray
-      return
+fn BlockSearch.look_for_overlap(edit self) -> Step {
+  from = @position()
+  var run_end = from
+  while @place_at(run_end) is some(place) and @has_good_payload(place) {
+    if place.end() > @boundary.offset {
+      // The run is kept, so its bytes weren't accounted for after all.
+      return Step { to: from, boundary: Boundary { offset: from, standing: :stray } }
     }
 
-    offset = place.end()
-    if offset == @covered_to or place.sequel != :block { break }
+    run_end = place.end()
+    if run_end == @boundary.offset or place.sequel != :block { break }
   }
 
-  @skip_to(max(offset - block_header_size, @position()) + 1)
+  Step { to: max(first_header_across(run_end), from + 1), boundary: @boundary }
 }
 
 // Buffers what would be the block at `offset`, and the header after it. Returns none if no payload
@@ -194,5 +237,3 @@ fn payload_of(place: Place, input: io.Reader) -> [u8] {
   from_header = input.buffered()[place.offset - input.position()..]
   from_header[block_header_size..place.header.size_with_payload()]
 }
-
-fn BlockSearch.skip_to(edit self, offset: Int) { @input.skip(offset - @position()) }
