@@ -18,7 +18,7 @@ pub fn DateFinder.add(edit self, part: [u8]) {
   is_at_line_start = @line?.is_empty() else false
   if not is_at_line_start {
     first_end = part.find_or_end('\n')
-    @line = @line?.plus(part[..first_end])
+    @line = @line.take()?.plus(part[..first_end])
     if first_end == part.size { return }
     if @line is some(held) { @add_line(held.squeezed()) }
     at = first_end + 1

@@ -35,12 +35,14 @@ pub spec fn HeldLine.bytes(self) -> [u8] { spelled(@stretches) }
 pub fn HeldLine.new() -> HeldLine { HeldLine {} }
 
 // Returns the line with these bytes added, or none if that's too long to be a date line.
-pub fn HeldLine.plus(self, bytes: [u8]) -> HeldLine? {
-  claim if result is some(longer) { longer.bytes() == @bytes() + bytes }
+pub fn HeldLine.plus(take self, bytes: [u8]) -> HeldLine? {
+  claim if result is some(longer) { longer.bytes() == old @bytes() + bytes }
 
-  var stretches = copy @stretches, at = 0
+  spec before = @bytes()
+  var stretches = take @stretches, at = 0
+  if not bytes.is_empty() { stretches.reserve_exact(max_stretches - stretches.size) }
   while at < bytes.size {
-    invariant at <= bytes.size and spelled(stretches) == @bytes() + bytes[..at]
+    invariant at <= bytes.size and spelled(stretches) == before + bytes[..at]
 
     byte = bytes[at]
     end = if byte == ' ' { bytes.skip(at, " ") } else { at + 1 }
@@ -61,7 +63,12 @@ pub fn HeldLine.plus(self, bytes: [u8]) -> HeldLine? {
 // spaces of any run, which is enough to show that words aren't singly spaced.
 pub fn HeldLine.squeezed(self) -> List<u8> {
   var bytes = List<u8>()
-  for stretch in @stretches { bytes.grow_by(min(stretch.size, 2), stretch.byte) }
+  bytes.reserve_exact(2 * @stretches.size)
+  for stretch in @stretches {
+    bytes.push(stretch.byte)
+    if stretch.size > 1 { bytes.push(stretch.byte) }
+  }
+
   bytes
 }
 
