@@ -91,10 +91,10 @@ fn ArchiveReader.next(edit self) -> Located? {
 }
 
 // Adds each block to `destination` only after it has passed its checks.
-pub fn unpack<D: Owned>(
+pub fn unpack<D: Owned, E: Copy>(
   take input: io.Reader,
   take destination: D,
-  add: concurrent fn(edit D, [u8]) fails io.Error,
+  add: concurrent fn(edit D, [u8]) fails E,
 ) -> D {
   // An archive is only accepted once its end marker has been read, and no block was refused.
   claim if succeeds {

@@ -6,7 +6,6 @@ import cores
 import io
 import settings
 import system { Disk, Fs }
-import tasks
 import unix { FileInfo }
 import ./archive { Refusal }
 import ./block { Checking }
@@ -18,6 +17,7 @@ import ./one_day { NoSitting }
 import ./output { Output, Target }
 import ./salvage { Marking }
 import ./savings
+import ./signals { Interrupted }
 import ./transcript { Transcript }
 
 // Makes up parliamentary transcripts, and packs those or any other file.
@@ -85,7 +85,6 @@ type Width = Int where 1 <= it <= 1000
 type ByteCount = Text
 
 type Misuse { message: Text }
-type Interrupted {}
 type NothingIntact {}
 
 const default_block_size = 4 << 20
@@ -122,7 +121,7 @@ fn generate(options: Generating) {
       to.add(sitting)
 
       // Nothing else in this loop waits, so it wouldn't notice a signal.
-      if not tasks.yield_now() { fail Interrupted {} }
+      signals.stop_if_signaled()
     }
 
     to

@@ -2,11 +2,11 @@
 //
 // The blocks after the day are unpacked too, so that a damaged archive is still refused.
 import io
-import tasks
 import ./archive
 import ./dates { Date }
 import ./excerpt { Clipping, Excerpt }
 import ./output { Output }
+import ./signals
 
 // A held line may have any number of spaces, so it's written this many bytes at a time.
 const chunk_size = 1 << 20
@@ -18,7 +18,7 @@ type DayWriter { excerpt: Excerpt, output: Output }
 fn DayWriter.add(edit self, contents: [u8]) {
   // Most blocks write nothing, and one read can hold gigabytes of them, so no other wait may come
   // along to notice a signal.
-  if not tasks.yield_now() { fail io.Error { path: "the archive", reason: :canceled } }
+  signals.stop_if_signaled()
   write(@excerpt.add(contents), edit @output)
 }
 

@@ -3,9 +3,7 @@
 import cores
 import file_changes { Writer }
 import io
-import sockets { SignalQueue }
-import tasks
-import unix { SignalKind }
+import ./signals { Interrupted }
 
 // A file is synced each time that it has grown by this much. The disk then works while the other
 // threads do, and little is left for the sync at the end, which they would all wait for.
@@ -13,9 +11,6 @@ const sync_interval = 8 << 20
 
 // A write that can be canceled is slow, so it waits for this many bytes.
 const batch_size = 64 << 10
-
-// SIGTERM and SIGHUP end a save after this long, even if it's still working.
-const grace = 30s
 
 pub type Output =
   | file(Writer)
@@ -59,7 +54,7 @@ pub fn Output.add(edit self, bytes: [u8]) {
 pub fn Output.flush(edit self) {
   if edit self is :cancelable(stream, unwritten) {
     cores.without_blocking(() => stream.add(unwritten)) catch cores.Interrupted(_) {
-      fail stream.error(:canceled)
+      fail Interrupted {}
     }
 
     unwritten.clear()
@@ -91,58 +86,17 @@ pub fn Target.write<E>(self, fill: fn(take Output) -> Output fails E | io.Error)
   }
 }
 
-// A signal cancels `fill`, so that the temporary file is removed before the program ends. Signals
-// are caught only here: other runs leave nothing behind, and a caught signal has to wait for the
-// blocks in hand, or for a pipe's reader.
-//
-// `until_signal` would end the program at a second Ctrl-C. So that goes to a queue instead, where
-// any number of presses do no more than one.
+// Signals are caught only here, so that the temporary file is removed. Other runs leave nothing
+// behind, and a caught signal has to wait for the blocks in hand, or for a pipe's reader.
 fn save<E>(path: Path, fill: fn(take Output) -> Output fails E | io.Error) {
-  (was_stopped, received) = sockets.until_signal([:term, :hup], grace, () => {
-    sockets.receive_signals(unless_ignored([:int]), presses => {
-      tasks.cancel_when(() => save_unless_stopped(path, presses, fill), () => _ = presses.next())
+  signals.end_after_cleanup((edit watch) => {
+    file_changes.save_by_writer(path, (edit writer) => {
+      writer = writer_of(fill(:file(writer.take())))
+
+      // The input may only have ended because Ctrl-C stopped the program that was writing it.
+      watch.stop_if_signaled()
     })
   })
-
-  if was_stopped or received is not none { end_by(received else :int) }
-}
-
-// Returns whether the run was told to stop, in which case no failure is worth reporting.
-fn save_unless_stopped<E>(
-  path: Path,
-  presses: SignalQueue,
-  fill: fn(take Output) -> Output fails E | io.Error,
-) -> Bool {
-  var was_stopped = false
-  file_changes.save_by_writer(path, (edit writer) => {
-    writer = writer_of(fill(:file(writer.take())))
-
-    // The input may only have ended because Ctrl-C stopped the program that was writing it.
-    was_stopped = is_stopped(presses)
-    if was_stopped { fail io.error(path, :canceled) }
-  }) catch e {
-    if was_stopped or is_stopped(presses) { return true }
-    fail e
-  }
-
-  is_stopped(presses)
-}
-
-// This uses up a press that hasn't yet canceled the task.
-fn is_stopped(presses: SignalQueue) -> Bool {
-  tasks.is_canceled() or presses.next(wait: 0s) is not none
-}
-
-// A queue would catch even a signal that was ignored at startup, as Ctrl-C is in a background job.
-fn unless_ignored(signals: [SignalKind]) -> List<SignalKind> {
-  :held(level, caught) = Signals.catch(signals, false, grace.ms()) else return []
-  if Signals.release(level, false) is some(signal) { end_by(signal) }
-  caught
-}
-
-fn end_by(signal: SignalKind) {
-  Signals.exit_with_signal(signal)
-  tasks.quit(signal.exit_code())
 }
 
 fn writer_of(take output: Output) -> Writer {
