@@ -10,6 +10,7 @@ import ./damage { Damage }
 import ./input { Input }
 import ./modelling
 import ./output { Output }
+import ./sink { Sink }
 
 // Says why an archive was refused, and where in it the bad header or block begins.
 pub data Refusal { damage: Damage, offset: Int }
@@ -91,11 +92,7 @@ fn ArchiveReader.next(edit self) -> Located? {
 }
 
 // Adds each block to `destination` only after it has passed its checks.
-pub fn unpack<D: Owned, E: Copy>(
-  take input: io.Reader,
-  take destination: D,
-  add: concurrent fn(edit D, [u8]) fails E,
-) -> D {
+pub fn unpack<S: Sink + Owned>(take input: io.Reader, take destination: S) -> S {
   // An archive is only accepted once its end marker has been read, and no block was refused.
   claim if succeeds {
     Chain.read_header returned none and block.unpack never failed
@@ -111,7 +108,7 @@ pub fn unpack<D: Owned, E: Copy>(
     located => block.unpack(located.packed) catch damage {
       fail Refusal { damage, offset: located.offset }
     },
-    (edit so_far, take contents) => add(edit so_far, contents),
+    (edit so_far, take contents) => so_far.add(contents),
   )
 
   written

@@ -10,6 +10,7 @@ import unix { FileInfo }
 import ./archive { Refusal }
 import ./block { Checking }
 import ./container { BlockSize }
+import ./damage_report { Report }
 import ./dates { Date }
 import ./input { Input }
 import ./new_files { NewFiles }
@@ -18,6 +19,7 @@ import ./output { Output, Target }
 import ./salvage { Marking }
 import ./savings
 import ./signals { Interrupted }
+import ./sink { Nowhere }
 import ./transcript { Transcript }
 
 // Makes up parliamentary transcripts, and packs those or any other file.
@@ -138,10 +140,10 @@ type Conversion =
 fn Conversion.run(self, input: Input, take to: Output, edit exit_code: u8) -> Output {
   match self {
     :pack(block_size, checking) => archive.pack(input, block_size, checking, to)
-    :unpack => archive.unpack(input.reader(), to, Output.add)
+    :unpack => archive.unpack(input.reader(), to)
     :unpack_day(date) => one_day.unpack(input.reader(), date, to)
     :salvage(marking, stderr) => {
-      report_to = to.open_report(stderr)
+      report_to = Report.on_standard_error(stderr, to)
       (written, condition) = salvage.run(input.reader(), marking, to, report_to)
       if condition == :ruined { fail NothingIntact {} }
       if condition == :damaged { exit_code = 3 }
@@ -193,13 +195,14 @@ fn salvage_archive(file: Path?, options: Salvaging) -> u8 {
 
 fn check(file: Path?) {
   refuse_same_file(file, none)
-  _ = archive.unpack(io.reader_or_stdin(file), Output.nowhere, Output.add)
+  _ = archive.unpack(io.reader_or_stdin(file), Nowhere {})
   io.write_stdout("ok\n")
 }
 
 fn check_all(file: Path?) -> u8 {
   refuse_same_file(file, none)
-  (_, condition) = salvage.run(io.reader_or_stdin(file), :unmarked, :nowhere, :standard_output)
+  (_, condition) =
+    salvage.run(io.reader_or_stdin(file), :unmarked, Nowhere {}, Report.on_standard_output())
   if condition != :sound { return 1 }
   io.write_stdout("ok\n")
   0
@@ -239,7 +242,7 @@ fn run_and_report(command: Command) -> u8 {
   claim before io.report(_, _) { reads_standard_error returned false }
 
   // The only other way there is for the report of `salvage`, which looks for itself.
-  claim never uses Log except [io.report, Output.add]
+  claim never uses Log except [io.report, Report.add]
 
   is_silent = reads_standard_error(command)
   run(command) catch e {

@@ -7,6 +7,7 @@ import ./dates { Date }
 import ./excerpt { Clipping, Excerpt }
 import ./output { Output }
 import ./signals
+import ./sink { Sink }
 
 // A held line may have any number of spaces, so it's written this many bytes at a time.
 const chunk_size = 1 << 20
@@ -15,11 +16,13 @@ pub type NoSitting {}
 
 type DayWriter { excerpt: Excerpt, output: Output }
 
-fn DayWriter.add(edit self, contents: [u8]) {
-  // Most blocks write nothing, and one read can hold gigabytes of them, so no other wait may come
-  // along to notice a signal.
-  signals.stop_if_signaled()
-  write(@excerpt.add(contents), edit @output)
+DayWriter is Sink {
+  fn add(edit self, contents: [u8]) {
+    // Most blocks write nothing, and one read can hold gigabytes of them, so no other wait may come
+    // along to notice a signal.
+    signals.stop_if_signaled()
+    write(@excerpt.add(contents), edit @output)
+  }
 }
 
 fn write(take clipping: Clipping, edit output: Output) {
@@ -31,8 +34,7 @@ pub fn unpack(take input: io.Reader, date: Date, take output: Output) -> Output 
   // It only succeeds, or says that there was no sitting, if the whole archive was accepted.
   claim if succeeds or fails NoSitting(_) { archive.unpack returned _ }
 
-  var writer =
-    archive.unpack(input, DayWriter { excerpt: Excerpt.new(date), output }, DayWriter.add)
+  var writer = archive.unpack(input, DayWriter { excerpt: Excerpt.new(date), output })
   write(writer.excerpt.finish() else fail NoSitting {}, edit writer.output)
   take writer.output
 }

@@ -1,63 +1,27 @@
 // Where a command's bytes go. Unlike `io.save_or_print`, this can be written from any thread, so
 // one block is written while others are being worked on.
-import cores
 import file_changes { Writer }
 import io
-import ./signals { Interrupted }
+import ./signals
+import ./sink { Sink }
 
 // A file is synced each time that it has grown by this much. The disk then works while the other
 // threads do, and little is left for the sync at the end, which they would all wait for.
 const sync_interval = 8 << 20
 
-// A write that can be canceled is slow, so it waits for this many bytes.
-const batch_size = 64 << 10
+// A `Target` that has been opened.
+pub type Output = file(Writer) | device(Writer) | standard_output
 
-pub type Output =
-  | file(Writer)
-  | device(Writer)
-  | standard_output
-  | standard_error
-  | cancelable(stream: io.File, unwritten: List<u8>)
-  | nowhere
-
-// Returns standard error, for a report on what's written to this output. Flush it at the end.
-//
-// A save catches signals, and `Stderr.write` wouldn't notice one while it waits for a reader. The
-// run would hang, and then leave its temporary file behind.
-pub fn Output.open_report(self, stderr: Target) -> Output {
-  if self is :file(_) and stderr is :device(path) {
-    :cancelable(file_changes.create(path), [])
-  } else {
-    :standard_error
-  }
-}
-
-pub fn Output.add(edit self, bytes: [u8]) {
-  match edit self {
-    :file(writer) => {
-      writer.add(bytes)
-      if writer.position() % sync_interval < bytes.size { writer.sync() }
+pub Output is Sink {
+  fn add(edit self, bytes: [u8]) {
+    match edit self {
+      :file(writer) => {
+        writer.add(bytes)
+        if writer.position() % sync_interval < bytes.size { writer.sync() }
+      }
+      :device(writer) => writer.add(bytes)
+      :standard_output => io.write_stdout(bytes)
     }
-    :device(writer) => writer.add(bytes)
-    :standard_output => io.write_stdout(bytes)
-    :standard_error => if Stderr.write(bytes) is :failed(reason) {
-      fail io.Error { path: "standard error", reason }
-    }
-    :cancelable(_, unwritten) => {
-      unwritten.extend(bytes)
-      if unwritten.size >= batch_size { @flush() }
-    }
-    :nowhere => {}
-  }
-}
-
-pub fn Output.flush(edit self) {
-  if edit self is :cancelable(stream, unwritten) {
-    cores.without_blocking(() => stream.add(unwritten)) catch cores.Interrupted(_) {
-      fail Interrupted {}
-    }
-
-    unwritten.clear()
   }
 }
 
@@ -102,6 +66,6 @@ fn save<E>(path: Path, fill: fn(take Output) -> Output fails E | io.Error) {
 fn writer_of(take output: Output) -> Writer {
   match take output {
     :file(writer) | :device(writer) => writer
-    else => panic("`fill` returns the output it was given")
+    :standard_output => panic("`fill` returns the output it was given")
   }
 }

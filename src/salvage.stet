@@ -4,15 +4,16 @@
 // that it found them. So nothing depends on the threads.
 import cores
 import io
+import ./damage_report { Report }
 import ./ledger { Condition, Entry, Ledger }
-import ./output { Output }
-import ./search { Intact, BlockSearch }
+import ./search { BlockSearch, Intact }
+import ./sink { Sink }
 
 const mark = "\n[text may be missing here]\n"
 
 pub type Marking = marked | unmarked
 
-type Scribe { ledger: Ledger, marking: Marking, text: Output, report: Output }
+type Scribe<S: Sink> { ledger: Ledger, marking: Marking, text: S, report: Report }
 
 fn Scribe.write_block(edit self, intact: Intact) {
   @write_entries(@ledger.add(intact))
@@ -28,12 +29,12 @@ fn Scribe.write_entries(edit self, entries: [Entry]) {
   }
 }
 
-pub fn run(
+pub fn run<S: Sink + Owned>(
   take input: io.Reader,
   marking: Marking,
-  take text: Output,
-  take report: Output,
-) -> (Output, Condition) {
+  take text: S,
+  take report: Report,
+) -> (S, Condition) {
   searching = BlockSearch.new(input)
   accounts = Ledger.new(searching.start)
   var (scribe, searched) = cores.fold_stream(
@@ -48,6 +49,6 @@ pub fn run(
   )
 
   scribe.write_entries(scribe.ledger.finish(searched.position()))
-  scribe.report.flush()
+  scribe.report.finish()
   (take scribe.text, scribe.ledger.condition())
 }
