@@ -1,6 +1,4 @@
-// The hansard command. It exits with 1 if it refuses an archive, with 2 for a wrong command line or
-// a file that can't be read or written, with 3 if it salvaged blocks from a damaged archive, and
-// with 4 if an archive doesn't have the day that was asked for.
+// The hansard command. Each command succeeds or fails, and `run_and_report` chooses the exit code.
 import cli
 import cores
 import io
@@ -13,6 +11,7 @@ import ./container { BlockSize }
 import ./damage_report { Report }
 import ./dates { Date }
 import ./input { Input }
+import ./ledger { Condition }
 import ./new_files { NewFiles }
 import ./one_day { NoSitting }
 import ./output { Output, Target }
@@ -86,8 +85,20 @@ type Width = Int where 1 <= it <= 1000
 // A size such as 900, 64K or 4M, in powers of 1,024.
 type ByteCount = Text
 
+table ExitCode | number: u8 {
+  success      | 0
+  refused      | 1    // The archive isn't sound, and nothing was salvaged.
+  trouble      | 2    // The command line is wrong, or a file can't be read or written.
+  salvaged     | 3    // The archive isn't sound, but its intact blocks were written.
+  no_sitting   | 4    // The archive doesn't have the day that was asked for.
+  closed_pipe  | 141  // The output's reader has gone, as with `| head`. SIGPIPE gives the same.
+}
+
 type Misuse { message: Text }
-type NothingIntact {}
+
+// These end a run whose report has already listed the damage.
+type Unsound {}
+type Salvaged {}
 
 const default_block_size = 4 << 20
 
@@ -99,7 +110,8 @@ fn parse_block_size(option: ByteCount?) -> BlockSize {
   fail Misuse { message: "--block-size has to be a size from 1 to 16M" }
 }
 
-// Either may be a standard stream that's redirected to the other.
+// No command writes to the file that it reads. `convert` refuses an output that would, and
+// `run_and_report` sees to standard error. Either file may be a redirected standard stream.
 fn overwrites_input(file: Path?, out: Path) -> Bool {
   source = io.stat(file else "/dev/stdin") else return false
   target = io.stat(out) else return false
@@ -108,9 +120,13 @@ fn overwrites_input(file: Path?, out: Path) -> Bool {
   source.is_same_file(target) and source.kind is not :char_device | :socket
 }
 
-fn refuse_same_file(file: Path?, out: Path?) {
-  if overwrites_input(file, out else "/dev/stdout") {
-    fail Misuse { message: "the output would overwrite the input" }
+fn reads_standard_error(command: Command) -> Bool {
+  match command {
+    :generate(_) => false
+    :pack(file, _) | :unpack(file, _) | :salvage(file, _) | :check(file, _) | :report(file, _) => {
+      // An input that can't be looked at can't be read either, and the run will say so.
+      overwrites_input(file?.path(), "/dev/stderr") catch _ { false }
+    }
   }
 }
 
@@ -130,46 +146,76 @@ fn generate(options: Generating) {
   })
 }
 
+// What a command makes of the file that it reads.
 type Conversion =
   | pack(BlockSize, Checking)
   | unpack
   | unpack_day(Date)
   | salvage(Marking, stderr: Target)
+  | check
+  | check_all
+  | report(BlockSize)
 
-// Salvaging a damaged archive sets `exit_code` and succeeds, so that the output is saved.
-fn Conversion.run(self, input: Input, take to: Output, edit exit_code: u8) -> Output {
+// `pack` checks its blocks as it was asked to. `report` packs blocks only to measure them.
+spec fn Conversion.allows(self, checking: Checking) -> Bool {
+  if self is :pack(_, asked) { checking == asked } else { true }
+}
+
+// Only salvaging succeeds on an archive that isn't sound.
+fn Conversion.run(self, input: Input, take to: Output) -> (Output, Condition) {
+  claim before block.pack(_, _, checking) { @allows(checking) }
+
   match self {
-    :pack(block_size, checking) => archive.pack(input, block_size, checking, to)
-    :unpack => archive.unpack(input.reader(), to)
-    :unpack_day(date) => one_day.unpack(input.reader(), date, to)
+    :pack(block_size, checking) => to = archive.pack(input, block_size, checking, to)
+    :unpack => to = archive.unpack(input.reader(), to)
+    :unpack_day(date) => to = one_day.unpack(input.reader(), date, to)
     :salvage(marking, stderr) => {
       report_to = Report.on_standard_error(stderr, to)
-      (written, condition) = salvage.run(input.reader(), marking, to, report_to)
-      if condition == :ruined { fail NothingIntact {} }
-      if condition == :damaged { exit_code = 3 }
-      written
+      return salvage.run(input.reader(), marking, to, report_to)
     }
+    :check => {
+      _ = archive.unpack(input.reader(), Nowhere {})
+      to.add("ok\n")
+    }
+    :check_all => {
+      report_to = Report.on_standard_output()
+      (_, condition) = salvage.run(input.reader(), :unmarked, Nowhere {}, report_to)
+      if condition != :sound { fail Unsound {} }
+      to.add("ok\n")
+    }
+    :report(block_size) => to.add(savings.measure(input, block_size).table())
   }
+
+  (to, :sound)
 }
 
-fn convert(file: Path?, out: Path?, conversion: Conversion) -> u8 {
-  refuse_same_file(file, out)
+// Every command that reads a file opens it here.
+fn convert(file: Path?, out: Path?, conversion: Conversion) {
+  claim before block.pack(_, _, checking) { conversion.allows(checking) }
+
+  if overwrites_input(file, out else "/dev/stdout") {
+    fail Misuse { message: "the output would overwrite the input" }
+  }
+
+  // A save has to know first whether the input is private. Otherwise the input is opened last,
+  // since it may change while a named pipe waits for its reader.
   target = Target.at(out)
-  var exit_code: u8 = 0
-  if target is :file(_) {
-    input = Input.open(file)
-    with Disk, Fs, FileInfo = NewFiles { are_private: input.is_private() } {
-      target.write((take to) => conversion.run(input, to, edit exit_code))
-    }
-  } else {
-    // The input is opened last, since it may change while a named pipe waits for its reader.
-    target.write((take to) => conversion.run(Input.open(file), to, edit exit_code))
+  opened: Input? = if target is :file(_) { Input.open(file) } else { none }
+  var is_sound = true
+  with Disk, Fs, FileInfo = NewFiles { are_private: opened?.is_private() else false } {
+    target.write((take to) => {
+      (written, condition) = conversion.run(opened else Input.open(file), to)
+      if condition == :ruined { fail Unsound {} }
+      is_sound = condition == :sound
+      written
+    })
   }
 
-  exit_code
+  // Failing any sooner would keep the intact blocks from being saved.
+  if not is_sound { fail Salvaged {} }
 }
 
-fn pack(file: Path?, options: Packing) -> u8 {
+fn pack(file: Path?, options: Packing) {
   // Every block is checked, unless the user says not to.
   claim before block.pack(_, _, checking) { checking == :checked or options.no_check }
 
@@ -178,93 +224,66 @@ fn pack(file: Path?, options: Packing) -> u8 {
   convert(file, out, :pack(block_size, checking))
 }
 
-fn unpack(file: Path?, options: Unpacking) -> u8 {
+fn unpack(file: Path?, options: Unpacking) {
   out = options.out?.path()
   text = options.day else return convert(file, out, :unpack)
   date = Date.parse(text) else fail Misuse { message: "--day has to be a date, such as 7 May 1926" }
   convert(file, out, :unpack_day(date))
 }
 
-fn salvage_archive(file: Path?, options: Salvaging) -> u8 {
-  // The report is an output too. There's no message, since that would also land in the archive.
-  if overwrites_input(file, "/dev/stderr") { return 2 }
-
+fn salvage_archive(file: Path?, options: Salvaging) {
   marking: Marking = if options.mark { :marked } else { :unmarked }
   convert(file, options.out?.path(), :salvage(marking, Target.at("/dev/stderr")))
 }
 
-fn check(file: Path?) {
-  refuse_same_file(file, none)
-  _ = archive.unpack(io.reader_or_stdin(file), Nowhere {})
-  io.write_stdout("ok\n")
-}
-
-fn check_all(file: Path?) -> u8 {
-  refuse_same_file(file, none)
-  (_, condition) =
-    salvage.run(io.reader_or_stdin(file), :unmarked, Nowhere {}, Report.on_standard_output())
-  if condition != :sound { return 1 }
-  io.write_stdout("ok\n")
-  0
-}
-
-fn report(file: Path?, block_size: BlockSize) {
-  refuse_same_file(file, none)
-  io.write_stdout(savings.measure(Input.open(file), block_size).table())
-}
-
-fn run(command: Command) -> u8 {
+fn run(command: Command, can_use_stderr: Bool) {
   match command {
     :generate(options) => generate(options)
-    :pack(file, options) => return pack(file?.path(), options)
-    :unpack(file, options) => return unpack(file?.path(), options)
-    :salvage(file, options) => return salvage_archive(file?.path(), options)
-    :check(file, options) if options.all => return check_all(file?.path())
-    :check(file, _) => check(file?.path())
-    :report(file, options) => report(file?.path(), parse_block_size(options.block_size))
-  }
-
-  0
-}
-
-fn reads_standard_error(command: Command) -> Bool {
-  match command {
-    :generate(_) => false
-    :pack(file, _) | :unpack(file, _) | :salvage(file, _) | :check(file, _) | :report(file, _) => {
-      // An input that can't be looked at can't be read either, and the run will say so.
-      overwrites_input(file?.path(), "/dev/stderr") catch _ { false }
-    }
+    :pack(file, options) => pack(file?.path(), options)
+    :unpack(file, options) => unpack(file?.path(), options)
+    :salvage(file, options) if can_use_stderr => salvage_archive(file?.path(), options)
+    :salvage(_, _) => fail Misuse { message: "the report would overwrite the input" }
+    :check(file, options) if options.all => convert(file?.path(), none, :check_all)
+    :check(file, _) => convert(file?.path(), none, :check)
+    :report(file, options) =>
+      convert(file?.path(), none, :report(parse_block_size(options.block_size)))
   }
 }
 
-fn run_and_report(command: Command) -> u8 {
+fn run_and_report(command: Command) -> ExitCode {
   // No message goes to a standard error that was found to be the input, which it would spoil.
   claim before io.report(_, _) { reads_standard_error returned false }
 
-  // The only other way there is for the report of `salvage`, which looks for itself.
+  // The only other way there is for the report of `salvage`, and the same goes for that.
   claim never uses Log except [io.report, Report.add]
+  claim before Report.on_standard_error(_, _) { reads_standard_error returned false }
 
-  is_silent = reads_standard_error(command)
-  run(command) catch e {
-    (exit_code, message): (u8, Text) = match e {
-      Refusal(refusal) => (1, "{refusal.damage.message} (at byte {refusal.offset})")
-      NothingIntact(_) => return 1  // The report has said so.
-      NoSitting(_) => (4, "the archive has no sitting on that day")
-      Misuse(misuse) => (2, misuse.message)
-      // The reader has gone, as with `| head`, so end as quietly as SIGPIPE would.
-      io.Error { reason: :closed, .. } => return 141
+  can_use_stderr = not reads_standard_error(command)
+  run(command, can_use_stderr) catch e {
+    (exit_code, message): (ExitCode, Text?) = match e {
+      Refusal(refusal) => (:refused, "{refusal.damage.message} (at byte {refusal.offset})")
+      Unsound(_) => (:refused, none)
+      Salvaged(_) => (:salvaged, none)
+      NoSitting(_) => (:no_sitting, "the archive has no sitting on that day")
+      Misuse(misuse) => (:trouble, misuse.message)
+      io.Error { reason: :closed, .. } => (:closed_pipe, none)
       // A signal stopped the work, and the program will end by that signal.
-      Interrupted(_) | io.Error { reason: :canceled, .. } => return 2
-      io.Error(error) => (2, "{error}")
+      Interrupted(_) | io.Error { reason: :canceled, .. } => (:trouble, none)
+      io.Error(error) => (:trouble, "{error}")
     }
 
-    if is_silent { return exit_code }
-    io.report(exit_code, "hansard: {system.unquoted_line(message)}")
+    if can_use_stderr and message is some(text) {
+      _ = io.report(exit_code.number, "hansard: {system.unquoted_line(text)}")
+    }
+
+    return exit_code
   }
+
+  :success
 }
 
 fn main() -> u8 {
   hansard = cli.read<Hansard>("hansard") catch e { return cli.report(e) }
   if hansard.threads is some(threads) { cores.at_most(threads) }
-  run_and_report(hansard.command)
+  run_and_report(hansard.command).number
 }
