@@ -89,12 +89,6 @@ fn step_past_intact(place: Place) -> Step {
 // contents.
 fn first_header_across(end: Int) -> Int { end - block_header_size + 1 }
 
-// What the search makes of the bytes at one offset.
-type Verdict =
-  | junk
-  | passed_over(Place, Standing, Candidate?)  // It has a candidate unless its payload is damaged.
-  | intact(Intact)
-
 pub type BlockSearch {
   pub readonly start: Start?,
   input: io.Reader,
@@ -127,7 +121,7 @@ pub fn BlockSearch.position(self) -> Size { @input.position() }
 pub fn BlockSearch.next(edit self) -> Candidate? {
   while @input.fill(1) > 0 {
     if @position() < @boundary.offset {
-      @move(@look_for_overlap())
+      @look_for_overlap()
     } else if @look_for_block() is some(candidate) {
       return candidate
     }
@@ -138,39 +132,38 @@ pub fn BlockSearch.next(edit self) -> Candidate? {
 
 // Tries the present offset, and moves on by a byte or more.
 fn BlockSearch.look_for_block(edit self) -> Candidate? {
-  match take @judge() {
-    :junk => {
-      @input.skip(1)
-      none
-    }
-    :passed_over(place, standing, candidate) => {
-      @move(step_over(place, standing, has_good_payload: candidate is not none))
-      candidate
-    }
-    :intact(intact) => {
-      @move(step_past_intact(intact.place))
-      :intact(intact)
+  if @place_at(@position()) is some(place) {
+    standing = @boundary.standing_at(place.offset)
+    if can_pass_over(place, standing) { return @pass_over(place, standing) }
+    if @has_good_payload(place) and @keep_if_intact(place) is some(intact) {
+      return :intact(intact)
     }
   }
+
+  @input.skip(1)
+  none
 }
 
-inline fn BlockSearch.judge(edit self) -> Verdict {
-  place = @place_at(@position()) else return :junk
-  standing = @boundary.standing_at(place.offset)
-  candidate = @candidate_at(place)
-
-  // The search goes on in the same way whether or not this unpacks, so it needn't wait to see.
-  if can_pass_over(place, standing) { return :passed_over(place, standing, candidate) }
-
-  // Any other has to be unpacked now, since nothing else tells it from junk.
-  if candidate?.unpack() is some(intact) { :intact(intact) } else { :junk }
+// The search goes on in the same way whether or not this block unpacks, so it needn't wait to see.
+inline fn BlockSearch.pass_over(edit self, place: Place, standing: Standing) -> Candidate? {
+  has_good_payload = @has_good_payload(place)
+  candidate: Candidate? = if has_good_payload { @candidate_at(place) } else { none }
+  @move(step_over(place, standing, has_good_payload))
+  candidate
 }
 
-inline fn BlockSearch.candidate_at(edit self, place: Place) -> Candidate? {
-  if @has_good_payload(place) { :packed(place, payload_of(place, @input).list()) } else { none }
+// Any other block has to be unpacked now, since nothing else tells it from junk.
+inline fn BlockSearch.keep_if_intact(edit self, place: Place) -> Intact? {
+  intact = try @candidate_at(place).unpack()
+  @move(step_past_intact(place))
+  intact
 }
 
-fn BlockSearch.move(edit self, step: Step) {
+inline fn BlockSearch.candidate_at(self, place: Place) -> Candidate {
+  :packed(place, payload_of(place, @input).list())
+}
+
+inline fn BlockSearch.move(edit self, step: Step) {
   @input.skip(step.to - @position())
   @boundary = step.boundary
 }
@@ -184,20 +177,21 @@ fn BlockSearch.move(edit self, step: Step) {
 //
 // An inner block can go across too, if it ends with the bytes that the next outer header begins
 // with. Only anchored headers can tell it from the owner's.
-fn BlockSearch.look_for_overlap(edit self) -> Step {
+fn BlockSearch.look_for_overlap(edit self) {
   from = @position()
   var run_end = from
   while @place_at(run_end) is some(place) and @has_good_payload(place) {
     if place.end() > @boundary.offset {
       // The run is kept, so its bytes weren't accounted for after all.
-      return Step { to: from, boundary: Boundary { offset: from, standing: :stray } }
+      @move(Step { to: from, boundary: Boundary { offset: from, standing: :stray } })
+      return
     }
 
     run_end = place.end()
     if run_end == @boundary.offset or place.sequel != :block { break }
   }
 
-  Step { to: max(first_header_across(run_end), from + 1), boundary: @boundary }
+  @input.skip(max(first_header_across(run_end) - from, 1))
 }
 
 // Buffers what would be the block at `offset`, and the header after it. Returns none if no payload
