@@ -31,25 +31,21 @@ None.
 
 ## Other rules
 Reading and writing
-- Sizes such as 64K and 4M are in powers of 1,024.
 - `-j` can't raise the number of threads above the number of CPUs.
-- `-o` replaces an existing file without asking.
-- A command exits with 2 if its output is the file that it reads, even by a link or a redirection.
-  That can't save the file from `pack x > x`, since the shell empties it first.
+- An output counts as the file that's being read even by a link or a redirection. Refusing it can't
+  save the file from `pack x > x`, since the shell empties it first.
 - A pipe is never refused for changing, so a log that's still growing can be piped in with `cat`.
 - If the input can't be read at all, as with a folder, nothing is written.
 - If `-o` is a named pipe, the run waits for a reader until it gets a signal.
 - `-o /dev/stderr` and `-o /dev/fd/3` work for a pipe, but exit with 2 if they lead to a file.
-- A reader that closes the output pipe ends the program quietly, with 141.
-- After Ctrl-C, a save always goes on until it has removed its temporary file. SIGTERM and SIGHUP
-  give it 30 s. A signal that's ignored when a run starts, as in a background job, stays ignored.
+- A signal that's ignored when a run starts, as in a background job, stays ignored.
 
 Generating and packing
 - `generate` adjourns after the speech that reaches `--size`, so it writes a little more than that.
   The same options always give the same text. `--width` goes up to 1,000, which is the widest
   column that the model of wraps predicts.
 - A block in which over 1% of the bytes are control bytes, other than whitespace, gets no models,
-  in `report` too. A block that wouldn't shrink is stored as it is.
+  in `report` too.
 - Only the first 65,536 speakers in a block have their names moved out. Later ones stay in the text.
 
 Refusing an archive
